@@ -1,0 +1,201 @@
+// The simulated centrifuge: a rectified supply, an inverter, a permanent-magnet motor and a rotor.
+// It works in floating point and SI units, and shares no arithmetic with the firmware.
+import math { tau }
+import random
+import ./board { Count, Duties, Gates, Sample }
+
+// The machine's limits.
+pub const max_amps = 12.0
+pub const min_volts = 36.0
+pub const max_volts = 60.0
+
+const tick = 1.0 / F64(board.ticks_per_second)
+const root_three = (3.0).sqrt()
+
+// The inductance is 8% above the data sheet's and the magnet 3% below, as on a real motor.
+const pole_pairs = 2.0
+const ohms_at_20_celsius = 0.4
+const ohms_gained_per_degree = 0.00393 * ohms_at_20_celsius
+const inductance = 0.000324
+const magnet_flux = 0.00776
+
+const empty_inertia = 0.003
+const tube_radius = 0.08
+const bearing_friction = 0.004
+const windage = 2.5e-8  // This is multiplied by the square of the speed.
+
+// An unbalanced mass pulls outward once in each turn, on a lever of this length.
+const imbalance_lever = 0.001
+
+// The supply comes through a diode, and there's no braking resistor. So energy that's braked out of
+// the rotor has only the capacitor, the windings and the controller's own draw to go to.
+const supply_ohms = 0.2
+const capacitance = 0.0022
+const controller_amps = 0.04
+
+pub type Lead = a | b | c
+
+// What differs from one cycle to the next. The firmware is told none of it.
+pub data Setup {
+  load_grams: Int = 150,
+  imbalance_grams: Int = 0,
+  drag_millinewton_meters: Int = 0,
+  trouble_tick: Int = 0,  // The imbalance and the drag begin at this tick.
+  open_lead: Lead? = none,
+  winding_celsius: Int = 40,
+  supply_volts: Int = 48,
+  rotor_degrees: Int = 70,
+  seed: Int = 1,
+}
+
+// A current or a voltage in the stator's frame.
+data Phasor { alpha: F64 = 0.0, beta: F64 = 0.0 }
+
+fn Phasor.dot(self, other: Phasor) -> F64 { @alpha * other.alpha + @beta * other.beta }
+
+// Returns `self + other * factor`.
+fn Phasor.plus(self, other: Phasor, factor: F64) -> Phasor {
+  Phasor { alpha: @alpha + other.alpha * factor, beta: @beta + other.beta * factor }
+}
+
+table axis(lead: Lead) -> Phasor {
+  :a => Phasor { alpha: 1.0 }
+  :b => Phasor { alpha: -0.5, beta: root_three / 2.0 }
+  :c => Phasor { alpha: -0.5, beta: -root_three / 2.0 }
+}
+
+pub type Machine {
+  setup: Setup,
+  inertia: F64,
+  resistance: F64,
+  settling: F64,  // How far the current moves toward its steady value in one tick.
+  noise: random.Rng,
+  loaded_gates: Gates = :off,
+  current: Phasor = Phasor {},
+  angle: F64,        // mechanical, in radians
+  speed: F64 = 0.0,  // mechanical, in radians a second
+  pub readonly supply_volts: F64,
+  pub readonly ticks: Size = 0,
+}
+
+pub fn Machine.new(setup: Setup) -> Machine {
+  resistance = ohms_at_20_celsius + ohms_gained_per_degree * (F64(setup.winding_celsius) - 20.0)
+  Machine {
+    setup,
+    inertia: empty_inertia + F64(setup.load_grams) / 1000.0 * tube_radius * tube_radius,
+    resistance,
+    settling: 1.0 - (-resistance * tick / inductance).exp(),
+    noise: random.new(setup.seed),
+    angle: F64(setup.rotor_degrees).to_radians(),
+    supply_volts: F64(setup.supply_volts),
+  }
+}
+
+pub fn Machine.rpm(self) -> F64 { @speed * (60.0 / tau) }
+
+pub fn Machine.electrical_turns(self) -> F64 { @angle * (pole_pairs / tau) }
+
+// The length of the current's vector, which no phase's current exceeds.
+pub fn Machine.amps(self) -> F64 { @current.dot(@current).sqrt() }
+
+// The current along the magnet, and the current that makes torque.
+pub fn Machine.dq_amps(self) -> (F64, F64) {
+  (cos, sin) = ((pole_pairs * @angle).cos(), (pole_pairs * @angle).sin())
+  (@current.dot(Phasor { alpha: cos, beta: sin }), @current.dot(Phasor { alpha: -sin, beta: cos }))
+}
+
+// Reads the converters.
+pub fn Machine.sample(edit self) -> Sample {
+  bits = @noise.next()
+  Sample {
+    a: convert(@current_count(:a), u16.wrap(bits)),
+    b: convert(@current_count(:b), u16.wrap(bits >> 16)),
+    c: convert(@current_count(:c), u16.wrap(bits >> 32)),
+    supply: convert(@supply_volts * F64(board.counts_per_volt), u16.wrap(bits >> 48)),
+  }
+}
+
+fn Machine.current_count(self, lead: Lead) -> F64 {
+  F64(board.zero_amps_count) + @current.dot(axis(lead)) * F64(board.counts_per_amp)
+}
+
+// Adds up to two counts of triangular noise, and rounds. A converter sticks at the end of its
+// range.
+fn convert(exact: F64, random_bits: u16) -> Count {
+  noise = F64(Int(random_bits >> 8) - Int(random_bits & 0xff)) / 128.0
+  (exact + noise + 0.5).to_int_clamped(0, board.max_count)
+}
+
+// Runs for one tick, and then loads `gates` for the next.
+pub fn Machine.step(edit self, gates: Gates) {
+  claim never allocates
+
+  // The rotor turns too far in a tick to be taken as still, so use its angle halfway through.
+  halfway = @angle + @speed * (tick / 2.0)
+  (cos, sin) = (halfway.cos(), halfway.sin())
+
+  // With two pole pairs, the electrical angle is double the mechanical one.
+  q_axis = Phasor { alpha: -2.0 * sin * cos, beta: cos * cos - sin * sin }
+
+  before = @current
+  inverter_amps = if gates is not :off and @loaded_gates is :switching(duties) {
+    @drive_windings(duties, q_axis)
+  } else {
+    @freewheel()
+  }
+
+  torque_amps = (before.dot(q_axis) + @current.dot(q_axis)) / 2.0
+  @turn_rotor(1.5 * pole_pairs * magnet_flux * torque_amps, sin)
+  @charge_capacitor(inverter_amps)
+  @loaded_gates = gates
+  @ticks += 1
+}
+
+// Applies the tick's average voltage, and returns the current that the inverter draws.
+fn Machine.drive_windings(edit self, duties: Duties, q_axis: Phasor) -> F64 {
+  share = Phasor {
+    alpha: F64(2 * duties.a - duties.b - duties.c) * (1.0 / (3.0 * F64(board.pwm_period))),
+    beta: F64(duties.b - duties.c) * (1.0 / (root_three * F64(board.pwm_period))),
+  }
+
+  before = @current
+  back_emf = magnet_flux * pole_pairs * @speed
+  volts = Phasor {}.plus(share, @supply_volts).plus(q_axis, -back_emf).plus(before, -@resistance)
+  @current = before.plus(volts, @settling / @resistance)
+  if @setup.open_lead is some(lead) {
+    @current = @current.plus(axis(lead), -@current.dot(axis(lead)))
+  }
+
+  1.5 * (share.dot(before) + share.dot(@current)) / 2.0
+}
+
+// With the gates off, the windings empty into the capacitor through the inverter's diodes. No more
+// flows after that, since even at full speed the back-EMF is below the supply.
+fn Machine.freewheel(edit self) -> F64 {
+  joules = 0.75 * inductance * @current.dot(@current)
+  @current = Phasor {}
+  -joules / (@supply_volts * tick)
+}
+
+fn Machine.turn_rotor(edit self, motor_torque: F64, sin: F64) {
+  var torque = motor_torque - windage * @speed * @speed.abs(), friction = bearing_friction
+  if @ticks >= @setup.trouble_tick {
+    outward_force = F64(@setup.imbalance_grams) * (tube_radius / 1000.0) * @speed * @speed
+    torque += outward_force * imbalance_lever * sin
+    friction += F64(@setup.drag_millinewton_meters) * 0.001
+  }
+
+  // Friction can stop the rotor and hold it, but can't turn it backward.
+  per_torque = tick / @inertia
+  unhindered = @speed + torque * per_torque
+  speed = unhindered - unhindered.clamp(-friction * per_torque, friction * per_torque)
+
+  @angle += (@speed + speed) * (tick / 2.0)
+  @speed = speed
+  if @angle.abs() >= tau { @angle -= tau.copysign(@angle) }
+}
+
+fn Machine.charge_capacitor(edit self, inverter_amps: F64) {
+  rectifier_amps = max(F64(@setup.supply_volts) - @supply_volts, 0.0) * (1.0 / supply_ohms)
+  @supply_volts += (rectifier_amps - inverter_amps - controller_amps) * (tick / capacitance)
+}
