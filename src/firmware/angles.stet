@@ -5,6 +5,7 @@ import math { tau }
 import ./fixed { one, shift_down }
 
 pub const turn = 1 << 32
+pub const radian = 683_565_276
 
 pub type Angle = Int where 0 <= it < turn
 

@@ -1,0 +1,60 @@
+// Estimates the rotor's angle and speed, with a phase-locked loop that keeps the back-EMF on the
+// q axis.
+must not panic
+
+import ./angles { Angle, Speed, advance, max_speed, turn }
+import ./back_emf { Emf }
+import ./datasheet
+import ./fixed { one, shift_down }
+import ./vectors { Vector }
+
+// These gains give a natural frequency of 55 rad/s and a damping ratio of 0.71. That's fast enough
+// to follow the rotor's acceleration, and too slow to follow a wobble that comes once in each turn.
+const angle_gain_bits = 8
+const speed_gain_bits = 17
+
+// Dividing by a smaller back-EMF than this would only magnify noise.
+const min_emf = 3 * one / 10
+
+const max_error = turn / 8
+pub type AngleError = Int where -max_error <= it <= max_error
+
+const max_estimate = max_speed / 2
+type Estimate = Int where -max_estimate <= it <= max_estimate
+type Filtered = Vector where it.extent() <= 800 * one
+
+pub type Observer {
+  pub readonly angle: Angle = 0,
+  pub readonly speed: Estimate = 0,
+  pub readonly step: Speed = 0,        // the speed plus the correction that the next tick applies
+  pub readonly error: AngleError = 0,  // how far ahead the rotor seemed in this tick, with noise
+  emf: Filtered = Vector {},
+}
+
+pub fn Observer.new() -> Observer { Observer {} }
+
+// Gives the loop a starting point, for while the back-EMF is too faint to lock on to.
+pub fn Observer.seed(edit self, angle: Angle, speed: Speed) {
+  @angle = angle
+  @speed = speed.clamp(-max_estimate, max_estimate)
+  @step = @speed
+}
+
+pub fn Observer.update(edit self, emf: Emf) {
+  // The measurement is an average over the tick, so it belongs to the angle halfway through it.
+  seen = emf.into_frame(advance(@angle, @step / 2))
+  @angle = advance(@angle, @step)
+  @emf = @emf.smoothed(seen)
+
+  // For a small error, the back-EMF's share on the d axis is the error in radians.
+  @error = (-seen.x * angles.radian / max(@emf.y, min_emf)).clamp(-max_error, max_error)
+  @speed = (@speed + shift_down(@error, speed_gain_bits)).clamp(-max_estimate, max_estimate)
+  @step = @speed + shift_down(@error, angle_gain_bits)
+}
+
+// Whether the back-EMF has the size and the direction that the estimates call for. Noise or a
+// current that turns around a still rotor can move the estimates, but can't pass this test.
+pub fn Observer.is_locked(self) -> Bool {
+  expected = datasheet.back_emf(@speed)
+  expected >= min_emf and (@emf.y - expected).abs() <= expected / 4 and @emf.x.abs() <= expected / 4
+}
