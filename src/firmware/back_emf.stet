@@ -3,7 +3,7 @@ must not panic
 
 import ../board { Duties }
 import ./datasheet { inductance }
-import ./fixed { Fixed, multiply, one }
+import ./fixed { Fixed, multiply, one, shift_down, smooth }
 import ./inverter { Current, Volts }
 import ./vectors { Vector }
 
@@ -50,3 +50,24 @@ pub fn EmfMeter.calibrate(edit self, false_emf: Fixed, amps: Fixed) {
 
   @resistance = (@resistance + false_emf * one / amps).clamp(min_ohms, max_ohms)
 }
+
+// A low-pass filter for the back-EMF in a turning frame, with a time constant of 26 ms. It keeps
+// extra bits of fraction, without which it would ignore any change of less than 4 mV.
+const filter_bits = 9
+const extra_bits = 5
+type Filtered = Int where -800 * one <= it <= 800 * one
+type Precise = Int where (-800 * one) << extra_bits <= it <= (800 * one) << extra_bits
+type Turned = Vector where it.extent() <= 800 * one
+
+pub type EmfFilter { precise_d: Precise = 0, precise_q: Precise = 0 }
+
+pub fn EmfFilter.new() -> EmfFilter { EmfFilter {} }
+
+pub fn EmfFilter.update(edit self, emf: Turned) {
+  @precise_d = smooth(@precise_d, emf.x << extra_bits, filter_bits)
+  @precise_q = smooth(@precise_q, emf.y << extra_bits, filter_bits)
+}
+
+pub fn EmfFilter.d(self) -> Filtered { shift_down(@precise_d, extra_bits) }
+
+pub fn EmfFilter.q(self) -> Filtered { shift_down(@precise_q, extra_bits) }

@@ -33,3 +33,9 @@ test "a still motor shows no back-EMF, once its resistance has been measured" {
   // Taking the duties from the wrong tick would show as 4 V.
   expect largest < one / 2
 }
+
+test "the filter follows a millivolt, with no noise to help it" {
+  var filter = EmfFilter()
+  for _ in 0..5000 { filter.update(Vector { x: 66, y: -66 }) }
+  expect 58 <= filter.d() <= 66 and -66 <= filter.q() <= -58
+}

@@ -3,10 +3,9 @@
 must not panic
 
 import ./angles { Angle, Speed, advance, max_speed, turn }
-import ./back_emf { Emf }
+import ./back_emf { Emf, EmfFilter }
 import ./datasheet
 import ./fixed { one, shift_down }
-import ./vectors { Vector }
 
 // These gains give a natural frequency of 55 rad/s and a damping ratio of 0.71. That's fast enough
 // to follow the rotor's acceleration, and too slow to follow a wobble that comes once in each turn.
@@ -21,14 +20,13 @@ pub type AngleError = Int where -max_error <= it <= max_error
 
 const max_estimate = max_speed / 2
 type Estimate = Int where -max_estimate <= it <= max_estimate
-type Filtered = Vector where it.extent() <= 800 * one
 
 pub type Observer {
   pub readonly angle: Angle = 0,
   pub readonly speed: Estimate = 0,
   pub readonly step: Speed = 0,        // the speed plus the correction that the next tick applies
   pub readonly error: AngleError = 0,  // how far ahead the rotor seemed in this tick, with noise
-  emf: Filtered = Vector {},
+  emf: EmfFilter = EmfFilter(),
 }
 
 pub fn Observer.new() -> Observer { Observer {} }
@@ -44,10 +42,10 @@ pub fn Observer.update(edit self, emf: Emf) {
   // The measurement is an average over the tick, so it belongs to the angle halfway through it.
   seen = emf.into_frame(advance(@angle, @step / 2))
   @angle = advance(@angle, @step)
-  @emf = @emf.smoothed(seen)
+  @emf.update(seen)
 
   // For a small error, the back-EMF's share on the d axis is the error in radians.
-  @error = (-seen.x * angles.radian / max(@emf.y, min_emf)).clamp(-max_error, max_error)
+  @error = (-seen.x * angles.radian / max(@emf.q(), min_emf)).clamp(-max_error, max_error)
   @speed = (@speed + shift_down(@error, speed_gain_bits)).clamp(-max_estimate, max_estimate)
   @step = @speed + shift_down(@error, angle_gain_bits)
 }
@@ -56,5 +54,7 @@ pub fn Observer.update(edit self, emf: Emf) {
 // current that turns around a still rotor can move the estimates, but can't pass this test.
 pub fn Observer.is_locked(self) -> Bool {
   expected = datasheet.back_emf(@speed)
-  expected >= min_emf and (@emf.y - expected).abs() <= expected / 4 and @emf.x.abs() <= expected / 4
+  expected >= min_emf
+    and (@emf.q() - expected).abs() <= expected / 4
+    and @emf.d().abs() <= expected / 4
 }

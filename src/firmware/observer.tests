@@ -1,5 +1,6 @@
 import math { tau }
 import ./datasheet { rpm }
+import ./vectors { Vector }
 
 // Feeds the observer an ideal rotor's back-EMF for a second, and returns its error in degrees.
 fn Observer.watch(edit self, start_rpm: F64, rpm_per_second: F64) -> F64 {

@@ -3,7 +3,7 @@
 must not panic
 
 import ./angles { Angle, cosine, sine }
-import ./fixed { Fixed, fraction_bits, shift_down, smooth }
+import ./fixed { Fixed, fraction_bits, shift_down }
 
 pub data Vector { x: Fixed = 0, y: Fixed = 0 }
 
@@ -47,11 +47,4 @@ pub fn Vector.limited(self, radius: Fixed) -> Vector {
   if @y * @y <= room { return Vector { x, y: @y } }
 
   Vector { x, y: if @y < 0 { -room.isqrt() } else { room.isqrt() } }
-}
-
-// One step of a low-pass filter whose time constant is 512 steps.
-pub fn Vector.smoothed(self, input: Vector) -> Vector {
-  claim result.extent() <= max(@extent(), input.extent())
-
-  Vector { x: smooth(@x, input.x, 9), y: smooth(@y, input.y, 9) }
 }
