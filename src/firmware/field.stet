@@ -1,0 +1,59 @@
+// The blind frame. While the observer isn't in charge, the firmware holds a current along this
+// frame, and the magnet follows it as if on a spring.
+must not panic
+
+import ../board { ticks_per_second }
+import ./angles { Angle, Speed, advance, radian, turn }
+import ./back_emf { Emf, EmfFilter }
+import ./datasheet { rpm }
+import ./fixed { approach, one }
+
+// Changing speed at these rates takes under half of the field's pull, even with a full load.
+const speeding_up = 120 * rpm / ticks_per_second
+const slowing_down = 170 * rpm / ticks_per_second
+
+// The rotor has almost no friction, and would swing on that spring for minutes. So a field that's
+// holding it leans against its motion, by 16 radians for each volt of back-EMF.
+const lean_per_emf = 16 * radian / one
+const max_lean = turn / 6
+const lean_step = 20 * radian / ticks_per_second
+
+// The rotor counts as still after a quarter of a second under 3 mV, which is about 2 rpm.
+const still_emf = 3 * one / 1000
+const still_after = ticks_per_second / 4
+
+type Lean = Int where -turn / 4 <= it <= turn / 4
+type Offset = Int where -turn / 2 < it < turn / 2
+type StillTicks = Int where 0 <= it <= still_after
+
+pub type Field {
+  base: Angle,
+  offset: Offset = 0,
+  pub readonly speed: Speed,
+  pub readonly emf: EmfFilter = EmfFilter(),
+  still_ticks: StillTicks = 0,
+}
+
+pub fn Field.new(angle: Angle, speed: Speed) -> Field { Field { base: angle, speed } }
+
+pub fn Field.angle(self) -> Angle { advance(@base, @offset) }
+
+pub fn Field.is_rotor_still(self) -> Bool { @still_ticks == still_after }
+
+pub fn Field.update(edit self, emf: Emf) {
+  @base = advance(@base, @speed)
+  @emf.update(emf.into_frame(@angle()))
+
+  // This only looks across the current, where an error in the resistance doesn't show.
+  @still_ticks = if @emf.q().abs() < still_emf { min(@still_ticks + 1, still_after) } else { 0 }
+}
+
+// Brings the rotor to rest at `heading`, which counts from where the field stopped.
+pub fn Field.hold(edit self, heading: Lean) {
+  lean = (-@emf.q() * lean_per_emf).clamp(-max_lean, max_lean)
+  @offset = approach(@offset, heading + lean, lean_step)
+}
+
+pub fn Field.ramp_to(edit self, target: Speed) {
+  @speed = approach(@speed, target, if target > @speed { speeding_up } else { slowing_down })
+}
