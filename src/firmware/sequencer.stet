@@ -1,0 +1,187 @@
+// Decides which phase the cycle is in, and how it ends.
+must not panic
+
+import ../board
+import ./angles { Speed }
+import ./datasheet { rpm }
+
+const second = board.ticks_per_second
+
+pub type Rpm = Int where 2000 <= it <= 12_000
+
+// What the operator asked for.
+pub data Plan { rpm: Rpm, hold_ticks: Size }
+
+// The phases, in order. The first two hold the rotor at angles a quarter turn apart, since a field
+// has no pull on a magnet that faces exactly away from it.
+pub table Phase | title: Str    | is_observed: Bool {
+  park          | "park"        | false
+  align         | "align"       | false
+  blind_start   | "blind-start" | false
+  spin_up       | "spin-up"     | true
+  hold          | "hold"        | true
+  brake         | "brake"       | true
+  blind_brake   | "blind-brake" | false
+  settle        | "settle"      | false
+  off           | "off"         | false
+}
+
+pub fn Phase.is_starting(self) -> Bool { self is :park | :align | :blind_start }
+
+pub table Fault | message: Str {
+  overcurrent   | "a phase's current was too high"
+  overvoltage   | "the supply's voltage was too high"
+  undervoltage  | "the supply's voltage was too low"
+  open_winding  | "a winding carries no current"
+  not_still     | "the rotor didn't come to rest"
+  no_start      | "the rotor didn't follow the blind start"
+  lost_rotor    | "the observer lost the rotor"
+  too_slow      | "the rotor couldn't reach or keep its speed"
+  no_braking    | "the rotor didn't slow down"
+}
+
+pub type Outcome = completed | fault(Fault)
+
+// The observer takes over at the first speed, and gives up at the second.
+pub const handover_speed = 600 * rpm
+const faint_speed = 400 * rpm
+
+// What the rest of the firmware has made of this tick's sample.
+pub data Signs {
+  trip: Fault? = none,
+  is_still: Bool = false,
+  is_locked: Bool = false,
+  speed: Speed = 0,  // the observer's
+  field_speed: Speed = 0,
+}
+
+// Whether the observer has found the rotor turning with the field, fast enough to take over.
+pub fn Signs.can_hand_over(self) -> Bool {
+  @is_locked and @field_speed == handover_speed and (@speed - handover_speed).abs() <= 60 * rpm
+}
+
+pub type Sequencer {
+  pub readonly plan: Plan,
+  pub readonly phase: Phase = :park,
+  pub readonly outcome: Outcome = :completed,  // This is final once the phase is `off`.
+  pub readonly ticks: Int = 0,
+  entered: Int = 0,  // the tick at which this phase began
+}
+  claim 0 <= @entered <= @ticks and @entered <= latest_entry(@phase, @plan)
+  claim @ticks - @entered <= time_allowed(@phase, @plan)
+  // A start can't hang, and nor can a cycle.
+  claim if @phase.is_starting() { @ticks <= 17 * second }
+  claim @ticks <= @plan.hold_ticks + 400 * second
+
+fn time_allowed(phase: Phase, plan: Plan) -> Size {
+  match phase {
+    :park | :align | :blind_brake | :settle => 5 * second
+    :blind_start => 6 * second
+    :spin_up => 120 * second
+    :hold => plan.hold_ticks
+    :brake => 240 * second
+    :off => 0
+  }
+}
+
+spec fn latest_entry(phase: Phase, plan: Plan) -> Int {
+  match phase {
+    :park => 0
+    :align => 5 * second + 1
+    :blind_start => 10 * second + 2
+    :spin_up => 16 * second + 3
+    :hold => 137 * second
+    :brake => 138 * second + plan.hold_ticks
+    :blind_brake => 379 * second + plan.hold_ticks
+    :settle => 385 * second + plan.hold_ticks
+    :off => 391 * second + plan.hold_ticks
+  }
+}
+
+pub fn Sequencer.new(plan: Plan) -> Sequencer {
+  claim result.plan == plan and result.phase is :park and result.ticks == 0
+
+  Sequencer { plan }
+}
+
+// `abandon` brakes the rotor first, and `switch_off` leaves it to coast.
+type Decision = stay | enter(Phase) | abandon(Outcome) | switch_off(Fault)
+
+pub fn Sequencer.advance(edit self, signs: Signs) {
+  claim @plan == old @plan
+  claim if old @phase is :off { self == old self } else { @ticks == old @ticks + 1 }
+
+  // No phase comes twice, so a rotor that's being braked is never driven again.
+  claim Int(@phase) >= Int(old @phase)
+  claim if old @phase is not :off and signs.trip is some(fault) {
+    @phase is :off and @outcome == :fault(fault)
+  }
+
+  // A start ends in one of two ways.
+  claim if (old @phase).is_starting() and not @phase.is_starting() {
+    (@phase is :spin_up and signs.can_hand_over()) or (@phase is :off and @outcome is :fault(_))
+  }
+
+  // The drive only goes off without a fault once the rotor has been seen at rest.
+  claim if old @phase is not :off and @phase is :off and @outcome is not :fault(_) {
+    old @phase is :settle and signs.is_still
+  }
+
+  claim if old @outcome is :fault(_) { @outcome is :fault(_) }
+
+  if @phase is :off { return }
+
+  decision = @decide(signs)
+  @ticks += 1
+  match decision {
+    :stay => return
+    :enter(phase) => @phase = phase
+    :abandon(outcome) => (@phase, @outcome) = (:brake, outcome)
+    :switch_off(fault) => (@phase, @outcome) = (:off, :fault(fault))
+  }
+
+  @entered = @ticks
+}
+
+fn Sequencer.decide(self, signs: Signs) -> Decision {
+  if signs.trip is some(fault) { return :switch_off(fault) }
+  if @phase.is_observed and not signs.is_locked { return :switch_off(:lost_rotor) }
+  if @goal_reached(signs) is some(next) { return :enter(next) }
+  if @is_falling_behind(signs.speed) { return :abandon(:fault(:too_slow)) }
+  if @ticks - @entered >= time_allowed(@phase, @plan) { return when_time_is_up(@phase) }
+
+  :stay
+}
+
+// Returns the next phase, if this one has done its job.
+fn Sequencer.goal_reached(self, signs: Signs) -> Phase? {
+  // At first the rotor may only be still because the field hasn't yet had time to move it.
+  is_at_rest = signs.is_still and @ticks - @entered >= second / 2
+  match @phase {
+    :park if is_at_rest => :align
+    :align if is_at_rest => :blind_start
+    :blind_start if signs.can_hand_over() => :spin_up
+    :spin_up if signs.speed >= (@plan.rpm - 10) * rpm => :hold
+    :brake if signs.speed <= faint_speed => :blind_brake
+    :blind_brake if signs.field_speed == 0 => :settle
+    :settle if is_at_rest => :off
+    else => none
+  }
+}
+
+fn Sequencer.is_falling_behind(self, speed: Speed) -> Bool {
+  match @phase {
+    :spin_up => speed <= faint_speed
+    :hold => speed < (@plan.rpm - 200) * rpm
+    else => false
+  }
+}
+
+table when_time_is_up(phase: Phase) -> Decision {
+  :park or :align or :settle => :switch_off(:not_still)
+  :blind_start               => :switch_off(:no_start)
+  :spin_up                   => :abandon(:fault(:too_slow))
+  :hold                      => :enter(:brake)
+  :brake or :blind_brake     => :switch_off(:no_braking)
+  :off                       => :stay
+}

@@ -1,0 +1,53 @@
+const at_rest = Signs { is_still: true }
+
+fn turning(speed: Int) -> Signs {
+  Signs { is_locked: true, speed: speed * rpm, field_speed: handover_speed }
+}
+
+// Gives the same signs until the phase changes, and returns how many milliseconds that took.
+fn Sequencer.wait(edit self, signs: Signs) -> Int {
+  (phase, began) = (@phase, @ticks)
+  while @phase == phase { @advance(signs) }
+  (@ticks - began) * 1000 / second
+}
+
+// The signs that end each phase of a good cycle, and how long the phase then lasts.
+const good_cycle = [
+  (at_rest, 500),
+  (at_rest, 500),
+  (turning(600), 0),
+  (turning(3000), 0),
+  (turning(3000), 2000),
+  (turning(400), 0),
+  (Signs {}, 0),
+  (at_rest, 500),
+]
+
+fn reach(phase: Phase) -> Sequencer {
+  var sequencer = Sequencer(Plan { rpm: 3000, hold_ticks: 2 * second })
+  for (signs, ms) in good_cycle[..Int(phase)] { expect sequencer.wait(signs) == ms }
+  expect sequencer.phase == phase
+  sequencer
+}
+
+test "a good cycle goes through every phase" { expect reach(each(Phase.all)).outcome == :completed }
+
+test "a phase that goes wrong ends in time, with its own fault" {
+  (phase, signs, ms, next, fault) = each<(Phase, Signs, Int, Phase, Fault)>(
+    (:park, Signs {}, 5000, :off, :not_still),
+    (:align, Signs {}, 5000, :off, :not_still),
+    (:blind_start, Signs { ..turning(600), is_locked: false }, 6000, :off, :no_start),
+    (:blind_start, turning(500), 6000, :off, :no_start),
+    (:spin_up, turning(2900), 120_000, :brake, :too_slow),
+    (:spin_up, turning(400), 0, :brake, :too_slow),
+    (:hold, turning(2799), 0, :brake, :too_slow),
+    (:hold, Signs { ..turning(3000), is_locked: false }, 0, :off, :lost_rotor),
+    (:brake, turning(401), 240_000, :off, :no_braking),
+    (:blind_brake, turning(400), 5000, :off, :no_braking),
+    (:settle, Signs {}, 5000, :off, :not_still),
+  )
+
+  var sequencer = reach(phase)
+  expect sequencer.wait(signs) == ms
+  expect sequencer.phase == next and sequencer.outcome == :fault(fault)
+}
