@@ -38,6 +38,14 @@ pub fn CurrentLoop.aim(edit self, target: Vector) {
   @demand = Vector { x, y }.limited(max_amps)
 }
 
+// Cuts a negative q demand back to `amps` at once, since the supply can't wait for the slew.
+pub fn CurrentLoop.limit_braking(edit self, amps: Fixed) {
+  require amps >= 0
+  claim @demand == Vector { x: old @demand.x, y: max(old @demand.y, -amps) }
+
+  @demand = Vector { x: @demand.x, y: max(@demand.y, -amps) }
+}
+
 // Works out the voltage that brings the measured current to the demand.
 pub fn CurrentLoop.regulate(edit self, measured: Measured, supply: Supply) {
   claim @demand == old @demand

@@ -1,0 +1,62 @@
+// Wires the firmware to the machine, and watches the true values that the firmware can't see.
+import ./firmware/angles { turn }
+import ./firmware/drive { Drive }
+import ./firmware/sequencer { Plan }
+import ./machine { Machine, Setup }
+
+// How far the observer may be from the true angle while it's in charge, in electrical degrees.
+pub const max_angle_error = 15.0
+
+// The worst of every tick so far.
+pub data Extremes { amps: F64 = 0.0, low_volts: F64, high_volts: F64, angle_error: F64 = 0.0 }
+
+pub fn Extremes.are_within_limits(self) -> Bool {
+  @amps <= machine.max_amps
+    and @low_volts >= machine.min_volts
+    and @high_volts <= machine.max_volts
+    and @angle_error <= max_angle_error
+}
+
+pub type Bench {
+  pub readonly drive: Drive,
+  pub readonly machine: Machine,
+  pub readonly extremes: Extremes,
+  pub readonly angle_error: F64? = none,  // in the last tick, if the observer was in charge
+}
+
+pub fn Bench.new(plan: Plan, setup: Setup) -> Bench {
+  volts = F64(setup.supply_volts)
+  Bench {
+    drive: Drive(plan),
+    machine: Machine(setup),
+    extremes: Extremes { low_volts: volts, high_volts: volts },
+  }
+}
+
+// Runs until the phase changes, or for `ticks` if that's sooner.
+pub fn Bench.run(edit self, ticks: Size) {
+  claim never allocates
+
+  phase = @drive.sequencer.phase
+  for _ in 0..ticks {
+    @tick()
+    if @drive.sequencer.phase != phase { return }
+  }
+}
+
+fn Bench.tick(edit self) {
+  gates = @drive.tick(@machine.sample())
+  @angle_error = if @drive.sequencer.phase.is_observed { @observer_error() } else { none }
+  @machine.step(gates)
+  @extremes = Extremes {
+    amps: max(@extremes.amps, @machine.amps()),
+    low_volts: min(@extremes.low_volts, @machine.supply_volts),
+    high_volts: max(@extremes.high_volts, @machine.supply_volts),
+    angle_error: max(@extremes.angle_error, (@angle_error else 0.0).abs()),
+  }
+}
+
+fn Bench.observer_error(self) -> F64 {
+  turns = F64(@drive.observer.angle) / F64(turn) - @machine.electrical_turns()
+  (turns - (turns + 0.5).floor()) * 360.0
+}

@@ -1,0 +1,77 @@
+// Whole cycles, judged by the machine's true values.
+import ./board { ticks_per_second }
+import ./firmware/sequencer { Outcome, Phase }
+import ./machine { Lead }
+
+data Cycle {
+  outcome: Outcome = :completed,
+  phases: List<Phase> = [:park],
+  top_rpm: F64 = 0.0,
+  hardest_braking: F64 = 0.0,  // the largest current against the rotation, in amps
+  final_rpm: F64 = 0.0,
+  seconds: Int = 0,
+}
+
+// Runs a cycle to its end, and checks what has to hold of every cycle.
+fn spin(rpm: Int, setup: Setup, hold_seconds: Int = 1) -> Cycle {
+  var bench = Bench(Plan { rpm, hold_ticks: hold_seconds * ticks_per_second }, setup)
+  var cycle = Cycle {}
+  while not bench.drive.is_off() {
+    bench.run(200)
+    cycle.phases.push_unique(bench.drive.sequencer.phase)
+    cycle.top_rpm = max(cycle.top_rpm, bench.machine.rpm())
+    if bench.machine.rpm() > 200.0 {
+      cycle.hardest_braking = max(cycle.hardest_braking, -bench.machine.dq_amps().1)
+    }
+  }
+
+  worst = bench.extremes
+  expect worst.amps <= 12.0 and 36.0 <= worst.low_volts and worst.high_volts <= 60.0
+  expect worst.angle_error <= 15.0
+  expect bench.machine.amps() == 0.0
+
+  Cycle {
+    ..cycle,
+    outcome: bench.drive.sequencer.outcome,
+    final_rpm: bench.machine.rpm(),
+    seconds: bench.machine.ticks / ticks_per_second,
+  }
+}
+
+test "a cycle goes from a blind start to full speed, and back to rest" {
+  set_time_limit(120s)
+  cycle = spin(12_000, Setup {})
+  expect cycle.outcome == :completed and cycle.phases == Phase.all
+  expect (cycle.top_rpm - 12_000.0).abs() < 40.0
+  expect cycle.final_rpm.abs() < 2.0 and cycle.hardest_braking < 5.0
+}
+
+test "it starts from any angle, even one that the first field has no pull on" {
+  set_time_limit(120s)
+  cycle = spin(2000, Setup { rotor_degrees: each(0, 45, 89, 90, 135), load_grams: 300 })
+  expect cycle.outcome == :completed and cycle.final_rpm.abs() < 2.0
+}
+
+test "a jammed rotor is a failed start" {
+  cycle = spin(2000, Setup { drag_millinewton_meters: 500, winding_celsius: each(0, 100) })
+  expect cycle.outcome == :fault(:no_start) and cycle.top_rpm == 0.0
+  expect cycle.phases == [:park, :align, :blind_start, :off]
+}
+
+test "a rotor that slips from the field is a failed start" {
+  cycle = spin(2000, Setup { drag_millinewton_meters: 130 })
+  expect cycle.outcome == :fault(:no_start) and cycle.top_rpm > 0.0
+  expect cycle.phases == [:park, :align, :blind_start, :off]
+}
+
+test "an open lead is a failed start" {
+  cycle = spin(2000, Setup { open_lead: each(Lead.all) })
+  expect cycle.outcome == :fault(:open_winding) and cycle.phases == [:park, :off]
+}
+
+test "a bearing that seizes at speed ends in a fault, with the rotor at rest" {
+  setup = Setup { load_grams: 0, drag_millinewton_meters: 500, trouble_tick: 15 * ticks_per_second }
+  cycle = spin(2000, setup, hold_seconds: 60)
+  expect cycle.outcome == :fault(:too_slow) and cycle.phases == Phase.all
+  expect cycle.final_rpm == 0.0
+}
