@@ -8,13 +8,13 @@ import ./machine { Machine, Setup }
 pub const max_angle_error = 15.0
 
 // The worst of every tick so far.
-pub data Extremes { amps: F64 = 0.0, low_volts: F64, high_volts: F64, angle_error: F64 = 0.0 }
+pub data Extremes { amps: F64 = 0.0, low_volts: F64, high_volts: F64, angle_error: F64? = none }
 
 pub fn Extremes.are_within_limits(self) -> Bool {
   @amps <= machine.max_amps
     and @low_volts >= machine.min_volts
     and @high_volts <= machine.max_volts
-    and @angle_error <= max_angle_error
+    and (@angle_error else 0.0) <= max_angle_error
 }
 
 pub type Bench {
@@ -48,11 +48,11 @@ fn Bench.tick(edit self) {
   gates = @drive.tick(@machine.sample())
   @angle_error = if @drive.sequencer.phase.is_observed { @observer_error() } else { none }
   @machine.step(gates)
-  @extremes = Extremes {
-    amps: max(@extremes.amps, @machine.amps()),
-    low_volts: min(@extremes.low_volts, @machine.supply_volts),
-    high_volts: max(@extremes.high_volts, @machine.supply_volts),
-    angle_error: max(@extremes.angle_error, (@angle_error else 0.0).abs()),
+  @extremes.amps = max(@extremes.amps, @machine.amps())
+  @extremes.low_volts = min(@extremes.low_volts, @machine.supply_volts)
+  @extremes.high_volts = max(@extremes.high_volts, @machine.supply_volts)
+  if @angle_error is some(degrees) {
+    @extremes.angle_error = max(@extremes.angle_error else 0.0, degrees.abs())
   }
 }
 

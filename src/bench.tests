@@ -27,7 +27,8 @@ fn spin(rpm: Int, setup: Setup, hold_seconds: Int = 1) -> Cycle {
 
   worst = bench.extremes
   expect worst.amps <= 12.0 and 36.0 <= worst.low_volts and worst.high_volts <= 60.0
-  expect worst.angle_error <= 15.0
+  expect (worst.angle_error is not none) == cycle.phases.has(:spin_up)
+  expect (worst.angle_error else 0.0) <= 15.0
   expect bench.machine.amps() == 0.0
 
   Cycle {
