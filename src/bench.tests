@@ -76,3 +76,24 @@ test "a bearing that seizes at speed ends in a fault, with the rotor at rest" {
   expect cycle.outcome == :fault(:too_slow) and cycle.phases == Phase.all
   expect cycle.final_rpm == 0.0
 }
+
+test "8 g is braked gently to rest long before full speed, even in a full rotor" {
+  cycle = spin(12_000, Setup { imbalance_grams: each(8, 50), load_grams: each(0, 300) })
+  expect cycle.outcome == :unbalanced and cycle.top_rpm < 2500.0
+  expect cycle.phases
+    == [:park, :align, :blind_start, :spin_up, :brake, :blind_brake, :settle, :off]
+  expect cycle.final_rpm.abs() < 2.0 and cycle.hardest_braking < 5.0
+}
+
+test "2 g is left to finish, even in an empty rotor" {
+  expect spin(2000, Setup { imbalance_grams: 2, load_grams: 0 }, hold_seconds: 30).outcome
+    == :completed
+}
+
+test "a tube that bursts at full speed is braked without overcharging the supply" {
+  set_time_limit(120s)
+  setup = Setup { imbalance_grams: 30, trouble_tick: 40 * ticks_per_second, supply_volts: 52 }
+  cycle = spin(12_000, setup, hold_seconds: 600)
+  expect cycle.outcome == :unbalanced and cycle.phases == Phase.all and cycle.seconds < 110
+  expect cycle.final_rpm.abs() < 2.0 and cycle.hardest_braking < 5.0
+}

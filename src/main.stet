@@ -14,6 +14,7 @@ type Interval = Duration where it >= tick, "can't be less than a tick, which is 
 
 // These are the conditions that the machine is built for.
 type LoadGrams = Int where 0 <= it <= 300
+type ImbalanceGrams = Int where 0 <= it <= 50
 type Drag = Int where 0 <= it <= 500
 type Celsius = Int where 0 <= it <= 100
 type SupplyVolts = Int where 44 <= it <= 52
@@ -21,17 +22,18 @@ type Degrees = Int where 0 <= it < 360
 
 // Runs one spin cycle of sensorless motor firmware on a simulated centrifuge, and prints a trace.
 data Options {
-  speed: Rpm = 12_000,       // the speed to reach
-  hold: Time = 3m,           // how long to stay at that speed
-  every: Interval = 5s,      // the time between rows of the trace
-  load: LoadGrams = 150,     // the mass in the tubes
-  drag: Drag = 0,            // extra friction, in mN m; 200 jams the rotor
-  at: Time = 0s,             // when the drag begins
-  open_lead: Lead?,          // a motor lead that isn't connected
-  winding: Celsius = 40,     // the motor's temperature
-  supply: SupplyVolts = 48,  // the supply's voltage
-  angle: Degrees = 70,       // where the rotor stands at first
-  seed: Int = 1,             // chooses the sensors' noise
+  speed: Rpm = 12_000,            // the speed to reach
+  hold: Time = 3m,                // how long to stay at that speed
+  every: Interval = 5s,           // the time between rows of the trace
+  load: LoadGrams = 150,          // the mass in the tubes
+  imbalance: ImbalanceGrams = 0,  // the mass that has nothing opposite it
+  drag: Drag = 0,                 // extra friction, in mN m; 200 jams the rotor
+  at: Time = 0s,                  // when the imbalance and the drag begin
+  open_lead: Lead?,               // a motor lead that isn't connected
+  winding: Celsius = 40,          // the motor's temperature
+  supply: SupplyVolts = 48,       // the supply's voltage
+  angle: Degrees = 70,            // where the rotor stands at first
+  seed: Int = 1,                  // chooses the sensors' noise
 }
 
 Options is cli.Cli {
@@ -39,6 +41,7 @@ Options is cli.Cli {
   hold as "--hold TIME",
   every as "--every TIME",
   load as "--load GRAMS",
+  imbalance as "--imbalance GRAMS",
   drag as "--drag TORQUE",
   at as "--at TIME",
   open_lead as "--open-lead",
@@ -52,6 +55,7 @@ fn Options.plan(self) -> Plan { Plan { rpm: @speed, hold_ticks: @hold / tick } }
 fn Options.setup(self) -> Setup {
   Setup {
     load_grams: @load,
+    imbalance_grams: @imbalance,
     drag_millinewton_meters: @drag,
     trouble_tick: @at / tick,
     open_lead: @open_lead,
@@ -68,6 +72,7 @@ fn exit_code(cycle: Bench) -> u8 {
   match cycle.drive.sequencer.outcome {
     :completed => 0
     :fault(_) => 1
+    :unbalanced => 3
   }
 }
 

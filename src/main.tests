@@ -45,6 +45,18 @@ test "a failed start is reported, and exits with 1" with scenarios {
   })
 }
 
+test "an unbalanced load is reported, and exits with 3" with scenarios {
+  with_tool(() => {
+    run = run_command("--imbalance 10 --at 12s")
+    expect run.exit_code == 3
+      and run.stdout.contains("result       unbalanced load, braked to rest")
+
+    printed = rows(run.stdout)
+    expect 12.0 < start_of("brake", printed) < 13.0
+    expect printed.any(row => row[1] == "brake" and row[8] == "100")
+  })
+}
+
 test "a trace can show every tick, and repeats exactly for the same seed" with scenarios {
   with_tool(() => {
     trace = run_command("--open-lead a --every 50us").stdout
@@ -63,6 +75,7 @@ test "a value that's out of range is refused" with scenarios {
     "--at -1s",
     "--every 49us",
     "--load 301",
+    "--imbalance 51",
     "--drag 501",
     "--winding 101",
     "--supply 43",

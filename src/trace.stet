@@ -7,15 +7,20 @@ import ./machine
 
 pub type Interval = Size where it > 0
 
+const headings: List<Text> = [
+  "rpm", "estimate", "error/deg", "id/A", "iq/A", "supply/V", "wobble/%",
+]
+
 // Prints a row at the start, at each change of phase and at each multiple of `interval` ticks.
 pub fn run<E>(edit cycle: Bench, interval: Interval, print: fn(Str) fails E) {
   // A tick is 0.00005 s, so rows that aren't whole milliseconds apart need more places.
   places = if interval % (ticks_per_second / 1000) == 0 { 3 } else { 5 }
-  print(columns("time/s", "phase", ["rpm", "estimate", "error/deg", "id/A", "iq/A", "supply/V"]))
+  print(columns("time/s", "phase", headings))
   print(row(cycle, places))
   while not cycle.drive.is_off() {
+    was_driving = cycle.drive.sequencer.phase.is_driving()
     cycle.run(interval - cycle.machine.ticks % interval)
-    print(row(cycle, places))
+    print(row(cycle, places, was_driving))
   }
 
   print(summary(cycle))
@@ -25,7 +30,8 @@ fn columns(time: Str, phase: Str, values: [Text]) -> Text {
   "{time.pad_start(9)}  {phase.pad_end(11)}{values.map(value => value.pad_start(10)).join("")}\n"
 }
 
-fn row(cycle: Bench, time_places: Int) -> Text {
+// `was_driving` keeps the wobble in the row at which braking begins.
+fn row(cycle: Bench, time_places: Int, was_driving: Bool = false) -> Text {
   phase = cycle.drive.sequencer.phase
   (d, q) = cycle.machine.dq_amps()
   columns(decimal(seconds(cycle), time_places), phase.title, [
@@ -35,6 +41,7 @@ fn row(cycle: Bench, time_places: Int) -> Text {
     decimal(d, 2),
     decimal(q, 2),
     decimal(cycle.machine.supply_volts, 2),
+    if phase.is_driving() or was_driving { "{cycle.drive.balance.percent()}" } else { "-" },
   ])
 }
 
@@ -66,6 +73,7 @@ fn summary(cycle: Bench) -> Text {
 fn verdict(outcome: Outcome) -> Text {
   match outcome {
     :completed => "completed"
+    :unbalanced => "unbalanced load, braked to rest"
     :fault(fault) => "fault {fault.name}: {fault.message}"
   }
 }

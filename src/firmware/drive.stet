@@ -4,6 +4,7 @@ must not panic
 import ../board { Count, Gates, Sample }
 import ./angles { Angle, Speed, advance, turn }
 import ./back_emf { EmfMeter }
+import ./balance { BalanceMonitor }
 import ./current_loop { CurrentLoop }
 import ./datasheet { rpm }
 import ./field { Field }
@@ -32,6 +33,7 @@ pub type Drive {
   pub readonly sequencer: Sequencer,
   pub readonly observer: Observer = Observer(),
   pub readonly current_loop: CurrentLoop = CurrentLoop(),
+  pub readonly balance: BalanceMonitor = BalanceMonitor(),
   field: Field = Field(0, 0),
   meter: EmfMeter = EmfMeter(),
   speed_loop: SpeedLoop = SpeedLoop(),
@@ -68,6 +70,10 @@ pub fn Drive.tick(edit self, sample: Sample) -> Gates {
 
   before = @sequencer.phase
   if not before.is_observed { @field.update(emf) }
+  if before.is_driving() {
+    @balance.update(@observer.error, @observer.step, @observer.speed)
+  }
+
   @sequencer.advance(@signs(sample))
   if @is_off() { return :off }
 
@@ -88,6 +94,7 @@ fn Drive.signs(self, sample: Sample) -> Signs {
     trip: @trip(sample),
     is_still: @field.is_rotor_still(),
     is_locked: @observer.is_locked(),
+    is_unbalanced: @balance.is_unbalanced(),
     speed: @observer.speed,
     field_speed: @field.speed,
   }

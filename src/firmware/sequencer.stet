@@ -28,6 +28,8 @@ pub table Phase | title: Str    | is_observed: Bool {
 
 pub fn Phase.is_starting(self) -> Bool { self is :park | :align | :blind_start }
 
+pub fn Phase.is_driving(self) -> Bool { self is :spin_up | :hold }
+
 pub table Fault | message: Str {
   overcurrent   | "a phase's current was too high"
   overvoltage   | "the supply's voltage was too high"
@@ -40,7 +42,7 @@ pub table Fault | message: Str {
   no_braking    | "the rotor didn't slow down"
 }
 
-pub type Outcome = completed | fault(Fault)
+pub type Outcome = completed | unbalanced | fault(Fault)
 
 // The observer takes over at the first speed, and gives up at the second.
 pub const handover_speed = 600 * rpm
@@ -51,6 +53,7 @@ pub data Signs {
   trip: Fault? = none,
   is_still: Bool = false,
   is_locked: Bool = false,
+  is_unbalanced: Bool = false,
   speed: Speed = 0,  // the observer's
   field_speed: Speed = 0,
 }
@@ -127,7 +130,17 @@ pub fn Sequencer.advance(edit self, signs: Signs) {
     old @phase is :settle and signs.is_still
   }
 
-  claim if old @outcome is :fault(_) { @outcome is :fault(_) }
+  // An imbalance is answered at once, by braking unless there's a fault too.
+  claim if old @phase is :spin_up | :hold and signs.is_unbalanced {
+    if signs.trip is none and signs.is_locked {
+      @phase is :brake and @outcome is :unbalanced
+    } else {
+      @phase is :off and @outcome is :fault(_)
+    }
+  }
+
+  // Bad news is never taken back.
+  claim if old @outcome is not :completed { @outcome is not :completed }
 
   if @phase is :off { return }
 
@@ -146,6 +159,7 @@ pub fn Sequencer.advance(edit self, signs: Signs) {
 fn Sequencer.decide(self, signs: Signs) -> Decision {
   if signs.trip is some(fault) { return :switch_off(fault) }
   if @phase.is_observed and not signs.is_locked { return :switch_off(:lost_rotor) }
+  if @phase.is_driving() and signs.is_unbalanced { return :abandon(:unbalanced) }
   if @goal_reached(signs) is some(next) { return :enter(next) }
   if @is_falling_behind(signs.speed) { return :abandon(:fault(:too_slow)) }
   if @ticks - @entered >= time_allowed(@phase, @plan) { return when_time_is_up(@phase) }

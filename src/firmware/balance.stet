@@ -1,0 +1,73 @@
+// Detects an unbalanced load.
+//
+// The torque ripple grows with the square of the speed, and so does the inertia's resistance to it.
+// So the rotor runs ahead and behind by the same small angle at any speed, once in each turn. That
+// wobble is too quick for the observer to follow, and is left in its error, under noise that's a
+// hundred times as large. A lock-in detector digs it out: multiplying by a sine and a cosine that
+// turn with the rotor makes the wobble a constant, which survives a slow filter as nothing else
+// does.
+must not panic
+
+import ./angles { Angle, Speed, advance, radian }
+import ./datasheet { pole_pairs, rpm }
+import ./fixed { smooth }
+import ./observer { AngleError }
+import ./vectors { Vector }
+
+// Below this speed, a sudden change of load looks too much like a wobble.
+const watching_speed = 1500 * rpm
+
+// A wobble of 0.2 milliradians, which is 4 g in an empty rotor or 6 g in a full one. The detector
+// sees half of a wobble's amplitude.
+const threshold = radian / 5000 / 2
+
+// The filter has three stages of 4096 ticks. The last two take a step of 1/64 in every 64th tick,
+// since the small signal would be lost in the rounding of smaller steps.
+const stride = 64
+type Countdown = Int where 0 <= it < stride
+type Stage = Vector where it.extent() <= 1 << 30
+
+pub type BalanceMonitor {
+  rotor_angle: Angle = 0,  // mechanical, from any starting point
+  lag: AngleError = 0,     // the steady part of the observer's error, which acceleration causes
+  countdown: Countdown = 0,
+  first: Stage = Vector {},
+  second: Stage = Vector {},
+  wobble: Stage = Vector {},
+}
+
+pub fn BalanceMonitor.new() -> BalanceMonitor { BalanceMonitor {} }
+
+// Takes the observer's error in this tick, and the angle that it moves by.
+pub fn BalanceMonitor.update(edit self, error: AngleError, step: Speed, speed: Speed) {
+  @rotor_angle = advance(@rotor_angle, step / pole_pairs)
+  @lag = smooth(@lag, error, 10)
+  if speed < watching_speed { return }
+
+  ripple = error - @lag
+  mixed = Vector {
+    x: fixed.multiply(ripple, angles.cosine(@rotor_angle)),
+    y: fixed.multiply(ripple, angles.sine(@rotor_angle)),
+  }
+
+  @first = smoothed(@first, mixed, 12)
+  if @countdown > 0 {
+    @countdown -= 1
+    return
+  }
+
+  @countdown = stride - 1
+  @second = smoothed(@second, @first, 6)
+  @wobble = smoothed(@wobble, @second, 6)
+}
+
+inline fn smoothed(stage: Stage, input: Vector, bits: Int) -> Vector {
+  Vector { x: smooth(stage.x, input.x, bits), y: smooth(stage.y, input.y, bits) }
+}
+
+pub fn BalanceMonitor.is_unbalanced(self) -> Bool { @wobble_squared() >= threshold * threshold }
+
+// The wobble as a percentage of the threshold.
+pub fn BalanceMonitor.percent(self) -> Int { @wobble_squared().isqrt() * 100 / threshold }
+
+fn BalanceMonitor.wobble_squared(self) -> Int { @wobble.x * @wobble.x + @wobble.y * @wobble.y }
