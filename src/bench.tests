@@ -97,3 +97,18 @@ test "a tube that bursts at full speed is braked without overcharging the supply
   expect cycle.outcome == :unbalanced and cycle.phases == Phase.all and cycle.seconds < 110
   expect cycle.final_rpm.abs() < 2.0 and cycle.hardest_braking < 5.0
 }
+
+test "a bearing that binds just as the detector starts isn't taken for an imbalance" {
+  setup = Setup {
+    load_grams: 0,
+    imbalance_grams: 2,
+    drag_millinewton_meters: 179,
+    trouble_tick: 181_140,
+    winding_celsius: 58,
+    supply_volts: 44,
+    rotor_degrees: 96,
+    seed: 989_978,
+  }
+
+  expect spin(2566, setup, hold_seconds: 10).outcome == :fault(:too_slow)
+}

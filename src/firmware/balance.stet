@@ -14,8 +14,10 @@ import ./fixed { smooth }
 import ./observer { AngleError }
 import ./vectors { Vector }
 
-// Below this speed, a sudden change of load looks too much like a wobble.
-const watching_speed = 1500 * rpm
+// At low speeds, a sudden change of load looks too much like a wobble, so the detector fades in
+// between these two. Switching it on at once would make a step, which looks like a wobble too.
+const deaf_speed = 1200 * rpm
+const alert_speed = 1700 * rpm
 
 // A wobble of 0.2 milliradians, which is 4 g in an empty rotor or 6 g in a full one. The detector
 // sees half of a wobble's amplitude.
@@ -42,9 +44,9 @@ pub fn BalanceMonitor.new() -> BalanceMonitor { BalanceMonitor {} }
 pub fn BalanceMonitor.update(edit self, error: AngleError, step: Speed, speed: Speed) {
   @rotor_angle = advance(@rotor_angle, step / pole_pairs)
   @lag = smooth(@lag, error, 10)
-  if speed < watching_speed { return }
 
-  ripple = error - @lag
+  alertness = speed.clamp(deaf_speed, alert_speed) - deaf_speed
+  ripple = (error - @lag) * alertness / (alert_speed - deaf_speed)
   mixed = Vector {
     x: fixed.multiply(ripple, angles.cosine(@rotor_angle)),
     y: fixed.multiply(ripple, angles.sine(@rotor_angle)),
