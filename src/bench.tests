@@ -31,6 +31,13 @@ fn spin(rpm: Int, setup: Setup, hold_seconds: Int = 1) -> Cycle {
   expect (worst.angle_error else 0.0) <= 15.0
   expect bench.machine.amps() == 0.0
 
+  // Whenever the firmware says that it stopped the rotor, the rotor is at rest a moment later.
+  if bench.drive.sequencer.outcome is :completed | :unbalanced | :fault(:too_slow) {
+    var coasting = copy bench.machine
+    for _ in 0..ticks_per_second / 2 { coasting.step(:off) }
+    expect coasting.rpm() == 0.0
+  }
+
   Cycle {
     ..cycle,
     outcome: bench.drive.sequencer.outcome,
@@ -111,4 +118,44 @@ test "a bearing that binds just as the detector starts isn't taken for an imbala
   }
 
   expect spin(2566, setup, hold_seconds: 10).outcome == :fault(:too_slow)
+}
+
+type Grams = Int where 0 <= it <= 300
+type Celsius = Int where 0 <= it <= 100
+type Volts = Int where 44 <= it <= 52
+type Degrees = Int where 0 <= it < 360
+type Drag = Int where 0 <= it <= 500
+type Onset = Int where 0 <= it <= 12_000  // This falls in the start, the spin-up or the hold.
+
+data Conditions {
+  load: Grams,
+  celsius: Celsius,
+  volts: Volts,
+  degrees: Degrees,
+  seed: u16,
+  is_unbalanced: Bool,
+  drag: Drag,
+  trouble_ms: Onset,
+}
+
+test "in any conditions the limits hold, and the outcome fits the cause" (given: Conditions) {
+  set_time_limit(120s)
+  setup = Setup {
+    load_grams: given.load,
+    imbalance_grams: if given.is_unbalanced { 8 } else { 0 },
+    drag_millinewton_meters: given.drag,
+    trouble_tick: given.trouble_ms * ticks_per_second / 1000,
+    winding_celsius: given.celsius,
+    supply_volts: given.volts,
+    rotor_degrees: given.degrees,
+    seed: given.seed,
+  }
+
+  cycle = spin(2000, setup, hold_seconds: 5)
+  if given.drag <= 40 {
+    expect cycle.outcome == if given.is_unbalanced { :unbalanced } else { :completed }
+  }
+
+  if cycle.outcome is :unbalanced { expect given.is_unbalanced }
+  if not cycle.phases.has(:spin_up) { expect cycle.outcome is :fault(_) }
 }

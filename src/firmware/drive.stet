@@ -45,6 +45,8 @@ pub fn Drive.is_off(self) -> Bool { @sequencer.phase is :off }
 
 // The control interrupt.
 pub fn Drive.tick(edit self, sample: Sample) -> Gates {
+  // Nothing overflows, for any samples in any order.
+  claim never panics
   claim never allocates
   claim terminates
   claim (result is :off) == @is_off()
@@ -53,6 +55,19 @@ pub fn Drive.tick(edit self, sample: Sample) -> Gates {
   } else {
     @sequencer.ticks == old @sequencer.ticks + 1
   }
+
+  // A start ends in time, and either hands over or leaves a fault to report.
+  claim if @sequencer.phase.is_starting() { @sequencer.ticks <= 17 * 20_000 }
+  claim if (old @sequencer.phase).is_starting() and not @sequencer.phase.is_starting() {
+    @sequencer.phase is :spin_up or (result is :off and @sequencer.outcome is :fault(_))
+  }
+
+  // An imbalance that's been detected ends the driving in the same tick.
+  claim if old @sequencer.phase is :spin_up | :hold and @balance.is_unbalanced() {
+    @sequencer.phase is :brake | :off and @sequencer.outcome is not :completed
+  }
+
+  claim Int(@sequencer.phase) >= Int(old @sequencer.phase)
 
   // A reading above 10 A or 58 V, or below 38 V, switches the drive off in the same tick.
   claim if not (old self).is_off() and not is_safe(sample) {
