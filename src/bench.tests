@@ -46,6 +46,15 @@ fn spin(rpm: Int, setup: Setup, hold_seconds: Int = 1) -> Cycle {
   }
 }
 
+test "the bench notices each limit that's broken" {
+  edge = Extremes { amps: 12.0, low_volts: 36.0, high_volts: 60.0, angle_error: 15.0 }
+  expect edge.are_within_limits()
+  expect not Extremes { ..edge, amps: 12.01 }.are_within_limits()
+  expect not Extremes { ..edge, low_volts: 35.99 }.are_within_limits()
+  expect not Extremes { ..edge, high_volts: 60.01 }.are_within_limits()
+  expect not Extremes { ..edge, angle_error: 15.01 }.are_within_limits()
+}
+
 test "a cycle goes from a blind start to full speed, and back to rest" {
   set_time_limit(120s)
   cycle = spin(12_000, Setup {})

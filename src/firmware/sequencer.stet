@@ -87,6 +87,7 @@ fn time_allowed(phase: Phase, plan: Plan) -> Size {
   }
 }
 
+// The time allowed for all the phases before this one, with a little for the changes between them.
 spec fn latest_entry(phase: Phase, plan: Plan) -> Int {
   match phase {
     :park => 0

@@ -1,0 +1,34 @@
+#!/bin/sh
+# Runs the built program, $PROGRAM, to full speed and back at every corner of its conditions.
+set -eu
+
+# Checks a cycle's exit code, which would be 4 if it broke a limit, and that it ends at rest.
+expect_cycle() {
+  expected=$1
+  shift
+  code=0
+  "$PROGRAM" "$@" > trace || code=$?
+  if [ "$code" != "$expected" ] || ! grep -Eq '^ *[0-9.]+  off +-?[012] ' trace; then
+    echo "$*: expected exit code $expected and a still rotor, but got $code:"
+    tail -n 12 trace
+    exit 1
+  fi
+}
+
+for load in 0 300; do
+  for winding in 0 100; do
+    for supply in 44 52; do
+      set -- --load $load --winding $winding --supply $supply
+      expect_cycle 0 "$@" --imbalance 2 --hold 20s
+      expect_cycle 3 "$@" --imbalance 8 --speed 2000 --hold 0s
+      expect_cycle 3 "$@" --imbalance 8 --at 25s
+      expect_cycle 3 "$@" --imbalance 50 --at 55s
+      expect_cycle 1 "$@" --drag 500 --at 55s
+    done
+  done
+done
+
+# With two pole pairs, these are all the angles that the motor can tell apart.
+for angle in $(seq 0 3 179); do
+  expect_cycle 0 --angle "$angle" --speed 2000 --hold 0s
+done
