@@ -3,6 +3,8 @@
 ## Open questions
 - SPEC.md says that the arithmetic never wraps around, but an angle has to start again after a full
   turn. That's taken to be allowed. It's done in one place, as an explicit remainder.
+- SPEC.md doesn't give the machine's limits, or say how close the observer has to stay. The numbers
+  below were chosen with the motor model.
 
 ## Rules that must always hold
 1. The motor never carries more than 12 A, and the supply stays between 36 V and 60 V, even while
@@ -13,3 +15,17 @@
 5. An unbalanced load is braked gently to a standstill, and a balanced one is left to finish.
 6. The firmware knows nothing of the machine but its phase currents and its supply voltage.
 7. A cycle of several minutes runs in seconds, and no tick allocates.
+
+## Other rules
+- The imbalance threshold is about 4 g in an empty rotor and 6 g in a full one. The detector is deaf
+  below 1,200 rpm and fully alert from 1,700 rpm, which is why the lowest speed is 2,000 rpm.
+- The detector needs about a second, and stops once braking has begun. An imbalance that begins
+  later than that isn't reported.
+- A start may fail if the drag is above 40 mN m.
+- A rotor that takes over two minutes to reach its speed, stalls, or falls 200 rpm short during the
+  hold is braked to rest, and reported as the fault `too_slow`. After any other fault the drive
+  switches off at once, and the trace ends even if the rotor is still coasting.
+- If a fault follows an imbalance, the fault is what's reported.
+- The drive takes the rotor to be still below about 2 rpm. Under heavy drag it may switch off at up
+  to about 10 rpm, and the drag then stops the rotor.
+- Times are rounded down to whole ticks. The same options always give the same trace.

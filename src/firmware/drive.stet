@@ -67,6 +67,7 @@ pub fn Drive.tick(edit self, sample: Sample) -> Gates {
     @sequencer.phase is :brake | :off and @sequencer.outcome is not :completed
   }
 
+  // No phase comes twice.
   claim Int(@sequencer.phase) >= Int(old @sequencer.phase)
 
   // A reading above 10 A or 58 V, or below 38 V, switches the drive off in the same tick.
@@ -74,7 +75,7 @@ pub fn Drive.tick(edit self, sample: Sample) -> Gates {
     result is :off and @sequencer.outcome is :fault(_)
   }
 
-  // The drive never asks for braking torque while the observer is in charge and the supply is high.
+  // The brake asks for no braking current while the supply reads 55 V or more.
   claim if @sequencer.phase is :brake and sample.supply >= 55 * 64 { @current_loop.demand.y >= 0 }
 
   if @is_off() { return :off }
@@ -169,7 +170,7 @@ inline fn Drive.hold_rotor(edit self, heading: Int) {
 }
 
 // The angle and the speed of the frame that the current is regulated in.
-pub fn Drive.frame(self) -> (Angle, Speed) {
+fn Drive.frame(self) -> (Angle, Speed) {
   if @sequencer.phase.is_observed { return (@observer.angle, @observer.speed) }
 
   (@field.angle(), @field.speed)
