@@ -1,7 +1,7 @@
 // Wires the firmware to the machine, and watches the true values that the firmware can't see.
-import ./firmware/angles { turn }
+import ./firmware/angles { Speed, turn }
 import ./firmware/drive { Drive }
-import ./firmware/sequencer { Plan }
+import ./firmware/sequencer { Phase, Plan }
 import ./machine { Machine, Setup }
 
 // How far the observer may be from the true angle while it's in charge, in electrical degrees.
@@ -30,6 +30,36 @@ pub fn Bench.new(plan: Plan, setup: Setup) -> Bench {
     drive: Drive(plan),
     machine: Machine(setup),
     extremes: Extremes { low_volts: volts, high_volts: volts },
+  }
+}
+
+// What a row of the trace shows.
+pub data Reading {
+  ticks: Size,
+  phase: Phase,
+  rpm: F64,
+  estimate: Speed?,
+  angle_error: F64?,
+  d_amps: F64,
+  q_amps: F64,
+  supply_volts: F64,
+  wobble_percent: Int?,
+}
+
+// `was_driving` keeps the wobble in the reading at which braking begins.
+pub fn Bench.reading(self, was_driving: Bool = false) -> Reading {
+  phase = @drive.sequencer.phase
+  (d_amps, q_amps) = @machine.dq_amps()
+  Reading {
+    ticks: @machine.ticks,
+    phase,
+    rpm: @machine.rpm(),
+    estimate: if phase.is_observed { @drive.observer.speed } else { none },
+    angle_error: @angle_error,
+    d_amps,
+    q_amps,
+    supply_volts: @machine.supply_volts,
+    wobble_percent: if phase.is_driving() or was_driving { @drive.balance.percent() } else { none },
   }
 }
 
