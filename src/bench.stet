@@ -54,7 +54,7 @@ pub fn Bench.reading(self, was_driving: Bool = false) -> Reading {
     ticks: @machine.ticks,
     phase,
     rpm: @machine.rpm(),
-    estimate: if phase.is_observed { @drive.observer.speed } else { none },
+    estimate: if phase.is_observed { @drive.controller.observer.speed } else { none },
     angle_error: @angle_error,
     d_amps,
     q_amps,
@@ -87,6 +87,6 @@ fn Bench.tick(edit self) {
 }
 
 fn Bench.observer_error(self) -> F64 {
-  turns = F64(@drive.observer.angle) / F64(turn) - @machine.electrical_turns()
+  turns = F64(@drive.controller.observer.angle) / F64(turn) - @machine.electrical_turns()
   (turns - (turns + 0.5).floor()) * 360.0
 }

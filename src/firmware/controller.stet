@@ -1,0 +1,123 @@
+// The half of the firmware that drives the motor. It does what the phase calls for, and reports
+// what it sees to the half that chooses the phase.
+must not panic
+
+import ../board { Duties, Sample }
+import ./angles { Angle, Speed, advance, turn }
+import ./back_emf { EmfMeter }
+import ./current_loop { CurrentLoop }
+import ./datasheet { rpm }
+import ./field { Field }
+import ./fixed { one }
+import ./inverter { Current, Supply }
+import ./observer { Observer }
+import ./sequencer { Phase, Rpm, handover_speed }
+import ./torque { SpeedLoop }
+import ./vectors { Vector }
+
+// Holding a still rotor takes under 4 V, even when it's hot.
+const open_winding_volts = 8 * one
+
+// The d current that holds the rotor blind. It also burns the energy from braking, so the current
+// is already in place when the observer gives up.
+const holding_amps = 7 * one
+
+// During a blind start, the observer is left to find the rotor from this speed on.
+const listening_speed = 300 * rpm
+
+// What the controller has made of a tick's sample.
+pub data Report { observer: Observer, field_speed: Speed, is_still: Bool, is_winding_open: Bool }
+
+pub type Controller {
+  pub readonly observer: Observer = Observer(),
+  pub readonly current_loop: CurrentLoop = CurrentLoop(),
+  field: Field = Field(0, 0),
+  meter: EmfMeter = EmfMeter(),
+  speed_loop: SpeedLoop = SpeedLoop(),
+}
+
+pub fn Controller.new() -> Controller { Controller {} }
+
+// The first part of a tick, before the phase is chosen.
+pub inline fn Controller.sense(edit self, phase: Phase, sample: Sample) -> Report {
+  emf = @meter.measure(inverter.current(sample), inverter.supply(sample))
+  @observer.update(emf)
+  if not phase.is_observed { @field.update(emf) }
+
+  Report {
+    observer: @observer,
+    field_speed: @field.speed,
+    is_still: @field.is_rotor_still(),
+    is_winding_open: phase is :park | :align and @current_loop.output.extent() > open_winding_volts,
+  }
+}
+
+pub fn Controller.begin_phase(edit self, phase: Phase) {
+  match phase {
+    :blind_start => @meter.calibrate(@field.emf.d(), holding_amps)
+    :spin_up => @current_loop.change_frame(advance(@observer.angle, -@field.angle()))
+    :blind_brake => @field = Field(@observer.angle, @observer.speed)
+    :park | :align | :hold | :brake | :settle | :off => {}
+  }
+}
+
+// The rest of the tick.
+pub inline fn Controller.act(edit self, phase: Phase, target: Rpm, sample: Sample) -> Duties {
+  require inverter.supply(sample) >= inverter.min_supply
+
+  supply = inverter.supply(sample)
+  @steer(phase, target, supply)
+  @commutate(phase, inverter.current(sample), supply)
+}
+
+// Sets the current to ask for, and moves the field if it's in use.
+inline fn Controller.steer(edit self, phase: Phase, target: Rpm, supply: Supply) {
+  match phase {
+    :park | :settle => @hold_rotor(0)
+    :align => @hold_rotor(turn / 4)
+    :blind_start => {
+      @field.ramp_to(handover_speed)
+      if @field.speed < listening_speed { @observer.seed(@field.angle(), @field.speed) }
+    }
+    :spin_up | :hold => {
+      amps = @speed_loop.regulate(target * rpm, @observer.speed)
+      @current_loop.aim(Vector { y: amps })
+    }
+    :brake => {
+      @current_loop.aim(Vector { x: holding_amps, y: -torque.max_braking_amps })
+      @current_loop.limit_braking(torque.braking_allowance(supply))
+    }
+    // The current stays as braking left it, so the rotor already leads it by about the right angle.
+    // At these speeds the windings burn far more than the rotor gives back.
+    :blind_brake => @field.ramp_to(0)
+    :off => {}
+  }
+}
+
+inline fn Controller.hold_rotor(edit self, heading: Int) {
+  @field.hold(heading)
+  @current_loop.aim(Vector { x: holding_amps })
+}
+
+// The angle and the speed of the frame that the current is regulated in.
+inline fn Controller.frame(self, phase: Phase) -> (Angle, Speed) {
+  if phase.is_observed { return (@observer.angle, @observer.speed) }
+
+  (@field.angle(), @field.speed)
+}
+
+inline fn Controller.commutate(
+  edit self,
+  phase: Phase,
+  current: Current,
+  supply: Supply,
+) -> Duties {
+  (angle, speed) = @frame(phase)
+  @current_loop.regulate(current.into_frame(angle), supply)
+
+  // These duties will run through the next tick, whose middle is a tick and a half away.
+  voltage = @current_loop.output.out_of_frame(advance(angle, 3 * speed / 2))
+  duties = inverter.modulate(voltage, supply)
+  @meter.record(duties)
+  duties
+}
