@@ -1,5 +1,7 @@
 // The simulated centrifuge: a rectified supply, an inverter, a permanent-magnet motor and a rotor.
 // It works in floating point and SI units, and shares no arithmetic with the firmware.
+part forecast
+
 import math { tau }
 import random
 import ./board { Count, Duties, Gates, Sample }
@@ -66,9 +68,9 @@ table axis(lead: Lead) -> Phasor {
 
 pub type Machine {
   setup: Setup,
-  inertia: F64,
   resistance: F64,
-  settling: F64,  // How far the current moves toward its steady value in one tick.
+  amps_per_volt: F64,     // How far a volt moves the current in one tick.
+  speed_per_torque: F64,  // How far a newton meter moves the speed in one tick.
   noise: random.Rng,
   loaded_gates: Gates = :off,
   current: Phasor = Phasor {},
@@ -80,11 +82,13 @@ pub type Machine {
 
 pub fn Machine.new(setup: Setup) -> Machine {
   resistance = ohms_at_20_celsius + ohms_gained_per_degree * (F64(setup.winding_celsius) - 20.0)
+  settling = 1.0 - (-resistance * tick / inductance).exp()
+  inertia = empty_inertia + F64(setup.load_grams) / 1000.0 * tube_radius * tube_radius
   Machine {
     setup,
-    inertia: empty_inertia + F64(setup.load_grams) / 1000.0 * tube_radius * tube_radius,
     resistance,
-    settling: 1.0 - (-resistance * tick / inductance).exp(),
+    amps_per_volt: settling / resistance,
+    speed_per_torque: tick / inertia,
     noise: random.new(setup.seed),
     angle: F64(setup.rotor_degrees).to_radians(),
     supply_volts: F64(setup.supply_volts),
@@ -119,19 +123,24 @@ fn Machine.current_count(self, lead: Lead) -> F64 {
   F64(board.zero_amps_count) + @current.dot(axis(lead)) * F64(board.counts_per_amp)
 }
 
-// Adds up to two counts of triangular noise, and rounds. A converter sticks at the end of its
-// range.
+// Adds noise, and rounds. A converter sticks at the end of its range.
 fn convert(exact: F64, random_bits: u16) -> Count {
-  noise = F64(Int(random_bits >> 8) - Int(random_bits & 0xff)) / 128.0
-  (exact + noise + 0.5).to_int_clamped(0, board.max_count)
+  (exact + noise_counts(random_bits) + 0.5).to_int_clamped(0, board.max_count)
 }
+
+// The noise is triangular, and up to two counts.
+inline fn noise_counts(random_bits: u16) -> F64 {
+  F64(Int(random_bits >> 8) - Int(random_bits & 0xff)) / 128.0
+}
+
+// The rotor turns too far in a tick to be taken as still, so a tick uses its angle halfway through.
+pub fn Machine.halfway(self) -> F64 { @angle + @speed * (tick / 2.0) }
 
 // Runs for one tick, and then loads `gates` for the next.
 pub fn Machine.step(edit self, gates: Gates) {
   claim never allocates
 
-  // The rotor turns too far in a tick to be taken as still, so use its angle halfway through.
-  halfway = @angle + @speed * (tick / 2.0)
+  halfway = @halfway()
   (cos, sin) = (halfway.cos(), halfway.sin())
 
   // With two pole pairs, the electrical angle is double the mechanical one.
@@ -151,17 +160,21 @@ pub fn Machine.step(edit self, gates: Gates) {
   @ticks += 1
 }
 
-// Applies the tick's average voltage, and returns the current that the inverter draws.
-fn Machine.drive_windings(edit self, duties: Duties, q_axis: Phasor) -> F64 {
-  share = Phasor {
+// The voltage that these duties make, as a share of the supply.
+inline fn supply_share(duties: Duties) -> Phasor {
+  Phasor {
     alpha: F64(2 * duties.a - duties.b - duties.c) * (1.0 / (3.0 * F64(board.pwm_period))),
     beta: F64(duties.b - duties.c) * (1.0 / (root_three * F64(board.pwm_period))),
   }
+}
 
+// Applies the tick's average voltage, and returns the current that the inverter draws.
+fn Machine.drive_windings(edit self, duties: Duties, q_axis: Phasor) -> F64 {
+  share = supply_share(duties)
   before = @current
   back_emf = magnet_flux * pole_pairs * @speed
   volts = Phasor {}.plus(share, @supply_volts).plus(q_axis, -back_emf).plus(before, -@resistance)
-  @current = before.plus(volts, @settling / @resistance)
+  @current = before.plus(volts, @amps_per_volt)
   if @setup.open_lead is some(lead) {
     @current = @current.plus(axis(lead), -@current.dot(axis(lead)))
   }
@@ -185,14 +198,16 @@ fn Machine.turn_rotor(edit self, motor_torque: F64, sin: F64) {
     friction += F64(@setup.drag_millinewton_meters) * 0.001
   }
 
-  // Friction can stop the rotor and hold it, but can't turn it backward.
-  per_torque = tick / @inertia
-  unhindered = @speed + torque * per_torque
-  speed = unhindered - unhindered.clamp(-friction * per_torque, friction * per_torque)
-
-  @angle += (@speed + speed) * (tick / 2.0)
+  speed = after_friction(@speed + torque * @speed_per_torque, friction * @speed_per_torque)
+  @angle = within_a_turn(@angle + (@speed + speed) * (tick / 2.0))
   @speed = speed
-  if @angle.abs() >= tau { @angle -= tau.copysign(@angle) }
+}
+
+// Friction can stop the rotor and hold it, but can't turn it backward.
+inline fn after_friction(speed: F64, loss: F64) -> F64 { speed - speed.clamp(-loss, loss) }
+
+inline fn within_a_turn(angle: F64) -> F64 {
+  if angle.abs() >= tau { angle - tau.copysign(angle) } else { angle }
 }
 
 fn Machine.charge_capacitor(edit self, inverter_amps: F64) {

@@ -81,3 +81,43 @@ test "an imbalance speeds the rotor up for half of each turn, and slows it for t
     expect (unbalanced.speed - balanced.speed - gain).abs() < 0.001
   }
 }
+
+test "the forecast's sines are right to their last bit or two" {
+  for step in -20_000..=20_000 {
+    angle = F64(step) * 0.000_333_1
+    (cos, sin) = table_cos_sin(angle)
+    expect (cos - angle.cos()).abs() < 3e-16 and (sin - angle.sin()).abs() < 3e-16
+  }
+}
+
+// A wrong forecast would only make the program slow, so no trace would show it.
+test "a forecast gives the machine's own samples and angles" {
+  setup = each(
+    Setup {},
+    Setup { imbalance_grams: 50, drag_millinewton_meters: 30, winding_celsius: 100, seed: 7 },
+    Setup { imbalance_grams: 50, drag_millinewton_meters: 30, trouble_tick: 5000, load_grams: 0 },
+  )
+
+  var machine = spinning(setup, each(3000.0, 12_000.0, -3000.0))
+  machine.step(shorted)
+  var forecast = machine.forecast() else panic("it's switching"), noise = machine.coming_noise()
+  for ticks in 0..1000 {
+    // The voltage is near the back-EMF, and is first high enough to drive, and then low enough to
+    // brake.
+    ahead = machine.electrical_turns() + 0.25 + machine.rpm() / 400_000.0
+    counts = machine.rpm() * if ticks < 500 { 0.145 } else { 0.13 }
+    duty = [0.0, 1.0, 2.0].map(n => 2048.0 + counts * (tau * (ahead - n / 3.0)).cos())
+    [a, b, c] = duty.map(each => each.to_int_clamped(0, 4096)) else never
+
+    expect forecast.sample(noise.next()) == machine.sample()
+    expect forecast.step() == machine.halfway()
+    forecast.load(Duties { a, b, c })
+    machine.step(:switching(Duties { a, b, c }))
+  }
+}
+
+test "there's no forecast for a motor that's off or has an open lead" {
+  var machine = Machine(Setup { open_lead: :a })
+  machine.step(along_a)
+  expect machine.forecast() is none and Machine(Setup {}).forecast() is none
+}
