@@ -1,5 +1,7 @@
 // Wires the firmware to the machine, and watches the true values that the firmware can't see.
-import ./firmware/angles { Speed, turn }
+part lookahead
+
+import ./firmware/angles { Angle, Speed, turn }
 import ./firmware/drive { Drive }
 import ./firmware/sequencer { Phase, Plan }
 import ./machine { Machine, Setup }
@@ -33,6 +35,8 @@ pub fn Bench.new(plan: Plan, setup: Setup) -> Bench {
   }
 }
 
+pub type Interval = Size where it > 0
+
 // What a row of the trace shows.
 pub data Reading {
   ticks: Size,
@@ -47,14 +51,14 @@ pub data Reading {
 }
 
 // `was_driving` keeps the wobble in the reading at which braking begins.
-pub fn Bench.reading(self, was_driving: Bool = false) -> Reading {
+fn Bench.reading(self, estimate: Speed, was_driving: Bool = false) -> Reading {
   phase = @drive.sequencer.phase
   (d_amps, q_amps) = @machine.dq_amps()
   Reading {
     ticks: @machine.ticks,
     phase,
     rpm: @machine.rpm(),
-    estimate: if phase.is_observed { @drive.controller.observer.speed } else { none },
+    estimate: if phase.is_observed { estimate } else { none },
     angle_error: @angle_error,
     d_amps,
     q_amps,
@@ -74,19 +78,38 @@ pub fn Bench.run(edit self, ticks: Size) {
   }
 }
 
-fn Bench.tick(edit self) {
-  gates = @drive.tick(@machine.sample())
-  @angle_error = if @drive.sequencer.phase.is_observed { @observer_error() } else { none }
-  @machine.step(gates)
-  @extremes.amps = max(@extremes.amps, @machine.amps())
-  @extremes.low_volts = min(@extremes.low_volts, @machine.supply_volts)
-  @extremes.high_volts = max(@extremes.high_volts, @machine.supply_volts)
-  if @angle_error is some(degrees) {
-    @extremes.angle_error = max(@extremes.angle_error else 0.0, degrees.abs())
+// Runs tick by tick until the machine has done `end` of them, or the drive is off.
+fn Bench.run_until<E>(edit self, end: Size, interval: Interval, record: fn(Reading) fails E) {
+  while @machine.ticks < end and not @drive.is_off() {
+    phase = @drive.sequencer.phase
+    @run(min(interval - @machine.ticks % interval, end - @machine.ticks))
+    if @machine.ticks % interval == 0 or @drive.sequencer.phase != phase {
+      record(@reading(@drive.controller.observer.speed, phase.is_driving()))
+    }
   }
 }
 
-fn Bench.observer_error(self) -> F64 {
-  turns = F64(@drive.controller.observer.angle) / F64(turn) - @machine.electrical_turns()
-  (turns - (turns + 0.5).floor()) * 360.0
+fn Bench.tick(edit self) {
+  gates = @drive.tick(@machine.sample())
+  @note_angle(@drive.controller.observer.angle)
+  @machine.step(gates)
+  @note_levels()
+}
+
+inline fn Bench.note_angle(edit self, estimate: Angle) {
+  if not @drive.sequencer.phase.is_observed {
+    @angle_error = none
+    return
+  }
+
+  turns = F64(estimate) / F64(turn) - @machine.electrical_turns()
+  degrees = (turns - (turns + 0.5).floor()) * 360.0
+  @angle_error = degrees
+  @extremes.angle_error = max(@extremes.angle_error else 0.0, degrees.abs())
+}
+
+inline fn Bench.note_levels(edit self) {
+  @extremes.amps = max(@extremes.amps, @machine.amps())
+  @extremes.low_volts = min(@extremes.low_volts, @machine.supply_volts)
+  @extremes.high_volts = max(@extremes.high_volts, @machine.supply_volts)
 }

@@ -147,24 +147,92 @@ data Conditions {
   trouble_ms: Onset,
 }
 
+fn Conditions.setup(self) -> Setup {
+  Setup {
+    load_grams: @load,
+    imbalance_grams: if @is_unbalanced { 8 } else { 0 },
+    drag_millinewton_meters: @drag,
+    trouble_tick: @trouble_ms * ticks_per_second / 1000,
+    winding_celsius: @celsius,
+    supply_volts: @volts,
+    rotor_degrees: @degrees,
+    seed: @seed,
+  }
+}
+
 test "in any conditions the limits hold, and the outcome fits the cause" (given: Conditions) {
   set_time_limit(120s)
-  setup = Setup {
-    load_grams: given.load,
-    imbalance_grams: if given.is_unbalanced { 8 } else { 0 },
-    drag_millinewton_meters: given.drag,
-    trouble_tick: given.trouble_ms * ticks_per_second / 1000,
-    winding_celsius: given.celsius,
-    supply_volts: given.volts,
-    rotor_degrees: given.degrees,
-    seed: given.seed,
-  }
-
-  cycle = spin(2000, setup, hold_seconds: 5)
+  cycle = spin(2000, given.setup(), hold_seconds: 5)
   if given.drag <= 40 {
     expect cycle.outcome == if given.is_unbalanced { :unbalanced } else { :completed }
   }
 
   if cycle.outcome is :unbalanced { expect given.is_unbalanced }
   if not cycle.phases.has(:spin_up) { expect cycle.outcome is :fault(_) }
+}
+
+// The plain version of `run_to_end`, with no scout.
+fn Bench.plain_readings(edit self, interval: Interval) -> List<Reading> {
+  var readings = List<Reading>()
+  readings.push(@reading(0))
+  while not @drive.is_off() {
+    was_driving = @drive.sequencer.phase.is_driving()
+    @run(interval - @machine.ticks % interval)
+    readings.push(@reading(@drive.controller.observer.speed, was_driving))
+  }
+
+  readings
+}
+
+// Every reading has to be the same, and so has the state at the end.
+fn expect_plain_results(plan: Plan, setup: Setup, interval: Interval) {
+  var plain = Bench(plan, setup), fast = Bench(plan, setup), readings = List<Reading>()
+  fast.run_to_end(interval, reading => readings.push(reading))
+  expect readings == plain.plain_readings(interval)
+  expect fast.drive == plain.drive and fast.extremes == plain.extremes
+  expect fast.machine.halfway() == plain.machine.halfway()
+}
+
+test "following a scout gives the results of running tick by tick" {
+  set_time_limit(120s)
+  (rpm, setup, interval) = each<(Int, Setup, Int)>(
+    (12_000, Setup { load_grams: 0, winding_celsius: 100, supply_volts: 44 }, 2000),
+    (3000, Setup { imbalance_grams: 10, trouble_tick: 13 * ticks_per_second }, 7),
+    (2000, Setup { drag_millinewton_meters: 200 }, block_ticks),
+    (2000, Setup { open_lead: :b }, 1),
+  )
+
+  expect_plain_results(Plan { rpm, hold_ticks: 2 * ticks_per_second }, setup, interval)
+}
+
+test "so it does if the trouble begins at the edge of a block" {
+  set_time_limit(120s)
+  setup = Setup { drag_millinewton_meters: 500, trouble_tick: 2 * block_ticks + each(-1, 0, 1) }
+  expect_plain_results(Plan { rpm: 2000, hold_ticks: 0 }, setup, 100)
+}
+
+test "and in any conditions" (given: Conditions, hold_ticks: u16, interval: u16) {
+  set_time_limit(120s)
+  expect_plain_results(Plan { rpm: 2000, hold_ticks }, given.setup(), Int(interval) + 1)
+}
+
+// A scout that's wrong only makes the program slow, so no other test would show it.
+test "the scout is right in each phase" {
+  set_time_limit(120s)
+  var bench = Bench(Plan { rpm: 2000, hold_ticks: ticks_per_second }, Setup {})
+  var block = Box.of(Block()), readings = List<Reading>(), verdicts = List<Verdict>()
+  bench.run(1)
+  while not bench.drive.is_off() {
+    var ahead = Scout.starting_from(bench.drive, bench.machine) else panic("it's switching")
+    var noise = bench.machine.coming_noise()
+    block.prepare(edit noise)
+    ahead.run(edit block)
+    verdict = bench.follow(block, 1000, edit readings)
+    if verdict is :wrong { bench.run(block_ticks) }
+    if verdict is :wrong or bench.machine.rpm() > 600.0 { verdicts.push(verdict) }
+  }
+
+  // Each of the eight changes of phase spoils one block.
+  expect verdicts.count(verdict => verdict is :wrong) == 8
+  expect verdicts.count(verdict => verdict is :drifted) < verdicts.size / 4
 }

@@ -141,8 +141,11 @@ pub fn Machine.step(edit self, gates: Gates) {
   claim never allocates
 
   halfway = @halfway()
-  (cos, sin) = (halfway.cos(), halfway.sin())
+  @step_with(gates, halfway.cos(), halfway.sin())
+}
 
+// The same, for a caller that already has the cosine and the sine of `halfway`.
+pub inline fn Machine.step_with(edit self, gates: Gates, cos: F64, sin: F64) {
   // With two pole pairs, the electrical angle is double the mechanical one.
   q_axis = Phasor { alpha: -2.0 * sin * cos, beta: cos * cos - sin * sin }
 

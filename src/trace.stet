@@ -1,11 +1,9 @@
 // Runs a cycle, and turns what happens into lines of text.
-import ./bench { Bench, max_angle_error }
+import ./bench { Bench, Interval, max_angle_error }
 import ./board { ticks_per_second }
 import ./firmware/sequencer { Outcome }
 import ./machine
 import ./rows { decimal, seconds }
-
-pub type Interval = Size where it > 0
 
 // Prints a row at the start, at each change of phase and at each multiple of `interval` ticks.
 pub fn run<E>(edit cycle: Bench, interval: Interval, print: fn([u8]) fails E) {
@@ -13,17 +11,13 @@ pub fn run<E>(edit cycle: Bench, interval: Interval, print: fn([u8]) fails E) {
   places = if interval % (ticks_per_second / 1000) == 0 { 3 } else { 5 }
   var text = List<u8>()
   text.extend(rows.headings)
-  rows.add(edit text, cycle.reading(), places)
-  while not cycle.drive.is_off() {
+  cycle.run_to_end(interval, reading => {
+    rows.add(edit text, reading, places)
     print(text)
     text.clear()
-    was_driving = cycle.drive.sequencer.phase.is_driving()
-    cycle.run(interval - cycle.machine.ticks % interval)
-    rows.add(edit text, cycle.reading(was_driving), places)
-  }
+  })
 
-  text.extend(summary(cycle))
-  print(text)
+  print(summary(cycle))
 }
 
 fn summary(cycle: Bench) -> Text {

@@ -55,7 +55,7 @@ pub fn EmfMeter.calibrate(edit self, false_emf: Fixed, amps: Fixed) {
 // extra bits of fraction, without which it would ignore any change of less than 4 mV.
 const filter_bits = 9
 const extra_bits = 5
-type Filtered = Int where -800 * one <= it <= 800 * one
+pub type Filtered = Int where -800 * one <= it <= 800 * one
 type Precise = Int where (-800 * one) << extra_bits <= it <= (800 * one) << extra_bits
 type Turned = Vector where it.extent() <= 800 * one
 

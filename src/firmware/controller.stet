@@ -10,7 +10,7 @@ import ./datasheet { rpm }
 import ./field { Field }
 import ./fixed { one }
 import ./inverter { Current, Supply }
-import ./observer { Observer }
+import ./observer { Observer, Sighting }
 import ./sequencer { Phase, Rpm, handover_speed }
 import ./torque { SpeedLoop }
 import ./vectors { Vector }
@@ -26,7 +26,7 @@ const holding_amps = 7 * one
 const listening_speed = 300 * rpm
 
 // What the controller has made of a tick's sample.
-pub data Report { observer: Observer, field_speed: Speed, is_still: Bool, is_winding_open: Bool }
+pub data Report { rotor: Sighting, field_speed: Speed, is_still: Bool, is_winding_open: Bool }
 
 pub type Controller {
   pub readonly observer: Observer = Observer(),
@@ -45,7 +45,7 @@ pub inline fn Controller.sense(edit self, phase: Phase, sample: Sample) -> Repor
   if not phase.is_observed { @field.update(emf) }
 
   Report {
-    observer: @observer,
+    rotor: @observer.sighting(),
     field_speed: @field.speed,
     is_still: @field.is_rotor_still(),
     is_winding_open: phase is :park | :align and @current_loop.output.extent() > open_winding_volts,

@@ -78,22 +78,25 @@ spec fn is_safe(sample: Sample) -> Bool {
     and 38 * 64 <= sample.supply <= 58 * 64
 }
 
-// Watches for trouble, and chooses the phase.
-inline fn Drive.supervise(edit self, sample: Sample, report: Report) {
-  observer = report.observer
-  if @sequencer.phase.is_driving() {
-    @balance.update(observer.error, observer.step, observer.speed)
-  }
+// Watches for trouble, and chooses the phase. As long as that stays the same, the controller
+// doesn't depend on this. So a copy of it can run ahead, if its reports are brought here in their
+// order.
+pub inline fn Drive.supervise(edit self, sample: Sample, report: Report) {
+  rotor = report.rotor
+  if @sequencer.phase.is_driving() { @balance.update(rotor.error, rotor.step(), rotor.speed) }
 
   @sequencer.advance(Signs {
     trip: trip(sample, report),
     is_still: report.is_still,
-    is_locked: observer.is_locked(),
+    is_locked: rotor.is_locked(),
     is_unbalanced: @balance.is_unbalanced(),
-    speed: observer.speed,
+    speed: rotor.speed,
     field_speed: report.field_speed,
   })
 }
+
+// Takes back the copy that ran ahead, once all of its reports have been supervised.
+pub fn Drive.catch_up(edit self, ahead: Controller) { @controller = ahead }
 
 fn trip(sample: Sample, report: Report) -> Fault? {
   if is_too_high(sample.a) or is_too_high(sample.b) or is_too_high(sample.c) { return :overcurrent }

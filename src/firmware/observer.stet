@@ -3,7 +3,7 @@
 must not panic
 
 import ./angles { Angle, Speed, advance, max_speed, turn }
-import ./back_emf { Emf, EmfFilter }
+import ./back_emf { Emf, EmfFilter, Filtered }
 import ./datasheet
 import ./fixed { one, shift_down }
 
@@ -24,8 +24,8 @@ type Estimate = Int where -max_estimate <= it <= max_estimate
 pub type Observer {
   pub readonly angle: Angle = 0,
   pub readonly speed: Estimate = 0,
-  pub readonly step: Speed = 0,        // the speed plus the correction that the next tick applies
-  pub readonly error: AngleError = 0,  // how far ahead the rotor seemed in this tick, with noise
+  step: Speed = 0,        // the speed plus the correction that the next tick applies
+  error: AngleError = 0,  // how far ahead the rotor seemed in this tick, with noise
   emf: EmfFilter = EmfFilter(),
 }
 
@@ -38,7 +38,7 @@ pub fn Observer.seed(edit self, angle: Angle, speed: Speed) {
   @step = @speed
 }
 
-pub fn Observer.update(edit self, emf: Emf) {
+pub inline fn Observer.update(edit self, emf: Emf) {
   // The measurement is an average over the tick, so it belongs to the angle halfway through it.
   seen = emf.into_frame(advance(@angle, @step / 2))
   @angle = advance(@angle, @step)
@@ -47,14 +47,31 @@ pub fn Observer.update(edit self, emf: Emf) {
   // For a small error, the back-EMF's share on the d axis is the error in radians.
   @error = (-seen.x * angles.radian / max(@emf.q(), min_emf)).clamp(-max_error, max_error)
   @speed = (@speed + shift_down(@error, speed_gain_bits)).clamp(-max_estimate, max_estimate)
-  @step = @speed + shift_down(@error, angle_gain_bits)
+  @step = corrected(@speed, @error)
+}
+
+// What the observer has made of a tick.
+pub data Sighting {
+  angle: Angle,
+  speed: Estimate,
+  error: AngleError,
+  emf_d: Filtered,
+  emf_q: Filtered,
+}
+
+pub inline fn Observer.sighting(self) -> Sighting {
+  Sighting { angle: @angle, speed: @speed, error: @error, emf_d: @emf.d(), emf_q: @emf.q() }
+}
+
+pub inline fn Sighting.step(self) -> Speed { corrected(@speed, @error) }
+
+inline fn corrected(speed: Estimate, error: AngleError) -> Speed {
+  speed + shift_down(error, angle_gain_bits)
 }
 
 // Whether the back-EMF has the size and the direction that the estimates call for. Noise or a
 // current that turns around a still rotor can move the estimates, but can't pass this test.
-pub fn Observer.is_locked(self) -> Bool {
+pub inline fn Sighting.is_locked(self) -> Bool {
   expected = datasheet.back_emf(@speed)
-  expected >= min_emf
-    and (@emf.q() - expected).abs() <= expected / 4
-    and @emf.d().abs() <= expected / 4
+  expected >= min_emf and (@emf_q - expected).abs() <= expected / 4 and @emf_d.abs() <= expected / 4
 }

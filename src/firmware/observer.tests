@@ -24,19 +24,19 @@ test "it locks on to a steady rotor from a rough start" {
   var observer = Observer()
   observer.seed(0, (speed - 50) * rpm)
   expect observer.watch(F64(speed), 0.0).abs() < 0.05
-  expect (observer.speed - speed * rpm).abs() < rpm and observer.is_locked()
+  expect (observer.speed - speed * rpm).abs() < rpm and observer.sighting().is_locked()
 }
 
 test "it trails a rotor at full acceleration by under three degrees" {
   var observer = Observer()
   observer.seed(0, 600 * rpm)
   expect 2.0 < observer.watch(600.0, 600.0) < 3.0
-  expect observer.is_locked()
+  expect observer.sighting().is_locked()
 }
 
 test "it doesn't lock on to a still rotor, whatever it was told" {
   var observer = Observer()
   observer.seed(0, each(0, 600) * rpm)
   _ = observer.watch(0.0, 0.0)
-  expect not observer.is_locked()
+  expect not observer.sighting().is_locked()
 }

@@ -1,0 +1,112 @@
+// Runs a cycle a block of ticks at a time, with exactly the results of running it tick by tick.
+//
+// In a real tick everything waits for something else. So a scout goes first, and the bench then
+// follows its log, with the real machine and the firmware's supervision. Each sample has to be the
+// one that the scout guessed, and the phase has to stay the same. If not, the block is done again,
+// tick by tick.
+part of bench
+
+import hint
+import cpu/simd512
+import ./scout { Block, Scout, block_ticks }
+
+// A scout that has `drifted` got the samples right, but no longer has the rotor's angle to the bit.
+type Verdict = exact | drifted | wrong
+
+// Below this speed, a new scout would drift too soon to be worth starting.
+const steady_rpm = 100.0
+
+// Takes a reading at the start, at each change of phase and at each multiple of `interval` ticks.
+pub fn Bench.run_to_end<E>(edit self, interval: Interval, record: fn(Reading) fails E) {
+  var block = Box.of(Block()), readings = List<Reading>()
+  record(@reading(0))
+  while not @drive.is_off() {
+    verdict = @follow_a_scout(edit block, edit readings, interval, record)
+    if verdict is :wrong { @run_until(@machine.ticks + block_ticks, interval, record) }
+  }
+}
+
+// Sends out a scout from here, and follows it for as long as it's right.
+fn Bench.follow_a_scout<E>(
+  edit self,
+  edit block: Block,
+  edit readings: List<Reading>,
+  interval: Interval,
+  record: fn(Reading) fails E,
+) -> Verdict {
+  var ahead = Scout.starting_from(@drive, @machine) else return :wrong
+  var noise = @machine.coming_noise()
+  loop {
+    block.prepare(edit noise)
+    ahead.run(edit block)
+    readings.clear()
+    verdict = @follow(block, interval, edit readings)
+    if verdict is :wrong { return :wrong }
+
+    for reading in readings { record(reading) }
+    if verdict is :drifted and @machine.rpm().abs() >= steady_rpm { return :drifted }
+  }
+}
+
+const batch_ticks = 64
+
+// Runs a block's ticks, or leaves the bench as it was if the scout was wrong.
+simd fn Bench.follow(
+  edit self,
+  block: Block,
+  interval: Interval,
+  edit readings: List<Reading>,
+) -> Verdict {
+  controller = block.controller else return :wrong
+  phase = @drive.sequencer.phase
+  var trial = self, verdict = Verdict.exact, until_reading = interval - @machine.ticks % interval
+  var cosines = [0.0; batch_ticks], sines = [0.0; batch_ticks]
+  for first in 0..block_ticks by batch_ticks {
+    halfways = block.halfways[first..first + batch_ticks]
+    find_directions(halfways, edit cosines, edit sines)
+    for at in 0..batch_ticks {
+      entry = block.entries[first + at]
+      sample = trial.machine.sample()
+      if not entry.has_sample(sample) { return :wrong }
+
+      report = entry.report()
+      trial.drive.supervise(sample, report)
+      if trial.drive.sequencer.phase != phase { return :wrong }
+
+      var cos = cosines[at], sin = sines[at]
+      halfway = trial.machine.halfway()
+      if halfway != halfways[at] {
+        hint.cold_path()
+        (cos, sin, verdict) = (halfway.cos(), halfway.sin(), :drifted)
+      }
+
+      trial.note_angle(report.rotor.angle)
+      trial.machine.step_with(:switching(entry.new_duties()), cos, sin)
+      trial.note_levels()
+
+      until_reading -= 1
+      if until_reading == 0 {
+        readings.push(trial.reading(report.rotor.speed))
+        until_reading = interval
+      }
+    }
+  }
+
+  trial.drive.catch_up(controller)
+  self = trial
+  verdict
+}
+
+// With the angles known in advance, vectors can work out many at once.
+simd fn find_directions(
+  angles: [F64],
+  edit cosines: [F64; batch_ticks],
+  edit sines: [F64; batch_ticks],
+) {
+  require angles.size == batch_ticks
+
+  simd512.enable()
+  for at in 0..batch_ticks {
+    (cosines[at], sines[at]) = (angles[at].cos(), angles[at].sin())
+  }
+}

@@ -1,0 +1,130 @@
+// Runs a copy of the firmware's controller against a forecast of the machine, and logs each tick.
+// It assumes that the phase won't change. Nothing that it says counts until the bench has checked
+// it.
+import ./board { Duties, Sample }
+import ./firmware/controller { Controller, Report }
+import ./firmware/drive { Drive }
+import ./firmware/inverter
+import ./firmware/observer { Sighting }
+import ./firmware/sequencer { Phase, Rpm }
+import ./machine { Forecast, Machine, Noise, Offsets }
+
+pub const block_ticks = 1024
+
+// A tick's sample, report and duties, in as few bytes as will hold them.
+pub type Entry {
+  counts: [u16; 4] = [0; 4],
+  duties: [u16; 3] = [0; 3],
+  is_still: Bool = false,
+  is_winding_open: Bool = false,
+  angle: u32 = 0,
+  speed: i32 = 0,
+  error: i32 = 0,
+  emf_d: i32 = 0,
+  emf_q: i32 = 0,
+  field_speed: i32 = 0,
+}
+
+inline fn Entry.put_sample(edit self, sample: Sample) {
+  @counts = [u16(sample.a), u16(sample.b), u16(sample.c), u16(sample.supply)]
+}
+
+pub inline fn Entry.has_sample(self, sample: Sample) -> Bool {
+  sample.a == @counts[0]
+    and sample.b == @counts[1]
+    and sample.c == @counts[2]
+    and sample.supply == @counts[3]
+}
+
+inline fn Entry.put_report(edit self, report: Report) {
+  @angle = u32(report.rotor.angle)
+  @speed = i32(report.rotor.speed)
+  @error = i32(report.rotor.error)
+  @emf_d = i32(report.rotor.emf_d)
+  @emf_q = i32(report.rotor.emf_q)
+  @field_speed = i32(report.field_speed)
+  @is_still = report.is_still
+  @is_winding_open = report.is_winding_open
+}
+
+pub inline fn Entry.report(self) -> Report {
+  Report {
+    rotor: Sighting { angle: @angle, speed: @speed, error: @error, emf_d: @emf_d, emf_q: @emf_q },
+    field_speed: @field_speed,
+    is_still: @is_still,
+    is_winding_open: @is_winding_open,
+  }
+}
+
+inline fn Entry.put_duties(edit self, duties: Duties) {
+  @duties = [u16(duties.a), u16(duties.b), u16(duties.c)]
+}
+
+pub inline fn Entry.new_duties(self) -> Duties {
+  Duties { a: @duties[0], b: @duties[1], c: @duties[2] }
+}
+
+pub type Block {
+  offsets: [Offsets; block_ticks] = [Offsets {}; block_ticks],
+  pub readonly halfways: [F64; block_ticks] = [0.0; block_ticks],
+  pub readonly entries: [Entry; block_ticks] = [Entry {}; block_ticks],
+  pub readonly controller: Controller? = none,  // after the last tick, if the scout got that far
+}
+
+pub fn Block.new() -> Block { Block {} }
+
+// Puts in the noise for the next block of ticks.
+pub simd fn Block.prepare(edit self, edit noise: Noise) {
+  var source = noise
+  for edit offsets in @offsets { offsets = source.next() }
+  noise = source
+}
+
+pub type Scout { controller: Controller, forecast: Forecast, phase: Phase, target: Rpm }
+
+pub fn Scout.starting_from(drive: Drive, motor: Machine) -> Scout? {
+  Scout {
+    controller: drive.controller,
+    forecast: try motor.forecast(),
+    phase: drive.sequencer.phase,
+    target: drive.sequencer.plan.rpm,
+  }
+}
+
+// Fills a block that has been prepared.
+pub fn Scout.run(edit self, edit block: Block) {
+  block.controller = none
+  match @phase {
+    :spin_up | :hold => @run_driving(edit block)
+    :brake => @run_braking(edit block)
+    :park | :align | :blind_start | :blind_brake | :settle => @run_blind(edit block)
+    :off => {}
+  }
+}
+
+// The long phases each get a loop that has only their own code in it.
+simd fn Scout.run_driving(edit self, edit block: Block) { @run_in(:hold, edit block) }
+
+simd fn Scout.run_braking(edit self, edit block: Block) { @run_in(:brake, edit block) }
+
+simd fn Scout.run_blind(edit self, edit block: Block) { @run_in(@phase, edit block) }
+
+inline fn Scout.run_in(edit self, phase: Phase, edit block: Block) {
+  var control = @controller, forecast = @forecast
+  target = @target
+  for at in 0..block_ticks {
+    sample = forecast.sample(block.offsets[at]) else return
+    if inverter.supply(sample) < inverter.min_supply { return }
+
+    edit entry = block.entries[at]
+    entry.put_sample(sample)
+    block.halfways[at] = forecast.step()
+    entry.put_report(control.sense(phase, sample))
+    duties = control.act(phase, target, sample)
+    entry.put_duties(duties)
+    forecast.load(duties)
+  }
+
+  (@controller, @forecast) = (control, forecast)
+  block.controller = control
+}
