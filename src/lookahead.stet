@@ -7,6 +7,7 @@
 part of bench
 
 import hint
+import parallel
 import cpu/simd512
 import ./scout { Block, Scout, block_ticks }
 
@@ -18,33 +19,45 @@ const steady_rpm = 100.0
 
 // Takes a reading at the start, at each change of phase and at each multiple of `interval` ticks.
 pub fn Bench.run_to_end<E>(edit self, interval: Interval, record: fn(Reading) fails E) {
-  var block = Box.of(Block()), readings = List<Reading>()
+  var blocks = (Box.of(Block()), Box.of(Block())), readings = List<Reading>()
   record(@reading(0))
   while not @drive.is_off() {
-    verdict = @follow_a_scout(edit block, edit readings, interval, record)
+    verdict = @follow_a_scout(edit blocks.0, edit blocks.1, edit readings, interval, record)
     if verdict is :wrong { @run_until(@machine.ticks + block_ticks, interval, record) }
   }
 }
 
-// Sends out a scout from here, and follows it for as long as it's right.
+// Sends out a scout from here, and follows it for as long as it's right. It stays a block ahead, on
+// another core.
 fn Bench.follow_a_scout<E>(
   edit self,
-  edit block: Block,
+  edit filled: Box<Block>,
+  edit empty: Box<Block>,
   edit readings: List<Reading>,
   interval: Interval,
   record: fn(Reading) fails E,
 ) -> Verdict {
   var ahead = Scout.starting_from(@drive, @machine) else return :wrong
   var noise = @machine.coming_noise()
+  filled.prepare(edit noise)
+  empty.prepare(edit noise)
+  ahead.run(edit filled)
   loop {
-    block.prepare(edit noise)
-    ahead.run(edit block)
     readings.clear()
-    verdict = @follow(block, interval, edit readings)
+    (verdict, _) = parallel.both_complete(
+      () => {
+        found = @follow(filled, interval, edit readings)
+        filled.prepare(edit noise)
+        found
+      },
+      () => ahead.run(edit empty),
+    )
+
     if verdict is :wrong { return :wrong }
 
     for reading in readings { record(reading) }
     if verdict is :drifted and @machine.rpm().abs() >= steady_rpm { return :drifted }
+    swap(edit filled, edit empty)
   }
 }
 
