@@ -114,7 +114,7 @@ inline fn Scout.run_in(edit self, phase: Phase, edit block: Block) {
   target = @target
   for at in 0..block_ticks {
     sample = forecast.sample(block.offsets[at]) else return
-    if inverter.supply(sample) < inverter.min_supply { return }
+    if sample.supply < inverter.min_supply { return }
 
     edit entry = block.entries[at]
     entry.put_sample(sample)

@@ -23,26 +23,42 @@ const table_bits = 10
 const table_size = 1 << table_bits
 const between_bits = 32 - table_bits
 
-// This is worked out when the program is built, so the firmware runs no floating point.
-const sines: [Ratio; table_size + 1] = sine_table()
+// The sine from one entry of the table to the next, with 22 more bits and its rounding added in.
+data Segment { start: Int, slope: Int }
+  where -one <= slope <= one
+    and -one << between_bits <= start < (one + 1) << between_bits
+    and -one << between_bits <= start + slope * (1 << between_bits) < (one + 1) << between_bits
 
-fn sine_table() -> [Ratio; table_size + 1] {
-  var entries: [Ratio; table_size + 1] = [0; table_size + 1]
-  for at in 0..=table_size {
-    exact = (tau * F64(at) / F64(table_size)).sin() * F64(one)
-    entries[at] = exact.round().to_int_clamped(-one, one)
+// The table goes on for another quarter of a turn, so that it has the cosines too.
+const segment_count = table_size + table_size / 4
+
+// This is worked out when the program is built, so the firmware runs no floating point.
+const segments: [Segment; segment_count] = sine_table()
+
+fn sine_table() -> [Segment; segment_count] {
+  var entries = [Segment { start: 0, slope: 0 }; segment_count]
+  for at in 0..segment_count {
+    (first, last) = (table_sine(at % table_size), table_sine(at % table_size + 1))
+    entries[at] = Segment { start: (2 * first + 1) << (between_bits - 1), slope: last - first }
   }
 
   entries
 }
 
-pub fn sine(angle: Angle) -> Ratio {
-  at = angle >> between_bits
-  between = angle % (1 << between_bits)
-  sines[at] + shift_down((sines[at + 1] - sines[at]) * between, between_bits)
+fn table_sine(at: Int) -> Ratio {
+  exact = (tau * F64(at) / F64(table_size)).sin() * F64(one)
+  exact.round().to_int_clamped(-one, one)
 }
 
-pub fn cosine(angle: Angle) -> Ratio { sine(advance(angle, turn / 4)) }
+pub inline fn sine(angle: Angle) -> Ratio { segments[angle >> between_bits].value_at(angle) }
+
+pub inline fn cosine(angle: Angle) -> Ratio {
+  segments[(angle >> between_bits) + table_size / 4].value_at(angle)
+}
+
+inline fn Segment.value_at(self, angle: Angle) -> Ratio {
+  (@start + @slope * (angle % (1 << between_bits))) >> between_bits
+}
 
 expect advance(turn - 1, 3) == 2
 expect advance(2, -3) == turn - 1
@@ -52,5 +68,14 @@ test "sines and cosines are within 1.5 counts of the true ones, all the way arou
     radians = tau * F64(angle) / F64(turn)
     expect (F64(sine(angle)) - radians.sin() * F64(one)).abs() < 1.5
     expect (F64(cosine(angle)) - radians.cos() * F64(one)).abs() < 1.5
+  }
+}
+
+test "a sine is the plain interpolation between two entries" {
+  for angle in 0..turn by 99_991 {
+    (at, between) = (angle >> between_bits, angle % (1 << between_bits))
+    rise = fixed.shift_down((table_sine(at + 1) - table_sine(at)) * between, between_bits)
+    expect sine(angle) == table_sine(at) + rise
+    expect cosine(advance(angle, -turn / 4)) == sine(angle)
   }
 }

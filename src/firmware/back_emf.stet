@@ -1,10 +1,10 @@
 // Finds the back-EMF, as the voltage that the winding's resistance and inductance don't explain.
 must not panic
 
-import ../board { Duties }
+import ../board { Count, Duties }
 import ./datasheet { inductance }
 import ./fixed { Fixed, multiply, one, shift_down, smooth }
-import ./inverter { Current, Volts }
+import ./inverter { Current, Spread }
 import ./vectors { Vector }
 
 pub type Emf = Vector where it.extent() <= 400 * one
@@ -14,21 +14,19 @@ const min_ohms = datasheet.resistance / 2
 const max_ohms = datasheet.resistance * 2
 type Ohms = Int where min_ohms <= it <= max_ohms
 
-const no_voltage = Duties { a: 0, b: 0, c: 0 }
-
 pub type EmfMeter {
   resistance: Ohms = datasheet.resistance,
   last_current: Current = Vector {},
   // Duties take effect a tick after they're set, so those of the last two ticks are kept.
-  running: Duties = no_voltage,
-  queued: Duties = no_voltage,
+  running: Spread = Spread {},
+  queued: Spread = Spread {},
 }
 
 pub fn EmfMeter.new() -> EmfMeter { EmfMeter {} }
 
 // Returns the average over the tick that has just ended, in the stator's frame. It's noisy.
-pub fn EmfMeter.measure(edit self, current: Current, supply: Volts) -> Emf {
-  applied = inverter.voltage(@running, supply)
+pub fn EmfMeter.measure(edit self, current: Current, supply: Count) -> Emf {
+  applied = @running.voltage(supply)
   before = replace(edit @last_current, current)
   Vector {
     x: applied.x - winding_drop(before.x, current.x, @resistance),
@@ -36,12 +34,17 @@ pub fn EmfMeter.measure(edit self, current: Current, supply: Volts) -> Emf {
   }
 }
 
+// The inductance is a whole number of volts for each amp, so its product needs no rounding.
+claim inductance % one == 0
+
 inline fn winding_drop(before: Fixed, after: Fixed, resistance: Ohms) -> Int {
-  multiply((before + after) / 2, resistance) + multiply(after - before, inductance)
+  multiply((before + after) / 2, resistance) + (after - before) * (inductance / one)
 }
 
 // Call this once in each tick, after `measure`.
-pub fn EmfMeter.record(edit self, duties: Duties) { @running = replace(edit @queued, duties) }
+pub fn EmfMeter.record(edit self, duties: Duties) {
+  @running = replace(edit @queued, inverter.spread(duties))
+}
 
 // A still rotor has no back-EMF, so any that seems to lie along the current is an error in the
 // resistance. Left alone, a hot winding would put the observer tens of degrees out at low speed.

@@ -6,7 +6,7 @@ fn EmfMeter.watch(edit self, edit motor: Machine) -> (Int, Int) {
   var total = 0, largest = 0
   for tick in 0..2000 {
     sample = motor.sample()
-    emf = @measure(inverter.current(sample), inverter.supply(sample))
+    emf = @measure(inverter.current(sample), sample.supply)
     total += emf.x
     largest = max(largest, emf.x.abs())
     duties = Duties { a: if tick % 4 < 2 { 512 } else { 0 }, b: 0, c: 0 }

@@ -40,7 +40,7 @@ pub fn Controller.new() -> Controller { Controller {} }
 
 // The first part of a tick, before the phase is chosen.
 pub inline fn Controller.sense(edit self, phase: Phase, sample: Sample) -> Report {
-  emf = @meter.measure(inverter.current(sample), inverter.supply(sample))
+  emf = @meter.measure(inverter.current(sample), sample.supply)
   @observer.update(emf)
   if not phase.is_observed { @field.update(emf) }
 
@@ -63,9 +63,9 @@ pub fn Controller.begin_phase(edit self, phase: Phase) {
 
 // The rest of the tick.
 pub inline fn Controller.act(edit self, phase: Phase, target: Rpm, sample: Sample) -> Duties {
-  require inverter.supply(sample) >= inverter.min_supply
+  require sample.supply >= inverter.min_supply
 
-  supply = inverter.supply(sample)
+  supply = sample.supply
   @steer(phase, target, supply)
   @commutate(phase, inverter.current(sample), supply)
 }
@@ -85,7 +85,7 @@ inline fn Controller.steer(edit self, phase: Phase, target: Rpm, supply: Supply)
     }
     :brake => {
       @current_loop.aim(Vector { x: holding_amps, y: -torque.max_braking_amps })
-      @current_loop.limit_braking(torque.braking_allowance(supply))
+      @current_loop.limit_braking(torque.braking_allowance(inverter.volts(supply)))
     }
     // The current stays as braking left it, so the rotor already leads it by about the right angle.
     // At these speeds the windings burn far more than the rotor gives back.

@@ -33,7 +33,7 @@ pub fn CurrentLoop.new() -> CurrentLoop { CurrentLoop {} }
 
 // Moves the demand one step toward `target`.
 pub fn CurrentLoop.aim(edit self, target: Vector) {
-  x = approach(@demand.x, target.x, slew)
+  x = if @demand.x == target.x { target.x } else { approach(@demand.x, target.x, slew) }
   y = approach(@demand.y, target.y, slew)
   @demand = Vector { x, y }.limited(max_amps)
 }

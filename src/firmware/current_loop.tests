@@ -12,7 +12,7 @@ fn CurrentLoop.run(
   var peak = 0.0
   for _ in 0..ticks {
     sample = motor.sample()
-    supply = inverter.supply(sample)
+    supply = sample.supply
     @aim(target)
     @regulate(inverter.current(sample).into_frame(frame), supply)
     motor.step(:switching(inverter.modulate(@output.out_of_frame(frame), supply)))

@@ -4,13 +4,12 @@ must not panic
 import ../board { Count, Gates, Sample }
 import ./balance { BalanceMonitor }
 import ./controller { Controller, Report }
-import ./fixed { one }
 import ./inverter
 import ./sequencer { Fault, Plan, Sequencer, Signs }
 
 // The drive switches off at these levels, which are inside the machine's limits.
 const trip_amps = 10
-const trip_supply = 58 * one
+const trip_supply = 58 * board.counts_per_volt
 
 pub type Drive {
   pub readonly sequencer: Sequencer,
@@ -100,8 +99,8 @@ pub fn Drive.catch_up(edit self, ahead: Controller) { @controller = ahead }
 
 fn trip(sample: Sample, report: Report) -> Fault? {
   if is_too_high(sample.a) or is_too_high(sample.b) or is_too_high(sample.c) { return :overcurrent }
-  if inverter.supply(sample) > trip_supply { return :overvoltage }
-  if inverter.supply(sample) < inverter.min_supply { return :undervoltage }
+  if sample.supply > trip_supply { return :overvoltage }
+  if sample.supply < inverter.min_supply { return :undervoltage }
   if report.is_winding_open { return :open_winding }
 
   none

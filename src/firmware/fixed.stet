@@ -2,6 +2,8 @@
 // stored in 32 bits and multiplied in 64, as on a microcontroller with a long multiply.
 must not panic
 
+import hint
+
 pub const fraction_bits = 16
 pub const one = 1 << fraction_bits
 
@@ -14,9 +16,30 @@ pub inline fn shift_down(value: Product, bits: Shift) -> Int { (value + (1 << (b
 
 pub inline fn multiply(a: Fixed, b: Fixed) -> Int { shift_down(a * b, fraction_bits) }
 
+type Dividend = Int where -(1 << 26) <= it <= 1 << 26
+type Divisor = Int where 1 <= it <= 16
+
+// Divides by a constant. A number this small needs only a short multiply.
+pub inline fn divide(value: Dividend, divisor: Divisor) -> Int {
+  claim result == value / divisor
+
+  ((value * ((1 << 32) / divisor + 1)) >> 32) - (value >> 63)
+}
+
 // One step of a low-pass filter whose time constant is 2^bits steps.
 pub inline fn smooth(value: Fixed, input: Fixed, bits: Shift) -> Int {
   value + shift_down(input - value, bits)
+}
+
+// A clamp for a value that's nearly always in range. What comes next needn't wait for the test.
+pub inline fn limit(value: Int, low: Int, high: Int) -> Int {
+  require low <= high
+  claim result == value.clamp(low, high)
+
+  if low <= value <= high { return value }
+
+  hint.cold_path()
+  if value < low { low } else { high }
 }
 
 // Moves a value toward its target, by no more than `step`.
@@ -30,6 +53,10 @@ pub fn approach(value: Fixed, target: Fixed, step: Fixed) -> Fixed {
 
 expect multiply(-3 * one, one / 2) == -3 * one / 2
 expect multiply(3, one / 4) == 1 and multiply(-3, one / 4) == -1
+
+test "dividing rounds toward zero, as `/` does" (value: Dividend, divisor: Divisor) {
+  expect divide(value, divisor) == value / divisor
+}
 
 test approach {
   0, 10, 3  => 3

@@ -1,8 +1,8 @@
 // Converts between the board's counts and the firmware's amps and volts.
 must not panic
 
-import ../board { Duties, Duty, Sample, pwm_period }
-import ./fixed { Fixed, multiply, one, shift_down }
+import ../board { Count, Duties, Duty, Sample, max_count, pwm_period }
+import ./fixed { Fixed, divide, multiply, one }
 import ./vectors { Vector }
 
 const amps_per_count = one / board.counts_per_amp
@@ -12,48 +12,75 @@ const half_root_three = 56_756
 
 pub type Volts = Int where 0 <= it <= 64 * one
 
-// The firmware only switches the inverter while the supply is at least this high.
-pub const min_supply = 38 * one
-pub type Supply = Int where min_supply <= it <= 64 * one
+// The firmware only switches the inverter while the supply reads at least this much.
+pub const min_supply = 38 * board.counts_per_volt
+pub type Supply = Int where min_supply <= it <= max_count
 
 pub type Current = Vector where it.extent() <= 22 * one
 pub type Voltage = Vector where it.extent() <= 80 * one
 
-pub fn supply(sample: Sample) -> Volts { sample.supply * volts_per_count }
+pub fn volts(supply: Count) -> Volts { supply * volts_per_count }
 
 // The Clarke transform, from three phases to a vector in the stator's frame.
-pub fn current(sample: Sample) -> Current {
+pub inline fn current(sample: Sample) -> Current {
   Vector {
-    x: (2 * sample.a - sample.b - sample.c) * amps_per_count / 3,
+    x: divide((2 * sample.a - sample.b - sample.c) * amps_per_count, 3),
     y: multiply((sample.b - sample.c) * amps_per_count, over_root_three),
   }
 }
 
 // The longest voltage that the inverter can make in every direction.
-pub fn max_voltage(volts: Supply) -> Fixed {
+pub fn max_voltage(supply: Supply) -> Fixed {
   claim 0 <= result <= 37 * one
 
-  multiply(volts, over_root_three)
+  multiply(volts(supply), over_root_three)
+}
+
+// The timer's counts for each unit of voltage, with 32 bits of fraction, at each supply.
+type Scale = u32 where it < 1 << 23
+const scales: [Scale; max_count + 1 - min_supply] = scale_table()
+
+fn scale_table() -> [Scale; max_count + 1 - min_supply] {
+  var entries: [Scale; max_count + 1 - min_supply] = [0; max_count + 1 - min_supply]
+  for supply in min_supply..=max_count {
+    entries[supply - min_supply] = u32((pwm_period << 32) / volts(supply))
+  }
+
+  entries
 }
 
 // Space-vector modulation: the three phases are centered between the rails.
-pub fn modulate(voltage: Voltage, volts: Supply) -> Duties {
+pub inline fn modulate(voltage: Voltage, supply: Supply) -> Duties {
   across = multiply(voltage.y, half_root_three)
-  (a, b, c) = (voltage.x, across - voltage.x / 2, -across - voltage.x / 2)
-  middle = (max(a, max(b, c)) + min(a, min(b, c))) / 2
-  scale = (pwm_period << 32) / volts
-  Duties { a: duty(a - middle, scale), b: duty(b - middle, scale), c: duty(c - middle, scale) }
+  half = voltage.x / 2
+  highest = max(voltage.x, across.abs() - half)
+  lowest = min(voltage.x, -across.abs() - half)
+
+  // `base` is half of the period, with the rounding added in and the phases' middle taken out.
+  scale = Int(scales[supply - min_supply])
+  base = ((pwm_period + 1) << 31) - (highest + lowest) / 2 * scale
+  a = (base + voltage.x * scale) >> 32
+  b = (base + (across - half) * scale) >> 32
+  c = (base - (across + half) * scale) >> 32
+  Duties { a: duty(a), b: duty(b), c: duty(c) }
 }
 
 // A phase can't go beyond a rail, so the duty saturates.
-fn duty(volts: Fixed, scale: Fixed) -> Duty {
-  (pwm_period / 2 + shift_down(volts * scale, 32)).clamp(0, pwm_period)
+inline fn duty(counts: Int) -> Duty { fixed.limit(counts, 0, pwm_period) }
+
+// The differences between three duties, which are all that the motor feels of them.
+type Difference = Int where -2 * pwm_period <= it <= 2 * pwm_period
+pub data Spread { along: Difference = 0, across: Difference = 0 }
+
+pub inline fn spread(duties: Duties) -> Spread {
+  Spread { along: 2 * duties.a - duties.b - duties.c, across: duties.b - duties.c }
 }
 
-// The voltage that these duties really make, after their rounding.
-pub fn voltage(duties: Duties, volts: Volts) -> Voltage {
+// The voltage that duties really make, after their rounding.
+pub inline fn Spread.voltage(self, supply: Count) -> Voltage {
+  counts_per_unit = pwm_period / volts_per_count
   Vector {
-    x: (2 * duties.a - duties.b - duties.c) * volts / (3 * pwm_period),
-    y: multiply((duties.b - duties.c) * volts / pwm_period, over_root_three),
+    x: divide(@along * supply, 3 * counts_per_unit),
+    y: multiply(@across * supply / counts_per_unit, over_root_three),
   }
 }

@@ -5,7 +5,7 @@ must not panic
 import ./angles { Angle, Speed, advance, max_speed, turn }
 import ./back_emf { Emf, EmfFilter, Filtered }
 import ./datasheet
-import ./fixed { one, shift_down }
+import ./fixed { limit, one, shift_down }
 
 // These gains give a natural frequency of 55 rad/s and a damping ratio of 0.71. That's fast enough
 // to follow the rotor's acceleration, and too slow to follow a wobble that comes once in each turn.
@@ -45,8 +45,8 @@ pub inline fn Observer.update(edit self, emf: Emf) {
   @emf.update(seen)
 
   // For a small error, the back-EMF's share on the d axis is the error in radians.
-  @error = (-seen.x * angles.radian / max(@emf.q(), min_emf)).clamp(-max_error, max_error)
-  @speed = (@speed + shift_down(@error, speed_gain_bits)).clamp(-max_estimate, max_estimate)
+  @error = limit(-seen.x * angles.radian / max(@emf.q(), min_emf), -max_error, max_error)
+  @speed = limit(@speed + shift_down(@error, speed_gain_bits), -max_estimate, max_estimate)
   @step = corrected(@speed, @error)
 }
 

@@ -4,7 +4,7 @@ must not panic
 import ./angles { Speed }
 import ./current_loop { max_amps }
 import ./datasheet { rpm }
-import ./fixed { Fixed, one, shift_down }
+import ./fixed { Fixed, limit, one, shift_down }
 import ./inverter { Volts }
 
 // The speed loop asks for an amp for each 20 rpm that's missing, and its integral adds as much
@@ -30,12 +30,12 @@ pub fn SpeedLoop.regulate(edit self, target: Speed, speed: Speed) -> Fixed {
   amps = proportional + (@integral >> extra_bits)
 
   // The integral waits while the current is at a limit, so that it doesn't wind up.
-  if 0 < amps < max_amps {
-    change = shift_down(proportional, integral_bits - extra_bits)
-    @integral = (@integral + change).clamp(0, max_amps << extra_bits)
-  }
+  if amps <= 0 { return 0 }
+  if amps >= max_amps { return max_amps }
 
-  amps.clamp(0, max_amps)
+  change = shift_down(proportional, integral_bits - extra_bits)
+  @integral = limit(@integral + change, 0, max_amps << extra_bits)
+  amps
 }
 
 // Braking charges the supply's capacitor, and there's no resistor to empty it. So the firmware

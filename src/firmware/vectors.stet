@@ -2,6 +2,7 @@
 // turning frame, x is the d axis, along the magnet, and y is the q axis, which makes torque.
 must not panic
 
+import hint
 import ./angles { Angle, cosine, sine }
 import ./fixed { Fixed, fraction_bits, shift_down }
 
@@ -11,7 +12,7 @@ pub data Vector { x: Fixed = 0, y: Fixed = 0 }
 pub fn Vector.extent(self) -> Int { max(@x.abs(), @y.abs()) }
 
 // The Park transform, from the stator's frame into one that's turned by `angle`.
-pub fn Vector.into_frame(self, angle: Angle) -> Vector {
+pub inline fn Vector.into_frame(self, angle: Angle) -> Vector {
   require @extent() < 1 << 30
   claim result.extent() <= 2 * @extent()
 
@@ -23,7 +24,7 @@ pub fn Vector.into_frame(self, angle: Angle) -> Vector {
 }
 
 // The inverse Park transform, back into the stator's frame.
-pub fn Vector.out_of_frame(self, angle: Angle) -> Vector {
+pub inline fn Vector.out_of_frame(self, angle: Angle) -> Vector {
   require @extent() < 1 << 30
   claim result.extent() <= 2 * @extent()
 
@@ -42,9 +43,20 @@ pub fn Vector.limited(self, radius: Fixed) -> Vector {
   claim min(@y, 0) <= result.y <= max(@y, 0)
   claim if @x * @x + @y * @y <= radius * radius { result == self }
 
-  x = @x.clamp(-radius, radius)
-  room = radius * radius - x * x
-  if @y * @y <= room { return Vector { x, y: @y } }
+  if @x * @x + @y * @y <= radius * radius { return self }
 
-  Vector { x, y: if @y < 0 { -room.isqrt() } else { room.isqrt() } }
+  hint.cold_path()
+  @shortened(radius)
+}
+
+fn Vector.shortened(self, radius: Fixed) -> Vector {
+  require radius >= 0
+  claim result.x * result.x + result.y * result.y <= radius * radius
+  claim result.extent() <= radius
+  claim min(@y, 0) <= result.y <= max(@y, 0)
+
+  hint.no_inline()
+  x = @x.clamp(-radius, radius)
+  room = (radius * radius - x * x).isqrt()
+  Vector { x, y: @y.clamp(-room, room) }
 }
