@@ -224,7 +224,7 @@ test "the scout is right in each phase" {
   bench.run(1)
   while not bench.drive.is_off() {
     var ahead = Scout.starting_from(bench.drive, bench.machine) else panic("it's switching")
-    var noise = bench.machine.coming_noise()
+    var noise = copy bench.machine.noise
     block.prepare(edit noise)
     ahead.run(edit block)
     verdict = bench.follow(block, 1000, edit readings)

@@ -38,7 +38,7 @@ fn Bench.follow_a_scout<E>(
   record: fn(Reading) fails E,
 ) -> Verdict {
   var ahead = Scout.starting_from(@drive, @machine) else return :wrong
-  var noise = @machine.coming_noise()
+  var noise = copy @machine.noise
   filled.prepare(edit noise)
   empty.prepare(edit noise)
   ahead.run(edit filled)
@@ -79,11 +79,10 @@ simd fn Bench.follow(
     find_directions(halfways, edit cosines, edit sines)
     for at in 0..batch_ticks {
       entry = block.entries[first + at]
-      sample = trial.machine.sample()
-      if not entry.has_sample(sample) { return :wrong }
+      if trial.machine.read(block.offsets[first + at]) != entry.counts { return :wrong }
 
       report = entry.report()
-      trial.drive.supervise(sample, report)
+      trial.drive.supervise(machine.to_sample(entry.counts), report)
       if trial.drive.sequencer.phase != phase { return :wrong }
 
       var cos = cosines[at], sin = sines[at]
@@ -105,6 +104,7 @@ simd fn Bench.follow(
     }
   }
 
+  trial.machine.resume_noise(block.noise_after else return :wrong)
   trial.drive.catch_up(controller)
   self = trial
   verdict

@@ -1,10 +1,10 @@
 // The simulated centrifuge: a rectified supply, an inverter, a permanent-magnet motor and a rotor.
 // It works in floating point and SI units, and shares no arithmetic with the firmware.
-part forecast
+part converters, forecast
 
+import hint
 import math { tau }
-import random
-import ./board { Count, Duties, Gates, Sample }
+import ./board { Duties, Gates, Sample }
 
 // The machine's limits.
 pub const max_amps = 12.0
@@ -71,7 +71,7 @@ pub type Machine {
   resistance: F64,
   amps_per_volt: F64,     // How far a volt moves the current in one tick.
   speed_per_torque: F64,  // How far a newton meter moves the speed in one tick.
-  noise: random.Rng,
+  pub readonly noise: Noise,
   loaded_gates: Gates = :off,
   current: Phasor = Phasor {},
   angle: F64,        // mechanical, in radians
@@ -89,7 +89,7 @@ pub fn Machine.new(setup: Setup) -> Machine {
     resistance,
     amps_per_volt: settling / resistance,
     speed_per_torque: tick / inertia,
-    noise: random.new(setup.seed),
+    noise: Noise { source: random.new(setup.seed) },
     angle: F64(setup.rotor_degrees).to_radians(),
     supply_volts: F64(setup.supply_volts),
   }
@@ -110,28 +110,26 @@ pub fn Machine.dq_amps(self) -> (F64, F64) {
 
 // Reads the converters.
 pub fn Machine.sample(edit self) -> Sample {
-  bits = @noise.next()
-  Sample {
-    a: convert(@current_count(:a), u16.wrap(bits)),
-    b: convert(@current_count(:b), u16.wrap(bits >> 16)),
-    c: convert(@current_count(:c), u16.wrap(bits >> 32)),
-    supply: convert(@supply_volts * F64(board.counts_per_volt), u16.wrap(bits >> 48)),
+  offsets = @noise.next()
+  to_sample(@read(offsets))
+}
+
+// The same, for a caller that has drawn the noise already.
+pub inline fn Machine.read(self, offsets: Offsets) -> Counts {
+  var exact = [0.0; 4]
+  for k in 0..4 {
+    signal = @current.alpha * counts_per_alpha[k]
+      + @current.beta * counts_per_beta[k]
+      + @supply_volts * counts_per_volt[k]
+    noise = F64(offsets[k]) - (zero_counts[k] + 0.5)
+    exact[k] = zero_counts[k] + signal + noise + 0.5
   }
+
+  to_counts(exact)
 }
 
-fn Machine.current_count(self, lead: Lead) -> F64 {
-  F64(board.zero_amps_count) + @current.dot(axis(lead)) * F64(board.counts_per_amp)
-}
-
-// Adds noise, and rounds. A converter sticks at the end of its range.
-fn convert(exact: F64, random_bits: u16) -> Count {
-  (exact + noise_counts(random_bits) + 0.5).to_int_clamped(0, board.max_count)
-}
-
-// The noise is triangular, and up to two counts.
-inline fn noise_counts(random_bits: u16) -> F64 {
-  F64(Int(random_bits >> 8) - Int(random_bits & 0xff)) / 128.0
-}
+// After such a caller has run its ticks, the machine carries on from where the noise got to.
+pub fn Machine.resume_noise(edit self, noise: Noise) { @noise = noise }
 
 // The rotor turns too far in a tick to be taken as still, so a tick uses its angle halfway through.
 pub fn Machine.halfway(self) -> F64 { @angle + @speed * (tick / 2.0) }
@@ -163,17 +161,22 @@ pub inline fn Machine.step_with(edit self, gates: Gates, cos: F64, sin: F64) {
   @ticks += 1
 }
 
-// The voltage that these duties make, as a share of the supply.
-inline fn supply_share(duties: Duties) -> Phasor {
+// The voltage that duties make, as a share of the supply.
+const share_per_count = Phasor {
+  alpha: 1.0 / (3.0 * F64(board.pwm_period)),
+  beta: 1.0 / (root_three * F64(board.pwm_period)),
+}
+
+inline fn spread(duties: Duties, per_count: Phasor) -> Phasor {
   Phasor {
-    alpha: F64(2 * duties.a - duties.b - duties.c) * (1.0 / (3.0 * F64(board.pwm_period))),
-    beta: F64(duties.b - duties.c) * (1.0 / (root_three * F64(board.pwm_period))),
+    alpha: F64(2 * duties.a - duties.b - duties.c) * per_count.alpha,
+    beta: F64(duties.b - duties.c) * per_count.beta,
   }
 }
 
 // Applies the tick's average voltage, and returns the current that the inverter draws.
 fn Machine.drive_windings(edit self, duties: Duties, q_axis: Phasor) -> F64 {
-  share = supply_share(duties)
+  share = spread(duties, share_per_count)
   before = @current
   back_emf = magnet_flux * pole_pairs * @speed
   volts = Phasor {}.plus(share, @supply_volts).plus(q_axis, -back_emf).plus(before, -@resistance)
@@ -210,7 +213,10 @@ fn Machine.turn_rotor(edit self, motor_torque: F64, sin: F64) {
 inline fn after_friction(speed: F64, loss: F64) -> F64 { speed - speed.clamp(-loss, loss) }
 
 inline fn within_a_turn(angle: F64) -> F64 {
-  if angle.abs() >= tau { angle - tau.copysign(angle) } else { angle }
+  if angle.abs() < tau { return angle }
+
+  hint.cold_path()
+  angle - tau.copysign(angle)
 }
 
 fn Machine.charge_capacitor(edit self, inverter_amps: F64) {

@@ -82,11 +82,12 @@ test "an imbalance speeds the rotor up for half of each turn, and slows it for t
   }
 }
 
-test "the forecast's sines are right to their last bit or two" {
+test "the forecast's axis is right to its last bit or two" {
   for step in -20_000..=20_000 {
     angle = F64(step) * 0.000_333_1
-    (cos, sin) = table_cos_sin(angle)
-    expect (cos - angle.cos()).abs() < 3e-16 and (sin - angle.sin()).abs() < 3e-16
+    q_axis = table_q_axis(angle)
+    expect (q_axis.alpha + (2.0 * angle).sin()).abs() < 3e-16
+    expect (q_axis.beta - (2.0 * angle).cos()).abs() < 3e-16
   }
 }
 
@@ -100,7 +101,8 @@ test "a forecast gives the machine's own samples and angles" {
 
   var machine = spinning(setup, each(3000.0, 12_000.0, -3000.0))
   machine.step(shorted)
-  var forecast = machine.forecast() else panic("it's switching"), noise = machine.coming_noise()
+  (start, rates) = machine.forecast() else panic("it's switching")
+  var forecast = copy start, noise = copy machine.noise
   for ticks in 0..1000 {
     // The voltage is near the back-EMF, and is first high enough to drive, and then low enough to
     // brake.
@@ -109,9 +111,9 @@ test "a forecast gives the machine's own samples and angles" {
     duty = [0.0, 1.0, 2.0].map(n => 2048.0 + counts * (tau * (ahead - n / 3.0)).cos())
     [a, b, c] = duty.map(each => each.to_int_clamped(0, 4096)) else never
 
-    expect forecast.sample(noise.next()) == machine.sample()
-    expect forecast.step() == machine.halfway()
-    forecast.load(Duties { a, b, c })
+    expect to_sample(forecast.read(noise.next())) == machine.sample()
+    expect forecast.step(rates) == machine.halfway()
+    forecast.load(Duties { a, b, c }, rates)
     machine.step(:switching(Duties { a, b, c }))
   }
 }

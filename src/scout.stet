@@ -1,19 +1,19 @@
 // Runs a copy of the firmware's controller against a forecast of the machine, and logs each tick.
 // It assumes that the phase won't change. Nothing that it says counts until the bench has checked
 // it.
-import ./board { Duties, Sample }
+import ./board { Duties }
 import ./firmware/controller { Controller, Report }
 import ./firmware/drive { Drive }
 import ./firmware/inverter
 import ./firmware/observer { Sighting }
 import ./firmware/sequencer { Phase, Rpm }
-import ./machine { Forecast, Machine, Noise, Offsets }
+import ./machine { Forecast, Machine, Noise, Offsets, Rates, Counts, to_sample }
 
 pub const block_ticks = 1024
 
 // A tick's sample, report and duties, in as few bytes as will hold them.
 pub type Entry {
-  counts: [u16; 4] = [0; 4],
+  pub readonly counts: Counts = [0; 4],
   duties: [u16; 3] = [0; 3],
   is_still: Bool = false,
   is_winding_open: Bool = false,
@@ -23,17 +23,6 @@ pub type Entry {
   emf_d: i32 = 0,
   emf_q: i32 = 0,
   field_speed: i32 = 0,
-}
-
-inline fn Entry.put_sample(edit self, sample: Sample) {
-  @counts = [u16(sample.a), u16(sample.b), u16(sample.c), u16(sample.supply)]
-}
-
-pub inline fn Entry.has_sample(self, sample: Sample) -> Bool {
-  sample.a == @counts[0]
-    and sample.b == @counts[1]
-    and sample.c == @counts[2]
-    and sample.supply == @counts[3]
 }
 
 inline fn Entry.put_report(edit self, report: Report) {
@@ -65,7 +54,8 @@ pub inline fn Entry.new_duties(self) -> Duties {
 }
 
 pub type Block {
-  offsets: [Offsets; block_ticks] = [Offsets {}; block_ticks],
+  pub readonly offsets: [Offsets; block_ticks] = [[0.0; 4]; block_ticks],
+  pub readonly noise_after: Noise? = none,
   pub readonly halfways: [F64; block_ticks] = [0.0; block_ticks],
   pub readonly entries: [Entry; block_ticks] = [Entry {}; block_ticks],
   pub readonly controller: Controller? = none,  // after the last tick, if the scout got that far
@@ -77,15 +67,23 @@ pub fn Block.new() -> Block { Block {} }
 pub simd fn Block.prepare(edit self, edit noise: Noise) {
   var source = noise
   for edit offsets in @offsets { offsets = source.next() }
-  noise = source
+  (noise, @noise_after) = (source, source)
 }
 
-pub type Scout { controller: Controller, forecast: Forecast, phase: Phase, target: Rpm }
+pub type Scout {
+  controller: Controller,
+  forecast: Forecast,
+  rates: Rates,
+  phase: Phase,
+  target: Rpm,
+}
 
 pub fn Scout.starting_from(drive: Drive, motor: Machine) -> Scout? {
+  (forecast, rates) = try motor.forecast()
   Scout {
     controller: drive.controller,
-    forecast: try motor.forecast(),
+    forecast,
+    rates,
     phase: drive.sequencer.phase,
     target: drive.sequencer.plan.rpm,
   }
@@ -113,16 +111,16 @@ inline fn Scout.run_in(edit self, phase: Phase, edit block: Block) {
   var control = @controller, forecast = @forecast
   target = @target
   for at in 0..block_ticks {
-    sample = forecast.sample(block.offsets[at]) else return
+    edit entry = block.entries[at]
+    entry.counts = forecast.read(block.offsets[at])
+    sample = to_sample(entry.counts)
     if sample.supply < inverter.min_supply { return }
 
-    edit entry = block.entries[at]
-    entry.put_sample(sample)
-    block.halfways[at] = forecast.step()
+    block.halfways[at] = forecast.step(@rates)
     entry.put_report(control.sense(phase, sample))
     duties = control.act(phase, target, sample)
     entry.put_duties(duties)
-    forecast.load(duties)
+    forecast.load(duties, @rates)
   }
 
   (@controller, @forecast) = (control, forecast)
