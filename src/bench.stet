@@ -24,6 +24,7 @@ pub type Bench {
   pub readonly machine: Machine,
   pub readonly extremes: Extremes,
   pub readonly angle_error: F64? = none,  // in the last tick, if the observer was in charge
+  most_amps_squared: F64 = 0.0,           // This saves a square root in most ticks.
 }
 
 pub fn Bench.new(plan: Plan, setup: Setup) -> Bench {
@@ -105,11 +106,22 @@ inline fn Bench.note_angle(edit self, estimate: Angle) {
   turns = F64(estimate) / F64(turn) - @machine.electrical_turns()
   degrees = (turns - (turns + 0.5).floor()) * 360.0
   @angle_error = degrees
+  if @extremes.angle_error is some(worst) and degrees.abs() <= worst { return }
+
+  hint.cold_path()
   @extremes.angle_error = max(@extremes.angle_error else 0.0, degrees.abs())
 }
 
 inline fn Bench.note_levels(edit self) {
-  @extremes.amps = max(@extremes.amps, @machine.amps())
-  @extremes.low_volts = min(@extremes.low_volts, @machine.supply_volts)
-  @extremes.high_volts = max(@extremes.high_volts, @machine.supply_volts)
+  volts = @machine.supply_volts
+  if @machine.amps_squared() <= @most_amps_squared
+      and @extremes.low_volts <= volts <= @extremes.high_volts {
+    return
+  }
+
+  hint.cold_path()
+  @most_amps_squared = max(@most_amps_squared, @machine.amps_squared())
+  @extremes.amps = @most_amps_squared.sqrt()
+  @extremes.low_volts = min(@extremes.low_volts, volts)
+  @extremes.high_volts = max(@extremes.high_volts, volts)
 }

@@ -34,15 +34,14 @@ pub fn Machine.forecast(self) -> (Forecast, Rates)? {
   if @setup.open_lead is not none { return none }
 
   trouble = if @ticks >= @setup.trouble_tick { 1.0 } else { 0.0 }
-  imbalance = trouble * F64(@setup.imbalance_grams) * (tube_radius / 1000.0) * imbalance_lever
-  friction = bearing_friction + trouble * F64(@setup.drag_millinewton_meters) * 0.001
+  imbalance = trouble * @imbalance * imbalance_lever
+  friction = bearing_friction + trouble * @drag
   rates = Rates {
     current_kept: @amps_per_volt.mul_add(-@resistance, 1.0),
     amps_per_speed: -magnet_flux * pole_pairs * @amps_per_volt,
     push_per_count: share_per_count.times(@amps_per_volt),
     volts_per_push: -0.75 * volts_per_amp / @amps_per_volt,
-    volts_from_source: F64(@setup.supply_volts) * (volts_per_amp / supply_ohms)
-      + volts_from_controller,
+    volts_from_source: @source_volts * (volts_per_amp / supply_ohms) + volts_from_controller,
     speed_per_amp: 1.5 * pole_pairs * magnet_flux / 2.0 * @speed_per_torque,
     speed_from_windage: -windage * @speed_per_torque,
     speed_from_imbalance: imbalance * @speed_per_torque,
@@ -101,10 +100,6 @@ pub inline fn Forecast.step(edit self, rates: Rates) -> F64 {
 
 pub inline fn Forecast.load(edit self, duties: Duties, rates: Rates) {
   @push = spread(duties, rates.push_per_count)
-}
-
-inline fn Phasor.times(self, factor: F64) -> Phasor {
-  Phasor { alpha: @alpha * factor, beta: @beta * factor }
 }
 
 inline fn Phasor.fused_plus(self, other: Phasor, factor: F64) -> Phasor {

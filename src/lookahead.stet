@@ -81,7 +81,7 @@ simd fn Bench.follow(
       entry = block.entries[first + at]
       if trial.machine.read(block.offsets[first + at]) != entry.counts { return :wrong }
 
-      report = entry.report()
+      report = entry.report(phase)
       trial.drive.supervise(machine.to_sample(entry.counts), report)
       if trial.drive.sequencer.phase != phase { return :wrong }
 
@@ -98,6 +98,7 @@ simd fn Bench.follow(
 
       until_reading -= 1
       if until_reading == 0 {
+        hint.cold_path()
         readings.push(trial.reading(report.rotor.speed))
         until_reading = interval
       }

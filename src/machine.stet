@@ -55,6 +55,10 @@ data Phasor { alpha: F64 = 0.0, beta: F64 = 0.0 }
 
 fn Phasor.dot(self, other: Phasor) -> F64 { @alpha * other.alpha + @beta * other.beta }
 
+fn Phasor.times(self, factor: F64) -> Phasor {
+  Phasor { alpha: @alpha * factor, beta: @beta * factor }
+}
+
 // Returns `self + other * factor`.
 fn Phasor.plus(self, other: Phasor, factor: F64) -> Phasor {
   Phasor { alpha: @alpha + other.alpha * factor, beta: @beta + other.beta * factor }
@@ -71,6 +75,9 @@ pub type Machine {
   resistance: F64,
   amps_per_volt: F64,     // How far a volt moves the current in one tick.
   speed_per_torque: F64,  // How far a newton meter moves the speed in one tick.
+  source_volts: F64,
+  imbalance: F64,  // in kilogram meters
+  drag: F64,
   pub readonly noise: Noise,
   loaded_gates: Gates = :off,
   current: Phasor = Phasor {},
@@ -89,6 +96,9 @@ pub fn Machine.new(setup: Setup) -> Machine {
     resistance,
     amps_per_volt: settling / resistance,
     speed_per_torque: tick / inertia,
+    source_volts: F64(setup.supply_volts),
+    imbalance: F64(setup.imbalance_grams) * (tube_radius / 1000.0),
+    drag: F64(setup.drag_millinewton_meters) * 0.001,
     noise: Noise { source: random.new(setup.seed) },
     angle: F64(setup.rotor_degrees).to_radians(),
     supply_volts: F64(setup.supply_volts),
@@ -100,7 +110,9 @@ pub fn Machine.rpm(self) -> F64 { @speed * (60.0 / tau) }
 pub fn Machine.electrical_turns(self) -> F64 { @angle * (pole_pairs / tau) }
 
 // The length of the current's vector, which no phase's current exceeds.
-pub fn Machine.amps(self) -> F64 { @current.dot(@current).sqrt() }
+pub fn Machine.amps(self) -> F64 { @amps_squared().sqrt() }
+
+pub fn Machine.amps_squared(self) -> F64 { @current.dot(@current) }
 
 // The current along the magnet, and the current that makes torque.
 pub fn Machine.dq_amps(self) -> (F64, F64) {
@@ -151,6 +163,7 @@ pub inline fn Machine.step_with(edit self, gates: Gates, cos: F64, sin: F64) {
   inverter_amps = if gates is not :off and @loaded_gates is :switching(duties) {
     @drive_windings(duties, q_axis)
   } else {
+    hint.cold_path()
     @freewheel()
   }
 
@@ -179,9 +192,10 @@ fn Machine.drive_windings(edit self, duties: Duties, q_axis: Phasor) -> F64 {
   share = spread(duties, share_per_count)
   before = @current
   back_emf = magnet_flux * pole_pairs * @speed
-  volts = Phasor {}.plus(share, @supply_volts).plus(q_axis, -back_emf).plus(before, -@resistance)
+  volts = share.times(@supply_volts).plus(q_axis, -back_emf).plus(before, -@resistance)
   @current = before.plus(volts, @amps_per_volt)
   if @setup.open_lead is some(lead) {
+    hint.cold_path()
     @current = @current.plus(axis(lead), -@current.dot(axis(lead)))
   }
 
@@ -199,9 +213,9 @@ fn Machine.freewheel(edit self) -> F64 {
 fn Machine.turn_rotor(edit self, motor_torque: F64, sin: F64) {
   var torque = motor_torque - windage * @speed * @speed.abs(), friction = bearing_friction
   if @ticks >= @setup.trouble_tick {
-    outward_force = F64(@setup.imbalance_grams) * (tube_radius / 1000.0) * @speed * @speed
+    outward_force = @imbalance * @speed * @speed
     torque += outward_force * imbalance_lever * sin
-    friction += F64(@setup.drag_millinewton_meters) * 0.001
+    friction += @drag
   }
 
   speed = after_friction(@speed + torque * @speed_per_torque, friction * @speed_per_torque)
@@ -220,6 +234,7 @@ inline fn within_a_turn(angle: F64) -> F64 {
 }
 
 fn Machine.charge_capacitor(edit self, inverter_amps: F64) {
-  rectifier_amps = max(F64(@setup.supply_volts) - @supply_volts, 0.0) * (1.0 / supply_ohms)
+  shortfall = @source_volts - @supply_volts
+  rectifier_amps = (if shortfall > 0.0 { shortfall } else { 0.0 }) * (1.0 / supply_ohms)
   @supply_volts += (rectifier_amps - inverter_amps - controller_amps) * (tick / capacitance)
 }

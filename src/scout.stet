@@ -2,43 +2,57 @@
 // It assumes that the phase won't change. Nothing that it says counts until the bench has checked
 // it.
 import ./board { Duties }
+import ./firmware/angles { max_speed }
+import ./firmware/back_emf { max_filtered }
 import ./firmware/controller { Controller, Report }
 import ./firmware/drive { Drive }
 import ./firmware/inverter
-import ./firmware/observer { Sighting }
+import ./firmware/observer { Sighting, max_error, max_estimate }
 import ./firmware/sequencer { Phase, Rpm }
 import ./machine { Forecast, Machine, Noise, Offsets, Rates, Counts, to_sample }
 
 pub const block_ticks = 1024
 
-// A tick's sample, report and duties, in as few bytes as will hold them.
+// These are the firmware's own types, in as few bytes as will hold them.
+type ShortDuty = u16 where it <= board.pwm_period
+type ShortSpeed = i32 where -max_speed <= it <= max_speed
+type ShortEstimate = i32 where -max_estimate <= it <= max_estimate
+type ShortError = i32 where -max_error <= it <= max_error
+type ShortEmf = i32 where -max_filtered <= it <= max_filtered
+
+// A tick's sample, report and duties.
 pub type Entry {
   pub readonly counts: Counts = [0; 4],
-  duties: [u16; 3] = [0; 3],
+  duties: [ShortDuty; 3] = [0; 3],
   is_still: Bool = false,
   is_winding_open: Bool = false,
+  field_speed: ShortSpeed = 0,
   angle: u32 = 0,
-  speed: i32 = 0,
-  error: i32 = 0,
-  emf_d: i32 = 0,
-  emf_q: i32 = 0,
-  field_speed: i32 = 0,
+  speed: ShortEstimate = 0,
+  error: ShortError = 0,
+  emf_d: ShortEmf = 0,
+  emf_q: ShortEmf = 0,
 }
 
-inline fn Entry.put_report(edit self, report: Report) {
+inline fn Entry.put_report(edit self, phase: Phase, report: Report) {
   @angle = u32(report.rotor.angle)
   @speed = i32(report.rotor.speed)
   @error = i32(report.rotor.error)
   @emf_d = i32(report.rotor.emf_d)
   @emf_q = i32(report.rotor.emf_q)
+  if phase.is_observed { return }
+
   @field_speed = i32(report.field_speed)
   @is_still = report.is_still
   @is_winding_open = report.is_winding_open
 }
 
-pub inline fn Entry.report(self) -> Report {
+pub inline fn Entry.report(self, phase: Phase) -> Report {
+  rotor = Sighting { angle: @angle, speed: @speed, error: @error, emf_d: @emf_d, emf_q: @emf_q }
+  if phase.is_observed { return Report { rotor } }
+
   Report {
-    rotor: Sighting { angle: @angle, speed: @speed, error: @error, emf_d: @emf_d, emf_q: @emf_q },
+    rotor,
     field_speed: @field_speed,
     is_still: @is_still,
     is_winding_open: @is_winding_open,
@@ -117,7 +131,7 @@ inline fn Scout.run_in(edit self, phase: Phase, edit block: Block) {
     if sample.supply < inverter.min_supply { return }
 
     block.halfways[at] = forecast.step(@rates)
-    entry.put_report(control.sense(phase, sample))
+    entry.put_report(phase, control.sense(phase, sample))
     duties = control.act(phase, target, sample)
     entry.put_duties(duties)
     forecast.load(duties, @rates)

@@ -58,9 +58,10 @@ pub fn EmfMeter.calibrate(edit self, false_emf: Fixed, amps: Fixed) {
 // extra bits of fraction, without which it would ignore any change of less than 4 mV.
 const filter_bits = 9
 const extra_bits = 5
-pub type Filtered = Int where -800 * one <= it <= 800 * one
-type Precise = Int where (-800 * one) << extra_bits <= it <= (800 * one) << extra_bits
-type Turned = Vector where it.extent() <= 800 * one
+pub const max_filtered = 800 * one
+pub type Filtered = Int where -max_filtered <= it <= max_filtered
+type Precise = Int where -max_filtered << extra_bits <= it <= max_filtered << extra_bits
+type Turned = Vector where it.extent() <= max_filtered
 
 pub type EmfFilter { precise_d: Precise = 0, precise_q: Precise = 0 }
 

@@ -8,6 +8,7 @@
 // does.
 must not panic
 
+import hint
 import ./angles { Angle, Speed, advance, radian }
 import ./datasheet { pole_pairs, rpm }
 import ./fixed { smooth }
@@ -41,12 +42,16 @@ pub type BalanceMonitor {
 pub fn BalanceMonitor.new() -> BalanceMonitor { BalanceMonitor {} }
 
 // Takes the observer's error in this tick, and the angle that it moves by.
-pub fn BalanceMonitor.update(edit self, error: AngleError, step: Speed, speed: Speed) {
+pub inline fn BalanceMonitor.update(edit self, error: AngleError, step: Speed, speed: Speed) {
   @rotor_angle = advance(@rotor_angle, step / pole_pairs)
   @lag = smooth(@lag, error, 10)
 
-  alertness = speed.clamp(deaf_speed, alert_speed) - deaf_speed
-  ripple = (error - @lag) * alertness / (alert_speed - deaf_speed)
+  var ripple = error - @lag
+  if speed < alert_speed {
+    hint.cold_path()
+    ripple = ripple * max(speed - deaf_speed, 0) / (alert_speed - deaf_speed)
+  }
+
   mixed = Vector {
     x: fixed.multiply(ripple, angles.cosine(@rotor_angle)),
     y: fixed.multiply(ripple, angles.sine(@rotor_angle)),

@@ -25,8 +25,13 @@ const holding_amps = 7 * one
 // During a blind start, the observer is left to find the rotor from this speed on.
 const listening_speed = 300 * rpm
 
-// What the controller has made of a tick's sample.
-pub data Report { rotor: Sighting, field_speed: Speed, is_still: Bool, is_winding_open: Bool }
+// What the controller has made of a tick's sample. The last three only apply while it runs blind.
+pub data Report {
+  rotor: Sighting,
+  field_speed: Speed = 0,
+  is_still: Bool = false,
+  is_winding_open: Bool = false,
+}
 
 pub type Controller {
   pub readonly observer: Observer = Observer(),
@@ -42,8 +47,9 @@ pub fn Controller.new() -> Controller { Controller {} }
 pub inline fn Controller.sense(edit self, phase: Phase, sample: Sample) -> Report {
   emf = @meter.measure(inverter.current(sample), sample.supply)
   @observer.update(emf)
-  if not phase.is_observed { @field.update(emf) }
+  if phase.is_observed { return Report { rotor: @observer.sighting() } }
 
+  @field.update(emf)
   Report {
     rotor: @observer.sighting(),
     field_speed: @field.speed,

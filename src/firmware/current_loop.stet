@@ -1,6 +1,7 @@
 // The inner loop of field-oriented control: a PI regulator for each axis of a turning frame.
 must not panic
 
+import hint
 import ./angles { Angle }
 import ./datasheet
 import ./fixed { Fixed, approach, multiply, one }
@@ -32,10 +33,14 @@ pub type CurrentLoop {
 pub fn CurrentLoop.new() -> CurrentLoop { CurrentLoop {} }
 
 // Moves the demand one step toward `target`.
-pub fn CurrentLoop.aim(edit self, target: Vector) {
-  x = if @demand.x == target.x { target.x } else { approach(@demand.x, target.x, slew) }
+pub inline fn CurrentLoop.aim(edit self, target: Vector) {
   y = approach(@demand.y, target.y, slew)
-  @demand = Vector { x, y }.limited(max_amps)
+  if @demand.x == target.x {
+    @demand = Vector { x: target.x, y }.limited(max_amps)
+  } else {
+    hint.cold_path()
+    @demand = Vector { x: approach(@demand.x, target.x, slew), y }.limited(max_amps)
+  }
 }
 
 // Cuts a negative q demand back to `amps` at once, since the supply can't wait for the slew.

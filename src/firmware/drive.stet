@@ -97,7 +97,7 @@ pub inline fn Drive.supervise(edit self, sample: Sample, report: Report) {
 // Takes back the copy that ran ahead, once all of its reports have been supervised.
 pub fn Drive.catch_up(edit self, ahead: Controller) { @controller = ahead }
 
-fn trip(sample: Sample, report: Report) -> Fault? {
+inline fn trip(sample: Sample, report: Report) -> Fault? {
   if is_too_high(sample.a) or is_too_high(sample.b) or is_too_high(sample.c) { return :overcurrent }
   if sample.supply > trip_supply { return :overvoltage }
   if sample.supply < inverter.min_supply { return :undervoltage }
@@ -106,6 +106,7 @@ fn trip(sample: Sample, report: Report) -> Fault? {
   none
 }
 
-fn is_too_high(phase_current: Count) -> Bool {
-  (phase_current - board.zero_amps_count).abs() > trip_amps * board.counts_per_amp
+inline fn is_too_high(phase_current: Count) -> Bool {
+  counts = trip_amps * board.counts_per_amp
+  not (board.zero_amps_count - counts <= phase_current <= board.zero_amps_count + counts)
 }

@@ -50,7 +50,7 @@ fn scale_table() -> [Scale; max_count + 1 - min_supply] {
 }
 
 // Space-vector modulation: the three phases are centered between the rails.
-pub inline fn modulate(voltage: Voltage, supply: Supply) -> Duties {
+pub inline fn modulate(voltage: Vector, supply: Supply) -> Duties {
   across = multiply(voltage.y, half_root_three)
   half = voltage.x / 2
   highest = max(voltage.x, across.abs() - half)
@@ -61,7 +61,7 @@ pub inline fn modulate(voltage: Voltage, supply: Supply) -> Duties {
   base = ((pwm_period + 1) << 31) - (highest + lowest) / 2 * scale
   a = (base + voltage.x * scale) >> 32
   b = (base + (across - half) * scale) >> 32
-  c = (base - (across + half) * scale) >> 32
+  c = (base + (-across - half) * scale) >> 32
   Duties { a: duty(a), b: duty(b), c: duty(c) }
 }
 

@@ -15,10 +15,10 @@ const speed_gain_bits = 17
 // Dividing by a smaller back-EMF than this would only magnify noise.
 const min_emf = 3 * one / 10
 
-const max_error = turn / 8
+pub const max_error = turn / 8
 pub type AngleError = Int where -max_error <= it <= max_error
 
-const max_estimate = max_speed / 2
+pub const max_estimate = max_speed / 2
 type Estimate = Int where -max_estimate <= it <= max_estimate
 
 pub type Observer {

@@ -1,6 +1,7 @@
 // Decides which phase the cycle is in, and how it ends.
 must not panic
 
+import hint
 import ../board
 import ./angles { Speed }
 import ./datasheet { rpm }
@@ -111,7 +112,7 @@ pub fn Sequencer.new(plan: Plan) -> Sequencer {
 // `abandon` brakes the rotor first, and `switch_off` leaves it to coast.
 type Decision = stay | enter(Phase) | abandon(Outcome) | switch_off(Fault)
 
-pub fn Sequencer.advance(edit self, signs: Signs) {
+pub inline fn Sequencer.advance(edit self, signs: Signs) {
   claim @plan == old @plan
   claim if old @phase is :off { self == old self } else { @ticks == old @ticks + 1 }
 
@@ -147,8 +148,11 @@ pub fn Sequencer.advance(edit self, signs: Signs) {
 
   decision = @decide(signs)
   @ticks += 1
+  if decision is :stay { return }
+
+  hint.cold_path()
   match decision {
-    :stay => return
+    :stay => {}
     :enter(phase) => @phase = phase
     :abandon(outcome) => (@phase, @outcome) = (:brake, outcome)
     :switch_off(fault) => (@phase, @outcome) = (:off, :fault(fault))
@@ -157,7 +161,7 @@ pub fn Sequencer.advance(edit self, signs: Signs) {
   @entered = @ticks
 }
 
-fn Sequencer.decide(self, signs: Signs) -> Decision {
+inline fn Sequencer.decide(self, signs: Signs) -> Decision {
   if signs.trip is some(fault) { return :switch_off(fault) }
   if @phase.is_observed and not signs.is_locked { return :switch_off(:lost_rotor) }
   if @phase.is_driving() and signs.is_unbalanced { return :abandon(:unbalanced) }
@@ -169,7 +173,7 @@ fn Sequencer.decide(self, signs: Signs) -> Decision {
 }
 
 // Returns the next phase, if this one has done its job.
-fn Sequencer.goal_reached(self, signs: Signs) -> Phase? {
+inline fn Sequencer.goal_reached(self, signs: Signs) -> Phase? {
   // At first the rotor may only be still because the field hasn't yet had time to move it.
   is_at_rest = signs.is_still and @ticks - @entered >= second / 2
   match @phase {
