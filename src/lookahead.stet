@@ -28,7 +28,7 @@ pub fn Bench.run_to_end<E>(edit self, interval: Interval, record: fn(Reading) fa
 }
 
 // Sends out a scout from here, and follows it for as long as it's right. It stays a block ahead, on
-// another core.
+// this core, since it's the slower of the two and so never has to wait for the other to wake.
 fn Bench.follow_a_scout<E>(
   edit self,
   edit filled: Box<Block>,
@@ -44,13 +44,13 @@ fn Bench.follow_a_scout<E>(
   ahead.run(edit filled)
   loop {
     readings.clear()
-    (verdict, _) = parallel.both_complete(
+    (_, verdict) = parallel.both_complete(
+      () => ahead.run(edit empty),
       () => {
         found = @follow(filled, interval, edit readings)
         filled.prepare(edit noise)
         found
       },
-      () => ahead.run(edit empty),
     )
 
     if verdict is :wrong { return :wrong }
