@@ -3,7 +3,7 @@
 // it.
 import ./board { Duties }
 import ./firmware/angles { max_speed }
-import ./firmware/back_emf { max_filtered }
+import ./firmware/back_emf { max_axis_emf }
 import ./firmware/controller { Controller, Report }
 import ./firmware/drive { Drive }
 import ./firmware/inverter
@@ -18,7 +18,7 @@ type ShortDuty = u16 where it <= board.pwm_period
 type ShortSpeed = i32 where -max_speed <= it <= max_speed
 type ShortEstimate = i32 where -max_estimate <= it <= max_estimate
 type ShortError = i32 where -max_error <= it <= max_error
-type ShortEmf = i32 where -max_filtered <= it <= max_filtered
+type ShortEmf = i32 where -max_axis_emf <= it <= max_axis_emf
 
 // A tick's sample, report and duties.
 pub type Entry {
@@ -30,7 +30,7 @@ pub type Entry {
   angle: u32 = 0,
   speed: ShortEstimate = 0,
   error: ShortError = 0,
-  emf_d: ShortEmf = 0,
+  noisy_emf_d: ShortEmf = 0,
   emf_q: ShortEmf = 0,
 }
 
@@ -38,7 +38,7 @@ inline fn Entry.put_report(edit self, phase: Phase, report: Report) {
   @angle = u32(report.rotor.angle)
   @speed = i32(report.rotor.speed)
   @error = i32(report.rotor.error)
-  @emf_d = i32(report.rotor.emf_d)
+  @noisy_emf_d = i32(report.rotor.noisy_emf_d)
   @emf_q = i32(report.rotor.emf_q)
   if phase.is_observed { return }
 
@@ -48,7 +48,14 @@ inline fn Entry.put_report(edit self, phase: Phase, report: Report) {
 }
 
 pub inline fn Entry.report(self, phase: Phase) -> Report {
-  rotor = Sighting { angle: @angle, speed: @speed, error: @error, emf_d: @emf_d, emf_q: @emf_q }
+  rotor = Sighting {
+    angle: @angle,
+    speed: @speed,
+    error: @error,
+    noisy_emf_d: @noisy_emf_d,
+    emf_q: @emf_q,
+  }
+
   if phase.is_observed { return Report { rotor } }
 
   Report {
@@ -124,14 +131,20 @@ simd fn Scout.run_blind(edit self, edit block: Block) { @run_in(@phase, edit blo
 inline fn Scout.run_in(edit self, phase: Phase, edit block: Block) {
   var control = @controller, forecast = @forecast
   target = @target
+  var counts = forecast.read(block.offsets[0])
   for at in 0..block_ticks {
     edit entry = block.entries[at]
-    entry.counts = forecast.read(block.offsets[at])
+    entry.counts = counts
     sample = to_sample(entry.counts)
     if sample.supply < inverter.min_supply { return }
 
-    block.halfways[at] = forecast.step(@rates)
     entry.put_report(phase, control.sense(phase, sample))
+
+    // Duties take effect a tick late, so the forecast can move on while the observer is dividing.
+    // The block's last reading is thrown away.
+    block.halfways[at] = forecast.step(@rates)
+    counts = forecast.read(block.offsets[(at + 1) % block_ticks])
+
     duties = control.act(phase, target, sample)
     entry.put_duties(duties)
     forecast.load(duties, @rates)

@@ -54,24 +54,20 @@ pub fn EmfMeter.calibrate(edit self, false_emf: Fixed, amps: Fixed) {
   @resistance = (@resistance + false_emf * one / amps).clamp(min_ohms, max_ohms)
 }
 
-// A low-pass filter for the back-EMF in a turning frame, with a time constant of 26 ms. It keeps
-// extra bits of fraction, without which it would ignore any change of less than 4 mV.
+// A low-pass filter for one axis of the back-EMF in a turning frame, with a time constant of 26 ms.
+// It keeps extra bits of fraction, without which it would ignore any change of less than 4 mV.
 const filter_bits = 9
 const extra_bits = 5
-pub const max_filtered = 800 * one
-pub type Filtered = Int where -max_filtered <= it <= max_filtered
-type Precise = Int where -max_filtered << extra_bits <= it <= max_filtered << extra_bits
-type Turned = Vector where it.extent() <= max_filtered
+pub const max_axis_emf = 800 * one
+pub type AxisEmf = Int where -max_axis_emf <= it <= max_axis_emf
+type Precise = Int where -max_axis_emf << extra_bits <= it <= max_axis_emf << extra_bits
 
-pub type EmfFilter { precise_d: Precise = 0, precise_q: Precise = 0 }
+pub type EmfFilter { precise: Precise = 0 }
 
 pub fn EmfFilter.new() -> EmfFilter { EmfFilter {} }
 
-pub fn EmfFilter.update(edit self, emf: Turned) {
-  @precise_d = smooth(@precise_d, emf.x << extra_bits, filter_bits)
-  @precise_q = smooth(@precise_q, emf.y << extra_bits, filter_bits)
+pub fn EmfFilter.update(edit self, emf: AxisEmf) {
+  @precise = smooth(@precise, emf << extra_bits, filter_bits)
 }
 
-pub fn EmfFilter.d(self) -> Filtered { shift_down(@precise_d, extra_bits) }
-
-pub fn EmfFilter.q(self) -> Filtered { shift_down(@precise_q, extra_bits) }
+pub fn EmfFilter.value(self) -> AxisEmf { shift_down(@precise, extra_bits) }

@@ -35,7 +35,11 @@ test "a still motor shows no back-EMF, once its resistance has been measured" {
 }
 
 test "the filter follows a millivolt, with no noise to help it" {
-  var filter = EmfFilter()
-  for _ in 0..5000 { filter.update(Vector { x: 66, y: -66 }) }
-  expect 58 <= filter.d() <= 66 and -66 <= filter.q() <= -58
+  var up = EmfFilter(), down = EmfFilter()
+  for _ in 0..5000 {
+    up.update(66)
+    down.update(-66)
+  }
+
+  expect 58 <= up.value() <= 66 and -66 <= down.value() <= -58
 }

@@ -46,12 +46,12 @@ pub fn Controller.new() -> Controller { Controller {} }
 // The first part of a tick, before the phase is chosen.
 pub inline fn Controller.sense(edit self, phase: Phase, sample: Sample) -> Report {
   emf = @meter.measure(inverter.current(sample), sample.supply)
-  @observer.update(emf)
-  if phase.is_observed { return Report { rotor: @observer.sighting() } }
+  rotor = @observer.update(emf)
+  if phase.is_observed { return Report { rotor } }
 
   @field.update(emf)
   Report {
-    rotor: @observer.sighting(),
+    rotor,
     field_speed: @field.speed,
     is_still: @field.is_rotor_still(),
     is_winding_open: phase is :park | :align and @current_loop.output.extent() > open_winding_volts,
@@ -60,7 +60,7 @@ pub inline fn Controller.sense(edit self, phase: Phase, sample: Sample) -> Repor
 
 pub fn Controller.begin_phase(edit self, phase: Phase) {
   match phase {
-    :blind_start => @meter.calibrate(@field.emf.d(), holding_amps)
+    :blind_start => @meter.calibrate(@field.emf_d.value(), holding_amps)
     :spin_up => @current_loop.change_frame(advance(@observer.angle, -@field.angle()))
     :blind_brake => @field = Field(@observer.angle, @observer.speed)
     :park | :align | :hold | :brake | :settle | :off => {}

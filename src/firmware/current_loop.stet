@@ -4,7 +4,7 @@ must not panic
 import hint
 import ./angles { Angle }
 import ./datasheet
-import ./fixed { Fixed, approach, multiply, one }
+import ./fixed { Fixed, amplify, approach, one }
 import ./inverter { Supply, Voltage }
 import ./vectors { Vector }
 
@@ -64,7 +64,7 @@ pub fn CurrentLoop.regulate(edit self, measured: Measured, supply: Supply) {
 }
 
 inline fn add_scaled(base: Vector, error: Vector, gain: Fixed) -> Vector {
-  Vector { x: base.x + multiply(error.x, gain), y: base.y + multiply(error.y, gain) }
+  Vector { x: base.x + amplify(error.x, gain), y: base.y + amplify(error.y, gain) }
 }
 
 // Carries on in a frame that's `angle` ahead of the present one, with no step in the current.

@@ -5,6 +5,7 @@ import ../board { Count, Gates, Sample }
 import ./balance { BalanceMonitor }
 import ./controller { Controller, Report }
 import ./inverter
+import ./observer { LockDetector }
 import ./sequencer { Fault, Plan, Sequencer, Signs }
 
 // The drive switches off at these levels, which are inside the machine's limits.
@@ -14,6 +15,7 @@ const trip_supply = 58 * board.counts_per_volt
 pub type Drive {
   pub readonly sequencer: Sequencer,
   pub readonly balance: BalanceMonitor = BalanceMonitor(),
+  lock: LockDetector = LockDetector(),
   pub readonly controller: Controller = Controller(),
 }
 
@@ -84,10 +86,11 @@ pub inline fn Drive.supervise(edit self, sample: Sample, report: Report) {
   rotor = report.rotor
   if @sequencer.phase.is_driving() { @balance.update(rotor.error, rotor.step(), rotor.speed) }
 
+  is_locked = @lock.update(rotor)
   @sequencer.advance(Signs {
     trip: trip(sample, report),
     is_still: report.is_still,
-    is_locked: rotor.is_locked(),
+    is_locked,
     is_unbalanced: @balance.is_unbalanced(),
     speed: rotor.speed,
     field_speed: report.field_speed,

@@ -30,7 +30,8 @@ pub type Field {
   base: Angle,
   offset: Offset = 0,
   pub readonly speed: Speed,
-  pub readonly emf: EmfFilter = EmfFilter(),
+  pub readonly emf_d: EmfFilter = EmfFilter(),
+  emf_q: EmfFilter = EmfFilter(),
   still_ticks: StillTicks = 0,
 }
 
@@ -42,15 +43,21 @@ pub fn Field.is_rotor_still(self) -> Bool { @still_ticks == still_after }
 
 pub fn Field.update(edit self, emf: Emf) {
   @base = advance(@base, @speed)
-  @emf.update(emf.into_frame(@angle()))
+  seen = emf.into_frame(@angle())
+  @emf_d.update(seen.x)
+  @emf_q.update(seen.y)
 
   // This only looks across the current, where an error in the resistance doesn't show.
-  @still_ticks = if @emf.q().abs() < still_emf { min(@still_ticks + 1, still_after) } else { 0 }
+  @still_ticks = if @emf_q.value().abs() < still_emf {
+    min(@still_ticks + 1, still_after)
+  } else {
+    0
+  }
 }
 
 // Brings the rotor to rest at `heading`, which counts from where the field stopped.
 pub fn Field.hold(edit self, heading: Lean) {
-  lean = (-@emf.q() * lean_per_emf).clamp(-max_lean, max_lean)
+  lean = (-@emf_q.value() * lean_per_emf).clamp(-max_lean, max_lean)
   @offset = approach(@offset, heading + lean, lean_step)
 }
 

@@ -16,6 +16,12 @@ pub inline fn shift_down(value: Product, bits: Shift) -> Int { (value + (1 << (b
 
 pub inline fn multiply(a: Fixed, b: Fixed) -> Int { shift_down(a * b, fraction_bits) }
 
+// The same, for a constant gain. Any zeros at its end are dropped, which can leave just a few adds.
+pub inline fn amplify(value: Fixed, gain: Fixed) -> Int {
+  zeros = min(gain.trailing_zeros(), fraction_bits - 1)
+  shift_down(value * (gain >> zeros), fraction_bits - zeros)
+}
+
 type Dividend = Int where -(1 << 26) <= it <= 1 << 26
 type Divisor = Int where 1 <= it <= 16
 
@@ -56,6 +62,12 @@ expect multiply(3, one / 4) == 1 and multiply(-3, one / 4) == -1
 
 test "dividing rounds toward zero, as `/` does" (value: Dividend, divisor: Divisor) {
   expect divide(value, divisor) == value / divisor
+}
+
+test "amplifying is multiplying" (value: Fixed, gain: i16) {
+  for zeros in 0..16 {
+    expect amplify(value, Int(gain) << zeros) == multiply(value, Int(gain) << zeros)
+  }
 }
 
 test approach {

@@ -57,16 +57,22 @@ pub inline fn modulate(voltage: Vector, supply: Supply) -> Duties {
   lowest = min(voltage.x, -across.abs() - half)
 
   // `base` is half of the period, with the rounding added in and the phases' middle taken out.
-  scale = Int(scales[supply - min_supply])
-  base = ((pwm_period + 1) << 31) - (highest + lowest) / 2 * scale
-  a = (base + voltage.x * scale) >> 32
-  b = (base + (across - half) * scale) >> 32
-  c = (base + (-across - half) * scale) >> 32
-  Duties { a: duty(a), b: duty(b), c: duty(c) }
+  scale = scales[supply - min_supply]
+  base = ((pwm_period + 1) << 31) - (highest + lowest) / 2 * Int(scale)
+  Duties {
+    a: duty(voltage.x, scale, base),
+    b: duty(across - half, scale, base),
+    c: duty(-across - half, scale, base),
+  }
 }
 
+type PhaseVolts = Int where -(1 << 32) <= it <= 1 << 32
+type Base = Int where -(1 << 60) <= it <= 1 << 60
+
 // A phase can't go beyond a rail, so the duty saturates.
-inline fn duty(counts: Int) -> Duty { fixed.limit(counts, 0, pwm_period) }
+fn duty(phase_volts: PhaseVolts, scale: Scale, base: Base) -> Duty {
+  fixed.limit((base + phase_volts * Int(scale)) >> 32, 0, pwm_period)
+}
 
 // The differences between three duties, which are all that the motor feels of them.
 type Difference = Int where -2 * pwm_period <= it <= 2 * pwm_period

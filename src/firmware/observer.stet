@@ -3,7 +3,7 @@
 must not panic
 
 import ./angles { Angle, Speed, advance, max_speed, turn }
-import ./back_emf { Emf, EmfFilter, Filtered }
+import ./back_emf { AxisEmf, Emf, EmfFilter }
 import ./datasheet
 import ./fixed { limit, one, shift_down }
 
@@ -24,9 +24,17 @@ type Estimate = Int where -max_estimate <= it <= max_estimate
 pub type Observer {
   pub readonly angle: Angle = 0,
   pub readonly speed: Estimate = 0,
-  step: Speed = 0,        // the speed plus the correction that the next tick applies
-  error: AngleError = 0,  // how far ahead the rotor seemed in this tick, with noise
-  emf: EmfFilter = EmfFilter(),
+  step: Speed = 0,  // the speed plus the correction that the next tick applies
+  emf_q: EmfFilter = EmfFilter(),
+}
+
+// What the observer has made of a tick.
+pub data Sighting {
+  angle: Angle,
+  speed: Estimate,
+  error: AngleError,  // how far ahead the rotor seemed, with noise
+  noisy_emf_d: AxisEmf,
+  emf_q: AxisEmf,
 }
 
 pub fn Observer.new() -> Observer { Observer {} }
@@ -38,40 +46,35 @@ pub fn Observer.seed(edit self, angle: Angle, speed: Speed) {
   @step = @speed
 }
 
-pub inline fn Observer.update(edit self, emf: Emf) {
+pub inline fn Observer.update(edit self, emf: Emf) -> Sighting {
   // The measurement is an average over the tick, so it belongs to the angle halfway through it.
   seen = emf.into_frame(advance(@angle, @step / 2))
   @angle = advance(@angle, @step)
-  @emf.update(seen)
+  @emf_q.update(seen.y)
 
   // For a small error, the back-EMF's share on the d axis is the error in radians.
-  @error = limit(-seen.x * angles.radian / max(@emf.q(), min_emf), -max_error, max_error)
-  @speed = limit(@speed + shift_down(@error, speed_gain_bits), -max_estimate, max_estimate)
-  @step = corrected(@speed, @error)
+  emf_q = @emf_q.value()
+  error = limit(-seen.x * angles.radian / max(emf_q, min_emf), -max_error, max_error)
+  @speed = limit(@speed + shift_down(error, speed_gain_bits), -max_estimate, max_estimate)
+
+  sighting = Sighting { angle: @angle, speed: @speed, error, noisy_emf_d: seen.x, emf_q }
+  @step = sighting.step()
+  sighting
 }
 
-// What the observer has made of a tick.
-pub data Sighting {
-  angle: Angle,
-  speed: Estimate,
-  error: AngleError,
-  emf_d: Filtered,
-  emf_q: Filtered,
-}
+pub inline fn Sighting.step(self) -> Speed { @speed + shift_down(@error, angle_gain_bits) }
 
-pub inline fn Observer.sighting(self) -> Sighting {
-  Sighting { angle: @angle, speed: @speed, error: @error, emf_d: @emf.d(), emf_q: @emf.q() }
-}
-
-pub inline fn Sighting.step(self) -> Speed { corrected(@speed, @error) }
-
-inline fn corrected(speed: Estimate, error: AngleError) -> Speed {
-  speed + shift_down(error, angle_gain_bits)
-}
-
-// Whether the back-EMF has the size and the direction that the estimates call for. Noise or a
+// Tests whether the back-EMF has the size and the direction that the estimates call for. Noise or a
 // current that turns around a still rotor can move the estimates, but can't pass this test.
-pub inline fn Sighting.is_locked(self) -> Bool {
-  expected = datasheet.back_emf(@speed)
-  expected >= min_emf and (@emf_q - expected).abs() <= expected / 4 and @emf_d.abs() <= expected / 4
+pub type LockDetector { emf_d: EmfFilter = EmfFilter() }
+
+pub fn LockDetector.new() -> LockDetector { LockDetector {} }
+
+// Takes each tick's sighting, and returns whether the observer is locked on.
+pub inline fn LockDetector.update(edit self, rotor: Sighting) -> Bool {
+  @emf_d.update(rotor.noisy_emf_d)
+  expected = datasheet.back_emf(rotor.speed)
+  expected >= min_emf
+    and (rotor.emf_q - expected).abs() <= expected / 4
+    and @emf_d.value().abs() <= expected / 4
 }
