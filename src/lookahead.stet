@@ -70,18 +70,36 @@ simd fn Bench.follow(
   interval: Interval,
   edit readings: List<Reading>,
 ) -> Verdict {
+  // The long phases each get a loop that has only their own code in it.
+  match @drive.sequencer.phase {
+    :hold => @follow_in(:hold, block, interval, edit readings)
+    :brake => @follow_in(:brake, block, interval, edit readings)
+    else => @follow_in(@drive.sequencer.phase, block, interval, edit readings)
+  }
+}
+
+inline fn Bench.follow_in(
+  edit self,
+  phase: Phase,
+  block: Block,
+  interval: Interval,
+  edit readings: List<Reading>,
+) -> Verdict {
   controller = block.controller else return :wrong
-  phase = @drive.sequencer.phase
   var trial = self, verdict = Verdict.exact, until_reading = interval - @machine.ticks % interval
   var cosines = [0.0; batch_ticks], sines = [0.0; batch_ticks]
   for first in 0..block_ticks by batch_ticks {
     halfways = block.halfways[first..first + batch_ticks]
     find_directions(halfways, edit cosines, edit sines)
     for at in 0..batch_ticks {
+      block.entries.prefetch(first + at + 12)  // The log is still in the other core's cache.
       entry = block.entries[first + at]
       if trial.machine.read(block.offsets[first + at]) != entry.counts { return :wrong }
 
       report = entry.report(phase)
+
+      // The first of these two tests can't fail. It tells the compiler which phase to build for.
+      if trial.drive.sequencer.phase != phase { return :wrong }
       trial.drive.supervise(machine.to_sample(entry.counts), report)
       if trial.drive.sequencer.phase != phase { return :wrong }
 
