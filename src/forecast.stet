@@ -68,34 +68,44 @@ pub inline fn Forecast.read(self, offsets: Offsets) -> Counts {
   to_counts(exact)
 }
 
-// Runs for one tick on the duties that were loaded last, and returns the angle halfway through it.
-pub inline fn Forecast.step(edit self, rates: Rates) -> F64 {
-  halfway = @angle + @speed * (tick / 2.0)
-  q_axis = table_q_axis(halfway)
+// The rotor's angle halfway through a tick.
+pub type Heading { pub readonly halfway: F64, q_axis: Phasor }
 
+// A tick has three parts, which are called in this order. Each is a long chain of operations, so
+// the caller can save time by doing other work between them.
+pub inline fn Forecast.heading(self) -> Heading {
+  halfway = @angle + @speed * (tick / 2.0)
+  Heading { halfway, q_axis: table_q_axis(halfway) }
+}
+
+// Applies the duties that were loaded last, and returns twice the current that makes torque.
+pub inline fn Forecast.drive_windings(edit self, heading: Heading, rates: Rates) -> F64 {
   before = @current
   @current = before.times(rates.current_kept)
     .fused_plus(@push, @supply_volts)
-    .fused_plus(q_axis, @speed * rates.amps_per_speed)
+    .fused_plus(heading.q_axis, @speed * rates.amps_per_speed)
   both = Phasor { alpha: before.alpha + @current.alpha, beta: before.beta + @current.beta }
 
   // The rectifier only conducts one way.
   charge = @supply_volts.mul_add(-volts_per_amp / supply_ohms, rates.volts_from_source)
   rise = if charge > volts_from_controller { charge } else { volts_from_controller }
   @supply_volts += @push.fused_dot(both).mul_add(rates.volts_per_push, rise)
+  both.fused_dot(heading.q_axis)
+}
 
+pub inline fn Forecast.turn_rotor(edit self, heading: Heading, amps: F64, rates: Rates) {
   var load = @speed.abs() * rates.speed_from_windage * @speed
   if rates.is_unbalanced {
-    sin = -table_q_axis(halfway / 2.0).alpha
+    hint.cold_path()
+    sin = -table_q_axis(heading.halfway / 2.0).alpha
     load = (@speed * @speed * rates.speed_from_imbalance).mul_add(sin, load)
   }
 
   // From here on the steps are the machine's own, so that they round as it does.
-  change = both.fused_dot(q_axis).mul_add(rates.speed_per_amp, load)
-  speed = after_friction(@speed + change, rates.speed_lost_to_friction)
+  unhindered = @speed + amps.mul_add(rates.speed_per_amp, load)
+  speed = after_friction(unhindered, rates.speed_lost_to_friction)
   @angle = within_a_turn(@angle + (@speed + speed) * (tick / 2.0))
   @speed = speed
-  halfway
 }
 
 pub inline fn Forecast.load(edit self, duties: Duties, rates: Rates) {

@@ -224,7 +224,12 @@ fn Machine.turn_rotor(edit self, motor_torque: F64, sin: F64) {
 }
 
 // Friction can stop the rotor and hold it, but can't turn it backward.
-inline fn after_friction(speed: F64, loss: F64) -> F64 { speed - speed.clamp(-loss, loss) }
+inline fn after_friction(speed: F64, loss: F64) -> F64 {
+  if speed > loss { return speed - loss }
+
+  hint.cold_path()
+  speed - speed.clamp(-loss, loss)
+}
 
 inline fn within_a_turn(angle: F64) -> F64 {
   if angle.abs() < tau { return angle }

@@ -112,7 +112,10 @@ test "a forecast gives the machine's own samples and angles" {
     [a, b, c] = duty.map(each => each.to_int_clamped(0, 4096)) else never
 
     expect to_sample(forecast.read(noise.next())) == machine.sample()
-    expect forecast.step(rates) == machine.halfway()
+    heading = forecast.heading()
+    expect heading.halfway == machine.halfway()
+    amps = forecast.drive_windings(heading, rates)
+    forecast.turn_rotor(heading, amps, rates)
     forecast.load(Duties { a, b, c }, rates)
     machine.step(:switching(Duties { a, b, c }))
   }

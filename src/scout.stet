@@ -138,12 +138,16 @@ inline fn Scout.run_in(edit self, phase: Phase, edit block: Block) {
     sample = to_sample(entry.counts)
     if sample.supply < inverter.min_supply { return }
 
+    // Duties take effect a tick late, so the forecast and the controller can take turns, and one
+    // has work to do while the other waits for a result. This order was the quickest of those
+    // tried.
+    heading = forecast.heading()
+    block.halfways[at] = heading.halfway
     entry.put_report(phase, control.sense(phase, sample))
 
-    // Duties take effect a tick late, so the forecast can move on while the observer is dividing.
-    // The block's last reading is thrown away.
-    block.halfways[at] = forecast.step(@rates)
-    counts = forecast.read(block.offsets[(at + 1) % block_ticks])
+    amps = forecast.drive_windings(heading, @rates)
+    counts = forecast.read(block.offsets[(at + 1) % block_ticks])  // The last of these isn't used.
+    forecast.turn_rotor(heading, amps, @rates)
 
     duties = control.act(phase, target, sample)
     entry.put_duties(duties)
