@@ -80,7 +80,7 @@ pub fn Bench.run(edit self, ticks: Size) {
 }
 
 // Runs tick by tick until the machine has done `end` of them, or the drive is off.
-fn Bench.run_until<E>(edit self, end: Size, interval: Interval, record: fn(Reading) fails E) {
+fn Bench.run_until(edit self, end: Size, interval: Interval, record: fn(Reading)) {
   while @machine.ticks < end and not @drive.is_off() {
     phase = @drive.sequencer.phase
     @run(min(interval - @machine.ticks % interval, end - @machine.ticks))

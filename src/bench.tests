@@ -187,7 +187,11 @@ fn Bench.plain_readings(edit self, interval: Interval) -> List<Reading> {
 // Every reading has to be the same, and so has the state at the end.
 fn expect_plain_results(plan: Plan, setup: Setup, interval: Interval) {
   var plain = Bench(plan, setup), fast = Bench(plan, setup), readings = List<Reading>()
-  fast.run_to_end(interval, reading => readings.push(reading))
+  fast.run_to_end<Reading>(
+    interval,
+    (edit list, reading) => list.push(reading),
+    piece => readings.extend(piece),
+  )
   expect readings == plain.plain_readings(interval)
   expect fast.drive == plain.drive and fast.extremes == plain.extremes
   expect fast.machine.halfway() == plain.machine.halfway()
@@ -220,14 +224,14 @@ test "and in any conditions" (given: Conditions, hold_ticks: u16, interval: u16)
 test "the scout is right in each phase" {
   set_time_limit(120s)
   var bench = Bench(Plan { rpm: 2000, hold_ticks: ticks_per_second }, Setup {})
-  var block = Box.of(Block()), readings = List<Reading>(), verdicts = List<Verdict>()
+  var block = Box.of(Block()), verdicts = List<Verdict>()
   bench.run(1)
   while not bench.drive.is_off() {
     var ahead = Scout.starting_from(bench.drive, bench.machine) else panic("it's switching")
     var noise = copy bench.machine.noise
     block.prepare(edit noise)
     ahead.run(edit block)
-    verdict = bench.follow(block, 1000, edit readings)
+    verdict = bench.follow(block, 1000, _ => {})
     if verdict is :wrong { bench.run(block_ticks) }
     if verdict is :wrong or bench.machine.rpm() > 600.0 { verdicts.push(verdict) }
   }

@@ -18,24 +18,37 @@ type Verdict = exact | drifted | wrong
 const steady_rpm = 100.0
 
 // Takes a reading at the start, at each change of phase and at each multiple of `interval` ticks.
-pub fn Bench.run_to_end<E>(edit self, interval: Interval, record: fn(Reading) fails E) {
-  var blocks = (Box.of(Block()), Box.of(Block())), readings = List<Reading>()
-  record(@reading(0))
+// `record` adds a reading to a list, on any core, and `deliver` is given that list a piece at a
+// time.
+pub fn Bench.run_to_end<T: Plain, E>(
+  edit self,
+  interval: Interval,
+  record: pure fn(edit List<T>, Reading),
+  deliver: fn([T]) fails E,
+) {
+  var blocks = (Box.of(Block()), Box.of(Block())), records = List<T>()
+  record(edit records, @reading(0))
+  deliver(records)
   while not @drive.is_off() {
-    verdict = @follow_a_scout(edit blocks.0, edit blocks.1, edit readings, interval, record)
-    if verdict is :wrong { @run_until(@machine.ticks + block_ticks, interval, record) }
+    if @follow_a_scout(edit blocks.0, edit blocks.1, interval, edit records, record, deliver)
+        is :wrong {
+      records.clear()
+      @run_until(@machine.ticks + block_ticks, interval, reading => record(edit records, reading))
+      deliver(records)
+    }
   }
 }
 
 // Sends out a scout from here, and follows it for as long as it's right. It stays a block ahead, on
 // this core, since it's the slower of the two and so never has to wait for the other to wake.
-fn Bench.follow_a_scout<E>(
+fn Bench.follow_a_scout<T: Plain, E>(
   edit self,
   edit filled: Box<Block>,
   edit empty: Box<Block>,
-  edit readings: List<Reading>,
   interval: Interval,
-  record: fn(Reading) fails E,
+  edit records: List<T>,
+  record: pure fn(edit List<T>, Reading),
+  deliver: fn([T]) fails E,
 ) -> Verdict {
   var ahead = Scout.starting_from(@drive, @machine) else return :wrong
   var noise = copy @machine.noise
@@ -43,19 +56,18 @@ fn Bench.follow_a_scout<E>(
   empty.prepare(edit noise)
   ahead.run(edit filled)
   loop {
-    readings.clear()
+    records.clear()
     (_, verdict) = parallel.both_complete(
       () => ahead.run(edit empty),
       () => {
-        found = @follow(filled, interval, edit readings)
+        found = @follow(filled, interval, reading => record(edit records, reading))
         filled.prepare(edit noise)
         found
       },
     )
 
     if verdict is :wrong { return :wrong }
-
-    for reading in readings { record(reading) }
+    if not records.is_empty() { deliver(records) }
     if verdict is :drifted and @machine.rpm().abs() >= steady_rpm { return :drifted }
     swap(edit filled, edit empty)
   }
@@ -64,17 +76,12 @@ fn Bench.follow_a_scout<E>(
 const batch_ticks = 64
 
 // Runs a block's ticks, or leaves the bench as it was if the scout was wrong.
-simd fn Bench.follow(
-  edit self,
-  block: Block,
-  interval: Interval,
-  edit readings: List<Reading>,
-) -> Verdict {
+simd fn Bench.follow(edit self, block: Block, interval: Interval, record: fn(Reading)) -> Verdict {
   // The long phases each get a loop that has only their own code in it.
   match @drive.sequencer.phase {
-    :hold => @follow_in(:hold, block, interval, edit readings)
-    :brake => @follow_in(:brake, block, interval, edit readings)
-    else => @follow_in(@drive.sequencer.phase, block, interval, edit readings)
+    :hold => @follow_in(:hold, block, interval, record)
+    :brake => @follow_in(:brake, block, interval, record)
+    else => @follow_in(@drive.sequencer.phase, block, interval, record)
   }
 }
 
@@ -83,7 +90,7 @@ inline fn Bench.follow_in(
   phase: Phase,
   block: Block,
   interval: Interval,
-  edit readings: List<Reading>,
+  record: fn(Reading),
 ) -> Verdict {
   controller = block.controller else return :wrong
   var trial = self, verdict = Verdict.exact, until_reading = interval - @machine.ticks % interval
@@ -117,7 +124,7 @@ inline fn Bench.follow_in(
       until_reading -= 1
       if until_reading == 0 {
         hint.cold_path()
-        readings.push(trial.reading(report.rotor.speed))
+        record(trial.reading(report.rotor.speed))
         until_reading = interval
       }
     }

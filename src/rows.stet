@@ -2,6 +2,7 @@
 import ./bench { Reading }
 import ./board { ticks_per_second }
 import ./firmware/datasheet { rpm }
+import ./firmware/sequencer { Phase }
 
 pub const headings = "   time/s  phase             rpm  estimate error/deg"
   + "      id/A      iq/A  supply/V  wobble/%\n"
@@ -14,15 +15,17 @@ const no_value = "         -"
 pub type Places = Int where 0 <= it <= 5
 const powers_of_ten = [1.0, 10.0, 100.0, 1000.0, 10_000.0, 100_000.0]
 
-// Below this, a float has room for all of a number's digits, so rounding it twice changes nothing.
-const max_digits = 1 << 48
-type Digits = Int where -max_digits <= it <= max_digits
+// A number with these digits fits in eight bytes, with its point and its sign.
+const lowest_digits = -999_999
+const highest_digits = 9_999_999
+type Digits = Int where lowest_digits <= it <= highest_digits
 
-pub fn add(edit text: List<u8>, reading: Reading, time_places: Places) {
+// Each phase's column, with the gap before it.
+const phase_columns: List<Text> = Phase.all.map(phase => "  {phase.title.pad_end(phase_width)}")
+
+pub simd fn add(edit text: List<u8>, reading: Reading, time_places: Places) {
   add_decimal(edit text, seconds(reading.ticks), time_places, time_width)
-  text.extend("  ")
-  text.extend(reading.phase.title)
-  text.grow_by(phase_width - reading.phase.title.size, ' ')
+  text.extend(phase_columns[Int(reading.phase)])
   add_decimal(edit text, reading.rpm, 0, width)
   add_whole(edit text, reading.estimate.map(speed => (speed + rpm / 2) / rpm))
   match reading.angle_error {
@@ -46,40 +49,55 @@ pub fn decimal(value: F64, places: Places) -> Text {
 
 inline fn add_whole(edit text: List<u8>, value: Int?) {
   number = value else return text.extend(no_value)
-  digits = Digits.of(number) else return add_padded(edit text, "{number}", width)
+  digits = Digits.of(number) else return text.extend("{number}".pad_start(width))
   add_digits(edit text, digits, 0, width)
 }
 
-inline fn add_decimal(edit text: List<u8>, value: F64, places: Places, columns: Size) {
-  match (value * powers_of_ten[places]).round().to_int(-max_digits, max_digits) {
+type Width = Int where 8 <= it <= width
+
+inline fn add_decimal(edit text: List<u8>, value: F64, places: Places, columns: Width) {
+  match (value * powers_of_ten[places]).round().to_int(lowest_digits, highest_digits) {
     some(digits) => add_digits(edit text, digits, places, columns)
-    none => add_padded(edit text, decimal(value, places), columns)
+    none => add_long_decimal(edit text, value, places, columns)
   }
 }
 
-fn add_padded(edit text: List<u8>, value: Str, columns: Size) {
-  text.extend(value.pad_start(columns))
+fn add_long_decimal(edit text: List<u8>, value: F64, places: Places, columns: Width) {
+  text.extend(decimal(value, places).pad_start(columns))
 }
 
-// Writes from the right, with a point before the last `places` digits.
-inline fn add_digits(edit text: List<u8>, digits: Digits, places: Places, columns: Size) {
-  var rest = digits.abs()
-  count = max(max(rest, 1).ilog10() + 1, places + 1)
-  text.grow_by(max(count + Int(places > 0) + Int(digits < 0), columns), ' ')
+const each_byte: u64 = 0x0101_0101_0101_0101
 
-  var at = text.size - 1
-  for place in 0..count {
-    if places > 0 and place == places {
-      text[at] = '.'
-      at -= 1
-    }
-
-    text[at] = '0' + u8(rest % 10)
-    rest /= 10
-    at -= 1
+// Writes eight characters at once, with a point before the last `places` digits. The first of them
+// is in a word's lowest byte.
+inline fn add_digits(edit text: List<u8>, digits: Digits, places: Places, columns: Width) {
+  var word = one_digit_per_byte(u64(digits.abs())), units_at = 7
+  var zeros = each_byte * '0'
+  if places > 0 {
+    fraction = word & ~first_bytes(8 - places)
+    word = ((word ^ fraction) >> 8) | fraction
+    zeros -= u64('0' - '.') << (8 * (7 - places))
+    units_at = 6 - places
   }
 
-  if digits < 0 { text[at] = '-' }
+  blanks = min(word.trailing_zeros() / 8, units_at)
+  word += zeros - ((each_byte * ('0' - ' ')) & first_bytes(blanks))
+  if digits < 0 { word += u64('-' - ' ') << (8 * (blanks - 1)) }
+
+  text.extend("  "[..columns - 8])
+  text.put_le64(word)
+}
+
+inline fn first_bytes(count: Int) -> u64 { (u64(1) << (8 * count)) - 1 }
+
+// Splits a number into two halves of four digits, those into pairs, and the pairs into digits. Each
+// multiply and shift divides all of the parts at once.
+inline fn one_digit_per_byte(number: u64) -> u64 {
+  halves = (number / 10_000) | ((number % 10_000) << 32)
+  hundreds = ((halves * 10_486) >> 20) & 0x0000_007f_0000_007f
+  pairs = hundreds | ((halves - 100 * hundreds) << 16)
+  tens = ((pairs * 103) >> 10) & 0x000f_000f_000f_000f
+  tens | ((pairs - 10 * tens) << 8)
 }
 
 test decimal {

@@ -29,12 +29,26 @@ test "any reading is written as the plain version writes it" (reading: Reading, 
 test "so is a number near zero, a tie, a power of ten or the end of the quick way" {
   places = each(0, 2, 3, 5)
   sign = each(1.0, -1.0)
-  for center in [0.0, 1.0, 10.0, 1000.0, 1e9, F64(max_digits)] {
+  for center in [0.0, 1.0, 10.0, 100.0, 1000.0, 1e4, 1e5, 1e6, 1e7, 1e9, 1e15] {
     for step in -30..=30 {
       value = sign * (center + F64(step) / 10.0) / (10.0).powi(places)
       var text = List<u8>()
       add_decimal(edit text, value, places, 10)
       expect text.utf8_lossy() == decimal(value, places).pad_start(10)
     }
+  }
+}
+
+test "so is any number that's written the quick way" (digits: Digits, places: Places) {
+  value = F64(digits) / (10.0).powi(places)
+  var text = List<u8>()
+  add_decimal(edit text, value, places, 9)
+  expect text.utf8_lossy() == decimal(value, places).pad_start(9)
+}
+
+test "each group of four digits is split correctly" {
+  for number in 0..10_000 {
+    both = u64(number * 10_001)
+    expect (one_digit_per_byte(both) + each_byte * '0').le_bytes()[..] == both.zero_pad(8).bytes
   }
 }

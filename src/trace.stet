@@ -8,15 +8,13 @@ import ./rows { decimal, seconds }
 // Prints a row at the start, at each change of phase and at each multiple of `interval` ticks.
 pub fn run<E>(edit cycle: Bench, interval: Interval, print: fn([u8]) fails E) {
   // A tick is 0.00005 s, so rows that aren't whole milliseconds apart need more places.
-  places = if interval % (ticks_per_second / 1000) == 0 { 3 } else { 5 }
-  var text = List<u8>()
-  text.extend(rows.headings)
-  cycle.run_to_end(interval, reading => {
-    rows.add(edit text, reading, places)
-    print(text)
-    text.clear()
-  })
-
+  places: rows.Places = if interval % (ticks_per_second / 1000) == 0 { 3 } else { 5 }
+  print(rows.headings)
+  cycle.run_to_end<u8, E>(
+    interval,
+    (edit text, reading) => rows.add(edit text, reading, places),
+    print,
+  )
   print(summary(cycle))
 }
 
