@@ -224,7 +224,7 @@ test "and in any conditions" (given: Conditions, hold_ticks: u16, interval: u16)
 test "the scout is right in each phase" {
   set_time_limit(120s)
   var bench = Bench(Plan { rpm: 2000, hold_ticks: ticks_per_second }, Setup {})
-  var block = Box.of(Block()), verdicts = List<Verdict>()
+  var block = Block.boxed(), verdicts = List<Verdict>()
   bench.run(1)
   while not bench.drive.is_off() {
     var ahead = Scout.starting_from(bench.drive, bench.machine) else panic("it's switching")

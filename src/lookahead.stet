@@ -26,7 +26,7 @@ pub fn Bench.run_to_end<T: Plain, E>(
   record: pure fn(edit List<T>, Reading),
   deliver: fn([T]) fails E,
 ) {
-  var blocks = (Box.of(Block()), Box.of(Block())), records = List<T>()
+  var blocks = (Block.boxed(), Block.boxed()), records = List<T>()
   record(edit records, @reading(0))
   deliver(records)
   while not @drive.is_off() {

@@ -82,7 +82,8 @@ pub type Block {
   pub readonly controller: Controller? = none,  // after the last tick, if the scout got that far
 }
 
-pub fn Block.new() -> Block { Block {} }
+// It's built in its box, since a copy on the stack would stay in memory too.
+pub fn Block.boxed() -> Box<Block> { Box.of(Block {}) }
 
 // Puts in the noise for the next block of ticks.
 pub simd fn Block.prepare(edit self, edit noise: Noise) {
@@ -129,7 +130,9 @@ simd fn Scout.run_braking(edit self, edit block: Block) { @run_in(:brake, edit b
 simd fn Scout.run_blind(edit self, edit block: Block) { @run_in(@phase, edit block) }
 
 inline fn Scout.run_in(edit self, phase: Phase, edit block: Block) {
+  // These copies keep the loop away from cache lines that the other core writes to.
   var control = @controller, forecast = @forecast
+  rates = copy @rates
   target = @target
   var counts = forecast.read(block.offsets[0])
   for at in 0..block_ticks {
@@ -145,13 +148,13 @@ inline fn Scout.run_in(edit self, phase: Phase, edit block: Block) {
     block.halfways[at] = heading.halfway
     entry.put_report(phase, control.sense(phase, sample))
 
-    amps = forecast.drive_windings(heading, @rates)
+    amps = forecast.drive_windings(heading, rates)
     counts = forecast.read(block.offsets[(at + 1) % block_ticks])  // The last of these isn't used.
-    forecast.turn_rotor(heading, amps, @rates)
+    forecast.turn_rotor(heading, amps, rates)
 
     duties = control.act(phase, target, sample)
     entry.put_duties(duties)
-    forecast.load(duties, @rates)
+    forecast.load(duties, rates)
   }
 
   (@controller, @forecast) = (control, forecast)
