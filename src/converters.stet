@@ -44,13 +44,13 @@ pub inline fn Noise.next(edit self) -> Offsets {
   offsets
 }
 
-type NarrowCount = i32 where 0 <= it <= board.max_count
+type NarrowCount = u16 where it <= board.max_count
 pub type Counts = [NarrowCount; 4]
 
 // A converter sticks at the end of its range.
 inline fn to_counts(exact: [F64; 4]) -> Counts {
   var counts: Counts = [0; 4]
-  for k in 0..4 { counts[k] = i32(exact[k].to_int_clamped(0, board.max_count)) }
+  for k in 0..4 { counts[k] = u16(exact[k].to_int_clamped(0, board.max_count)) }
   counts
 }
 
