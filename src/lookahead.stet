@@ -9,7 +9,7 @@ part of bench
 import hint
 import parallel
 import cpu/simd512
-import ./scout { Block, Scout, block_ticks }
+import ./scout { Block, Entry, Scout, block_ticks }
 
 // A scout that has `drifted` got the samples right, but no longer has the rotor's angle to the bit.
 type Verdict = exact | drifted | wrong
@@ -101,30 +101,17 @@ inline fn Bench.follow_in(
     for at in 0..batch_ticks {
       block.entries.prefetch(first + at + 12)  // The log is still in the other core's cache.
       entry = block.entries[first + at]
-      if trial.machine.read(block.offsets[first + at]) != entry.counts { return :wrong }
-
-      report = entry.report(phase)
-
-      // The first of these two tests can't fail. It tells the compiler which phase to build for.
-      if trial.drive.sequencer.phase != phase { return :wrong }
-      trial.drive.supervise(machine.to_sample(entry.counts), report)
-      if trial.drive.sequencer.phase != phase { return :wrong }
-
-      var cos = cosines[at], sin = sines[at]
-      halfway = trial.machine.halfway()
-      if halfway != halfways[at] {
-        hint.cold_path()
-        (cos, sin, verdict) = (halfway.cos(), halfway.sin(), :drifted)
+      guess = Guess { halfway: halfways[at], cos: cosines[at], sin: sines[at] }
+      match trial.follow_tick(phase, entry, block.offsets[first + at], guess) {
+        :exact => {}
+        :drifted => verdict = :drifted
+        :wrong => return :wrong
       }
-
-      trial.note_angle(report.rotor.angle)
-      trial.machine.step_with(:switching(entry.new_duties()), cos, sin)
-      trial.note_levels()
 
       until_reading -= 1
       if until_reading == 0 {
         hint.cold_path()
-        record(trial.reading(report.rotor.speed))
+        record(trial.reading(entry.report(phase).rotor.speed))
         until_reading = interval
       }
     }
@@ -136,6 +123,40 @@ inline fn Bench.follow_in(
   verdict
 }
 
+// The scout's angle for a tick, with its cosine and sine as the machine would work them out.
+data Guess { halfway: F64, cos: F64, sin: F64 }
+
+// This is `tick`, with the controller's part taken from the log.
+inline fn Bench.follow_tick(
+  edit self,
+  phase: Phase,
+  entry: Entry,
+  offsets: machine.Offsets,
+  guess: Guess,
+) -> Verdict {
+  claim never allocates
+
+  if @machine.read(offsets) != entry.counts { return :wrong }
+
+  // The first of these two tests can't fail. It tells the compiler which phase to build for.
+  report = entry.report(phase)
+  if @drive.sequencer.phase != phase { return :wrong }
+  @drive.supervise(machine.to_sample(entry.counts), report)
+  if @drive.sequencer.phase != phase { return :wrong }
+
+  var cos = guess.cos, sin = guess.sin, verdict = Verdict.exact
+  halfway = @machine.halfway()
+  if halfway != guess.halfway {
+    hint.cold_path()
+    (cos, sin, verdict) = (halfway.cos(), halfway.sin(), :drifted)
+  }
+
+  @note_angle(report.rotor.angle)
+  @machine.step_with(:switching(entry.new_duties()), cos, sin)
+  @note_levels()
+  verdict
+}
+
 // With the angles known in advance, vectors can work out many at once.
 simd fn find_directions(
   angles: [F64],
@@ -143,6 +164,7 @@ simd fn find_directions(
   edit sines: [F64; batch_ticks],
 ) {
   require angles.size == batch_ticks
+  claim never allocates
 
   simd512.enable()
   for at in 0..batch_ticks {

@@ -87,6 +87,8 @@ pub fn Block.boxed() -> Box<Block> { Box.of(Block {}) }
 
 // Puts in the noise for the next block of ticks.
 pub simd fn Block.prepare(edit self, edit noise: Noise) {
+  claim never allocates
+
   var source = noise
   for edit offsets in @offsets { offsets = source.next() }
   (noise, @noise_after) = (source, source)
@@ -113,9 +115,12 @@ pub fn Scout.starting_from(drive: Drive, motor: Machine) -> Scout? {
 
 // Fills a block that has been prepared.
 pub fn Scout.run(edit self, edit block: Block) {
+  claim never allocates
+
   block.controller = none
   match @phase {
-    :spin_up | :hold => @run_driving(edit block)
+    :spin_up => @run_spinning_up(edit block)
+    :hold => @run_holding(edit block)
     :brake => @run_braking(edit block)
     :park | :align | :blind_start | :blind_brake | :settle => @run_blind(edit block)
     :off => {}
@@ -123,7 +128,9 @@ pub fn Scout.run(edit self, edit block: Block) {
 }
 
 // The long phases each get a loop that has only their own code in it.
-simd fn Scout.run_driving(edit self, edit block: Block) { @run_in(:hold, edit block) }
+simd fn Scout.run_spinning_up(edit self, edit block: Block) { @run_in(:spin_up, edit block) }
+
+simd fn Scout.run_holding(edit self, edit block: Block) { @run_in(:hold, edit block) }
 
 simd fn Scout.run_braking(edit self, edit block: Block) { @run_in(:brake, edit block) }
 

@@ -100,6 +100,28 @@ pub inline fn Drive.supervise(edit self, sample: Sample, report: Report) {
 // Takes back the copy that ran ahead, once all of its reports have been supervised.
 pub fn Drive.catch_up(edit self, ahead: Controller) { @controller = ahead }
 
+// This is why the claims of `tick` also hold when the controller runs ahead. The program never
+// calls it.
+pub fn running_ahead_changes_nothing(
+  drive: Drive,
+  left_behind: Controller,
+  sample: Sample,
+) -> Bool {
+  require not drive.is_off(), sample.supply >= inverter.min_supply
+  tested claim result
+
+  var ticked = copy drive
+  gates = ticked.tick(sample)
+
+  phase = drive.sequencer.phase
+  var ahead = copy drive.controller, behind = Drive { ..drive, controller: left_behind }
+  report = ahead.sense(phase, sample)
+  duties = ahead.act(phase, drive.sequencer.plan.rpm, sample)
+  behind.supervise(sample, report)
+  behind.catch_up(ahead)
+  behind.sequencer.phase != phase or (behind == ticked and gates == :switching(duties))
+}
+
 inline fn trip(sample: Sample, report: Report) -> Fault? {
   if is_too_high(sample.a) or is_too_high(sample.b) or is_too_high(sample.c) { return :overcurrent }
   if sample.supply > trip_supply { return :overvoltage }

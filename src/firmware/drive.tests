@@ -42,3 +42,13 @@ test "current sensors that go dead at speed stop the drive within a third of a s
   for _ in 0..6000 { _ = drive.tick(quiet) }
   expect drive.is_off() and drive.sequencer.outcome == :fault(:lost_rotor)
 }
+
+test "in each phase, a controller that runs ahead does what `tick` does" {
+  var drive = reach(each(Phase.all[..8]))
+  for step in 0..200 {
+    sample = Sample { a: 1950 + step, b: 2150 - step, c: 2048, supply: 2600 + 5 * step }
+    if drive.is_off() { return }
+    expect running_ahead_changes_nothing(drive, Controller(), sample)
+    _ = drive.tick(sample)
+  }
+}
