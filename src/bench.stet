@@ -108,7 +108,6 @@ inline fn Bench.note_angle(edit self, estimate: Angle) {
   @angle_error = degrees
   if @extremes.angle_error is some(worst) and degrees.abs() <= worst { return }
 
-  hint.cold_path()
   @extremes.angle_error = max(@extremes.angle_error else 0.0, degrees.abs())
 }
 
@@ -119,7 +118,6 @@ inline fn Bench.note_levels(edit self) {
     return
   }
 
-  hint.cold_path()
   @most_amps_squared = max(@most_amps_squared, @machine.amps_squared())
   @extremes.amps = @most_amps_squared.sqrt()
   @extremes.low_volts = min(@extremes.low_volts, volts)

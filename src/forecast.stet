@@ -96,7 +96,6 @@ pub inline fn Forecast.drive_windings(edit self, heading: Heading, rates: Rates)
 pub inline fn Forecast.turn_rotor(edit self, heading: Heading, amps: F64, rates: Rates) {
   var load = @speed.abs() * rates.speed_from_windage * @speed
   if rates.is_unbalanced {
-    hint.cold_path()
     sin = -table_q_axis(heading.halfway / 2.0).alpha
     load = (@speed * @speed * rates.speed_from_imbalance).mul_add(sin, load)
   }

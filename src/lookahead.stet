@@ -6,9 +6,7 @@
 // tick by tick.
 part of bench
 
-import hint
 import parallel
-import cpu/simd512
 import ./scout { Block, Entry, Scout, block_ticks }
 
 // A scout that has `drifted` got the samples right, but no longer has the rotor's angle to the bit.
@@ -73,15 +71,60 @@ fn Bench.follow_a_scout<T: Plain, E>(
   }
 }
 
-const batch_ticks = 64
+// A block is followed in batches, so that their cosines and sines stay in the nearest cache.
+const batch_ticks = 128
+type BatchStart = Int where 0 <= it <= block_ticks - batch_ticks
+
+// The scout's angles, with their cosines and sines as the machine would work them out.
+type Directions {
+  cosines: [F64; batch_ticks] = [0.0; batch_ticks],
+  sines: [F64; batch_ticks] = [0.0; batch_ticks],
+}
+
+// With the angles known in advance, vectors can work out many at once. Call this from an ordinary
+// function, or it's inlined and loses its version for AVX-512.
+simd fn Directions.find(edit self, block: Block, first: BatchStart) {
+  claim never allocates
+
+  for at in 0..batch_ticks {
+    halfway = block.halfways[first + at]
+    (@cosines[at], @sines[at]) = (halfway.cos(), halfway.sin())
+  }
+}
 
 // Runs a block's ticks, or leaves the bench as it was if the scout was wrong.
-simd fn Bench.follow(edit self, block: Block, interval: Interval, record: fn(Reading)) -> Verdict {
-  // The long phases each get a loop that has only their own code in it.
+fn Bench.follow(edit self, block: Block, interval: Interval, record: fn(Reading)) -> Verdict {
+  controller = block.controller else return :wrong
+  noise = block.noise_after else return :wrong
+  var trial = self, verdict = Verdict.exact, directions = Directions {}
+  for first in 0..block_ticks by batch_ticks {
+    directions.find(block, first)
+    match trial.follow_batch(block, first, directions, interval, record) {
+      :exact => {}
+      :drifted => verdict = :drifted
+      :wrong => return :wrong
+    }
+  }
+
+  trial.machine.resume_noise(noise)
+  trial.drive.catch_up(controller)
+  self = trial
+  verdict
+}
+
+// The long phases each get a loop that has only their own code in it.
+simd fn Bench.follow_batch(
+  edit self,
+  block: Block,
+  first: BatchStart,
+  directions: Directions,
+  interval: Interval,
+  record: fn(Reading),
+) -> Verdict {
   match @drive.sequencer.phase {
-    :hold => @follow_in(:hold, block, interval, record)
-    :brake => @follow_in(:brake, block, interval, record)
-    else => @follow_in(@drive.sequencer.phase, block, interval, record)
+    :hold => @follow_in(:hold, block, first, directions, interval, record)
+    :brake => @follow_in(:brake, block, first, directions, interval, record)
+    else => @follow_in(@drive.sequencer.phase, block, first, directions, interval, record)
   }
 }
 
@@ -89,41 +132,37 @@ inline fn Bench.follow_in(
   edit self,
   phase: Phase,
   block: Block,
+  first: BatchStart,
+  directions: Directions,
   interval: Interval,
   record: fn(Reading),
 ) -> Verdict {
-  controller = block.controller else return :wrong
-  var trial = self, verdict = Verdict.exact, until_reading = interval - @machine.ticks % interval
-  var cosines = [0.0; batch_ticks], sines = [0.0; batch_ticks]
-  for first in 0..block_ticks by batch_ticks {
-    halfways = block.halfways[first..first + batch_ticks]
-    find_directions(halfways, edit cosines, edit sines)
-    for at in 0..batch_ticks {
-      block.entries.prefetch(first + at + 12)  // The log is still in the other core's cache.
-      entry = block.entries[first + at]
-      guess = Guess { halfway: halfways[at], cos: cosines[at], sin: sines[at] }
-      match trial.follow_tick(phase, entry, block.offsets[first + at], guess) {
-        :exact => {}
-        :drifted => verdict = :drifted
-        :wrong => return :wrong
-      }
+  var verdict = Verdict.exact, until_reading = interval - @machine.ticks % interval
+  for at in 0..batch_ticks {
+    block.entries.prefetch(first + at + 12)  // The log is still in the other core's cache.
+    entry = block.entries[first + at]
+    guess = Guess {
+      halfway: block.halfways[first + at],
+      cos: directions.cosines[at],
+      sin: directions.sines[at],
+    }
 
-      until_reading -= 1
-      if until_reading == 0 {
-        hint.cold_path()
-        record(trial.reading(entry.report(phase).rotor.speed))
-        until_reading = interval
-      }
+    match @follow_tick(phase, entry, block.offsets[first + at], guess) {
+      :exact => {}
+      :drifted => verdict = :drifted
+      :wrong => return :wrong
+    }
+
+    until_reading -= 1
+    if until_reading == 0 {
+      record(@reading(entry.report(phase).rotor.speed))
+      until_reading = interval
     }
   }
 
-  trial.machine.resume_noise(block.noise_after else return :wrong)
-  trial.drive.catch_up(controller)
-  self = trial
   verdict
 }
 
-// The scout's angle for a tick, with its cosine and sine as the machine would work them out.
 data Guess { halfway: F64, cos: F64, sin: F64 }
 
 // This is `tick`, with the controller's part taken from the log.
@@ -147,7 +186,6 @@ inline fn Bench.follow_tick(
   var cos = guess.cos, sin = guess.sin, verdict = Verdict.exact
   halfway = @machine.halfway()
   if halfway != guess.halfway {
-    hint.cold_path()
     (cos, sin, verdict) = (halfway.cos(), halfway.sin(), :drifted)
   }
 
@@ -155,19 +193,4 @@ inline fn Bench.follow_tick(
   @machine.step_with(:switching(entry.new_duties()), cos, sin)
   @note_levels()
   verdict
-}
-
-// With the angles known in advance, vectors can work out many at once.
-simd fn find_directions(
-  angles: [F64],
-  edit cosines: [F64; batch_ticks],
-  edit sines: [F64; batch_ticks],
-) {
-  require angles.size == batch_ticks
-  claim never allocates
-
-  simd512.enable()
-  for at in 0..batch_ticks {
-    (cosines[at], sines[at]) = (angles[at].cos(), angles[at].sin())
-  }
 }

@@ -2,7 +2,6 @@
 // It works in floating point and SI units, and shares no arithmetic with the firmware.
 part converters, forecast
 
-import hint
 import math { tau }
 import ./board { Duties, Gates, Sample }
 
@@ -163,7 +162,6 @@ pub inline fn Machine.step_with(edit self, gates: Gates, cos: F64, sin: F64) {
   inverter_amps = if gates is not :off and @loaded_gates is :switching(duties) {
     @drive_windings(duties, q_axis)
   } else {
-    hint.cold_path()
     @freewheel()
   }
 
@@ -195,7 +193,6 @@ fn Machine.drive_windings(edit self, duties: Duties, q_axis: Phasor) -> F64 {
   volts = share.times(@supply_volts).plus(q_axis, -back_emf).plus(before, -@resistance)
   @current = before.plus(volts, @amps_per_volt)
   if @setup.open_lead is some(lead) {
-    hint.cold_path()
     @current = @current.plus(axis(lead), -@current.dot(axis(lead)))
   }
 
@@ -227,14 +224,12 @@ fn Machine.turn_rotor(edit self, motor_torque: F64, sin: F64) {
 inline fn after_friction(speed: F64, loss: F64) -> F64 {
   if speed > loss { return speed - loss }
 
-  hint.cold_path()
   speed - speed.clamp(-loss, loss)
 }
 
 inline fn within_a_turn(angle: F64) -> F64 {
   if angle.abs() < tau { return angle }
 
-  hint.cold_path()
   angle - tau.copysign(angle)
 }
 

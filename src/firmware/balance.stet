@@ -8,7 +8,6 @@
 // does.
 must not panic
 
-import hint
 import ./angles { Angle, Speed, advance, radian }
 import ./datasheet { pole_pairs, rpm }
 import ./fixed { smooth }
@@ -48,7 +47,6 @@ pub inline fn BalanceMonitor.update(edit self, error: AngleError, step: Speed, s
 
   var ripple = error - @lag
   if speed < alert_speed {
-    hint.cold_path()
     ripple = ripple * max(speed - deaf_speed, 0) / (alert_speed - deaf_speed)
   }
 

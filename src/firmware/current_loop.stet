@@ -1,7 +1,6 @@
 // The inner loop of field-oriented control: a PI regulator for each axis of a turning frame.
 must not panic
 
-import hint
 import ./angles { Angle }
 import ./datasheet
 import ./fixed { Fixed, amplify, approach, one }
@@ -38,7 +37,6 @@ pub inline fn CurrentLoop.aim(edit self, target: Vector) {
   if @demand.x == target.x {
     @demand = Vector { x: target.x, y }.limited(max_amps)
   } else {
-    hint.cold_path()
     @demand = Vector { x: approach(@demand.x, target.x, slew), y }.limited(max_amps)
   }
 }

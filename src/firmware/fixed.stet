@@ -2,8 +2,6 @@
 // stored in 32 bits and multiplied in 64, as on a microcontroller with a long multiply.
 must not panic
 
-import hint
-
 pub const fraction_bits = 16
 pub const one = 1 << fraction_bits
 
@@ -44,7 +42,6 @@ pub inline fn limit(value: Int, low: Int, high: Int) -> Int {
 
   if low <= value <= high { return value }
 
-  hint.cold_path()
   if value < low { low } else { high }
 }
 

@@ -1,7 +1,6 @@
 // Decides which phase the cycle is in, and how it ends.
 must not panic
 
-import hint
 import ../board
 import ./angles { Speed }
 import ./datasheet { rpm }
@@ -150,7 +149,6 @@ pub inline fn Sequencer.advance(edit self, signs: Signs) {
   @ticks += 1
   if decision is :stay { return }
 
-  hint.cold_path()
   match decision {
     :stay => {}
     :enter(phase) => @phase = phase

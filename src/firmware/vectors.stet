@@ -2,7 +2,6 @@
 // turning frame, x is the d axis, along the magnet, and y is the q axis, which makes torque.
 must not panic
 
-import hint
 import ./angles { Angle, cosine, sine }
 import ./fixed { Fixed, fraction_bits, shift_down }
 
@@ -45,7 +44,6 @@ pub fn Vector.limited(self, radius: Fixed) -> Vector {
 
   if @x * @x + @y * @y <= radius * radius { return self }
 
-  hint.cold_path()
   @shortened(radius)
 }
 
@@ -55,7 +53,6 @@ fn Vector.shortened(self, radius: Fixed) -> Vector {
   claim result.extent() <= radius
   claim min(@y, 0) <= result.y <= max(@y, 0)
 
-  hint.no_inline()
   x = @x.clamp(-radius, radius)
   room = (radius * radius - x * x).isqrt()
   Vector { x, y: @y.clamp(-room, room) }
