@@ -34,6 +34,8 @@ pub fn CurrentLoop.new() -> CurrentLoop { CurrentLoop {} }
 // Moves the demand one step toward `target`.
 pub inline fn CurrentLoop.aim(edit self, target: Vector) {
   y = approach(@demand.y, target.y, slew)
+
+  // The d current is nearly always there already, and then its part of the work is a constant.
   if @demand.x == target.x {
     @demand = Vector { x: target.x, y }.limited(max_amps)
   } else {

@@ -35,7 +35,7 @@ pub inline fn smooth(value: Fixed, input: Fixed, bits: Shift) -> Int {
   value + shift_down(input - value, bits)
 }
 
-// A clamp for a value that's nearly always in range. What comes next needn't wait for the test.
+// A clamp for a value that's nearly always in range. It costs one well-predicted branch.
 pub inline fn limit(value: Int, low: Int, high: Int) -> Int {
   require low <= high
   claim result == value.clamp(low, high)

@@ -47,6 +47,7 @@ pub fn Vector.limited(self, radius: Fixed) -> Vector {
   @shortened(radius)
 }
 
+// This rare case is kept apart, so that `limited` is small enough to be inlined.
 fn Vector.shortened(self, radius: Fixed) -> Vector {
   require radius >= 0
   claim result.x * result.x + result.y * result.y <= radius * radius
