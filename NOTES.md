@@ -15,6 +15,8 @@
 5. An unbalanced load is braked gently to a standstill, and a balanced one is left to finish.
 6. The firmware knows nothing of the machine but its phase currents and its supply voltage.
 7. A cycle of several minutes runs in seconds, and no tick allocates.
+8. Running ahead never changes a trace. It's what running tick by tick would give, on any number of
+   cores.
 
 ## Other rules
 - The imbalance threshold is about 4 g in an empty rotor and 6 g in a full one. The detector is deaf

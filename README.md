@@ -2,7 +2,7 @@
 
 `centrifuge` runs fixed-point motor firmware through one spin cycle on a simulated laboratory
 centrifuge, and prints a trace. The firmware sees only three phase currents and the supply voltage.
-A five-minute cycle is six million ticks, and takes about a second.
+A five-minute cycle is six million ticks, and takes under half a second on two cores.
 
     stet release -o out/centrifuge
 
@@ -58,9 +58,32 @@ and volts in Q16.16. src/machine.stet models a motor with two pole pairs that di
 its data sheet, noisy 12-bit converters, a tick of delay, and a supply that can't take energy back.
 It leaves out the inverter's dead time, the sensors' offsets, magnetic saturation and heating.
 
+## How it's made fast
+
+Each tick depends on the last, so a cycle can't be cut into pieces. Instead the work of a tick is
+shared between two cores, in blocks of 1,024 ticks:
+
+- A scout (src/scout.stet) runs the firmware's controller against a quick forecast of the machine
+  (src/forecast.stet), and logs what happens.
+- The bench (src/lookahead.stet) follows a block behind, with the real machine and the firmware's
+  supervision. It knows the rotor's angles in advance, so it works out their sines in vectors. If a
+  sample isn't the one that the scout guessed, or the phase changes, it does the block again tick by
+  tick.
+
+So the trace is the same, to the byte, as that of the plain loop. The first 22 cycles in
+test/traces.sh, which are 110 million ticks, take about 8 s and 1.5 MB on a busy shared machine. The
+plain loop took 20 s and 0.5 MB. With one core (`STET_CORES=1`), it's about 1.5 times as fast as
+that was. The forecast relies on fused multiply-adds, so on x86 it needs AVX2 to be quick.
+
+If you change the machine's equations, change the forecast's too, or the program will be right but
+slow. After a change to the firmware or the machine, update the checksums in test/traces.sh, and take
+the build's profile, src/main.counts, again:
+
+    stet build --profile -- sh -c 'cd tmp && PROGRAM=./main ../test/traces.sh'
+
 ## What's proved
 
-These hold for the firmware, whatever its sensors read:
+These hold for the firmware's tick, `Drive.tick`, whatever its sensors read:
 - Its arithmetic never overflows, and a tick always ends. No tick allocates, in the simulator either.
 - Its current loop is never asked for more than 8 A. In the brake phase, it's asked for no braking
   current while the supply reads 55 V or more.
@@ -72,6 +95,10 @@ These hold for the firmware, whatever its sensors read:
 - A cycle is over within 400 seconds more than its hold.
 
 ## What's only tested
+
+The bench runs most ticks in two halves, as above. That this gives the same results as calling
+`Drive.tick` for each is tested, against the plain loop and against the untuned program's traces. So
+is the quick way of writing a row.
 
 Whatever depends on the physics is tested, at the corners of the options and in generated conditions:
 - The true current stays within 12 A, the supply within 36 to 60 V, and the observer's angle within
