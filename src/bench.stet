@@ -13,6 +13,13 @@ pub const max_angle_error = 15.0
 pub data Extremes { amps: F64 = 0.0, low_volts: F64, high_volts: F64, angle_error: F64? = none }
 
 pub fn Extremes.are_within_limits(self) -> Bool {
+  // These are the numbers in NOTES.md.
+  claim result
+    == (@amps <= 12.0
+      and 36.0 <= @low_volts
+      and @high_volts <= 60.0
+      and if @angle_error is some(degrees) { degrees <= 15.0 })
+
   @amps <= machine.max_amps
     and @low_volts >= machine.min_volts
     and @high_volts <= machine.max_volts

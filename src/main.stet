@@ -67,6 +67,18 @@ fn Options.setup(self) -> Setup {
 }
 
 fn exit_code(cycle: Bench) -> u8 {
+  // A broken limit is reported, whatever the firmware made of the cycle.
+  claim (result == 4) == not cycle.extremes.are_within_limits()
+
+  // Nor does a fault or an imbalance ever pass for success.
+  claim if cycle.extremes.are_within_limits() {
+    match cycle.drive.sequencer.outcome {
+      :completed => result == 0
+      :fault(_) => result == 1
+      :unbalanced => result == 3
+    }
+  }
+
   if not cycle.extremes.are_within_limits() { return 4 }
 
   match cycle.drive.sequencer.outcome {
@@ -76,12 +88,17 @@ fn exit_code(cycle: Bench) -> u8 {
   }
 }
 
-fn main() -> u8 {
-  options = cli.read<Options>("centrifuge") catch e { return cli.report(e) }
-  var cycle = Bench(options.plan(), options.setup())
-  io.with_stdout(add => trace.run(edit cycle, options.every / tick, line => add(line))) catch e {
+// Prints the cycle's trace, and returns the exit code.
+fn run_cycle(plan: Plan, setup: Setup, interval: bench.Interval) -> u8 {
+  var cycle = Bench(plan, setup)
+  io.with_stdout(add => trace.run(edit cycle, interval, line => add(line))) catch e {
     return io.report(cli.io_error_code, "centrifuge: the trace is incomplete: {e}")
   }
 
   exit_code(cycle)
+}
+
+fn main() -> u8 {
+  options = cli.read<Options>("centrifuge") catch e { return cli.report(e) }
+  run_cycle(options.plan(), options.setup(), options.every / tick)
 }

@@ -57,6 +57,23 @@ test "an unbalanced load is reported, and exits with 3" with scenarios {
   })
 }
 
+// No option is known to break a limit, so these machines are beyond what the options allow.
+test "each limit that's broken is reported, and exits with 4" with scenarios {
+  (setup, line) = each<(Setup, Str)>(
+    (Setup { supply_volts: 35 }, "supply       35.00 to 35.00 V (limits 36 to 60)"),
+    (Setup { supply_volts: 61 }, "supply       61.00 to 61.00 V (limits 36 to 60)"),
+    (Setup { winding_celsius: -5000 }, "current      at most 12.05 A (limit 12)"),
+    (Setup { drag_millinewton_meters: 30_000, trouble_tick: 200_000 }, "at most 99.69 degrees"),
+  )
+
+  plan = Plan { rpm: 2000, hold_ticks: 20_000 }
+  scenarios.run(() => run_cycle(plan, setup, 20_000), autostart: false, () => {
+    run = run_command("")
+    expect run.exit_code == 4 and run.stderr == ""
+    expect run.stdout.contains(line) and run.stdout.ends_with("\nlimits       BROKEN\n")
+  })
+}
+
 test "a trace can show every tick, and repeats exactly for the same seed" with scenarios {
   with_tool(() => {
     trace = run_command("--open-lead a --every 50us").stdout

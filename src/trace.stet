@@ -19,6 +19,8 @@ pub fn run<E>(edit cycle: Bench, interval: Interval, print: fn([u8]) fails E) {
 }
 
 fn summary(cycle: Bench) -> Text {
+  claim result.ends_with(if cycle.extremes.are_within_limits() { " kept\n" } else { " BROKEN\n" })
+
   worst = cycle.extremes
   ticks = cycle.machine.ticks
   supply = "{decimal(worst.low_volts, 2)} to {decimal(worst.high_volts, 2)} V"
