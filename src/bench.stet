@@ -33,6 +33,7 @@ pub type Bench {
   pub readonly angle_error: F64? = none,  // in the last tick, if the observer was in charge
   most_amps_squared: F64 = 0.0,           // This saves a square root in most ticks.
 }
+  claim identical(@extremes.amps, @most_amps_squared.sqrt()) and not @most_amps_squared < 0.0
 
 pub fn Bench.new(plan: Plan, setup: Setup) -> Bench {
   volts = F64(setup.supply_volts)
@@ -98,6 +99,14 @@ fn Bench.run_until(edit self, end: Size, interval: Interval, record: fn(Reading)
 }
 
 fn Bench.tick(edit self) {
+  // The limits only count as kept if this tick kept them, and so did those before it.
+  claim if @extremes.are_within_limits() { (old @extremes).are_within_limits() }
+  claim if @extremes.are_within_limits() { @machine.amps() <= 12.0 }
+  claim if @extremes.are_within_limits() { 36.0 <= @machine.supply_volts <= 60.0 }
+  claim if @extremes.are_within_limits() and @drive.sequencer.phase.is_observed {
+    @angle_error is some(degrees) and degrees.abs() <= 15.0
+  }
+
   gates = @drive.tick(@machine.sample())
   @note_angle(@drive.controller.observer.angle)
   @machine.step(gates)
@@ -119,6 +128,11 @@ inline fn Bench.note_angle(edit self, estimate: Angle) {
 }
 
 inline fn Bench.note_levels(edit self) {
+  claim if @extremes.amps <= 12.0 { old @extremes.amps <= 12.0 and @machine.amps() <= 12.0 } by {
+    smaller_root(old @most_amps_squared, @most_amps_squared)
+    smaller_root(@machine.amps_squared(), @most_amps_squared)
+  }
+
   volts = @machine.supply_volts
   if @machine.amps_squared() <= @most_amps_squared
       and @extremes.low_volts <= volts <= @extremes.high_volts {
@@ -129,4 +143,8 @@ inline fn Bench.note_levels(edit self) {
   @extremes.amps = @most_amps_squared.sqrt()
   @extremes.low_volts = min(@extremes.low_volts, volts)
   @extremes.high_volts = max(@extremes.high_volts, volts)
+}
+
+proof fn smaller_root(a: F64, b: F64) {
+  claim if 0.0 <= a <= b and b.sqrt() <= 12.0 { a.sqrt() <= 12.0 }
 }

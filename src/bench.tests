@@ -1,4 +1,5 @@
 // Whole cycles, judged by the machine's true values.
+import math
 import ./board { ticks_per_second }
 import ./firmware/sequencer { Outcome, Phase }
 import ./machine { Lead }
@@ -53,6 +54,44 @@ test "the bench notices each limit that's broken" {
   expect not Extremes { ..edge, low_volts: 35.99 }.are_within_limits()
   expect not Extremes { ..edge, high_volts: 60.01 }.are_within_limits()
   expect not Extremes { ..edge, angle_error: 15.01 }.are_within_limits()
+}
+
+// Runs the firmware and the machine with no bench, and compares every tick's true values.
+fn true_extremes(plan: Plan, setup: Setup) -> Extremes {
+  var firmware = Drive(plan), motor = Machine(setup)
+  var worst = Extremes { low_volts: motor.supply_volts, high_volts: motor.supply_volts }
+  while not firmware.is_off() {
+    gates = firmware.tick(motor.sample())
+    if firmware.sequencer.phase is :spin_up | :hold | :brake {
+      estimate = F64(firmware.controller.observer.angle) / 4_294_967_296.0
+      apart = ((estimate - motor.electrical_turns()) * math.tau).cos().acos().to_degrees()
+      worst.angle_error = max(worst.angle_error else 0.0, apart)
+    }
+
+    motor.step(gates)
+    worst.amps = max(worst.amps, motor.amps())
+    worst.low_volts = min(worst.low_volts, motor.supply_volts)
+    worst.high_volts = max(worst.high_volts, motor.supply_volts)
+  }
+
+  worst
+}
+
+test "the extremes are those of every tick" {
+  set_time_limit(120s)
+  (rpm, setup) = each<(Int, Setup)>(
+    (4000, Setup { load_grams: 0, winding_celsius: 0, supply_volts: 44 }),
+    (2000, Setup { drag_millinewton_meters: 30_000, trouble_tick: 10 * ticks_per_second }),
+  )
+
+  plan = Plan { rpm, hold_ticks: 0 }
+  var bench = Bench(plan, setup)
+  bench.run_to_end<Reading>(1000, (edit _, _) => {}, _ => {})
+  (found, expected) = (bench.extremes, true_extremes(plan, setup))
+  expect expected.amps > 8.0 and expected.low_volts < F64(setup.supply_volts)
+  if bench.drive.sequencer.outcome is :completed { expect expected.high_volts > 45.0 }
+  expect found == Extremes { ..expected, angle_error: found.angle_error }
+  expect found.angle_error is some(a) and expected.angle_error is some(b) and (a - b).abs() < 1e-6
 }
 
 test "a cycle goes from a blind start to full speed, and back to rest" {
