@@ -145,6 +145,20 @@ test "2 g is left to finish, even in an empty rotor" {
     == :completed
 }
 
+test "the threshold is about 4 g in an empty rotor, and 6 g in a full one" {
+  set_time_limit(120s)
+  (load_grams, imbalance_grams, outcome) = each<(Int, Int, Outcome)>(
+    (0, 3, :completed),
+    (0, 4, :unbalanced),
+    (300, 5, :completed),
+    (300, 6, :unbalanced),
+  )
+
+  cycle = spin(2000, Setup { load_grams, imbalance_grams }, hold_seconds: 10)
+  expect cycle.outcome == outcome
+  expect cycle.final_rpm.abs() < 2.0 and cycle.hardest_braking < 5.0
+}
+
 test "a tube that bursts at full speed is braked without overcharging the supply" {
   set_time_limit(120s)
   setup = Setup { imbalance_grams: 30, trouble_tick: 40 * ticks_per_second, supply_volts: 52 }

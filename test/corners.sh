@@ -24,6 +24,14 @@ for load in 0 300; do
       expect_cycle 3 "$@" --imbalance 8 --at 25s
       expect_cycle 3 "$@" --imbalance 50 --at 55s
       expect_cycle 1 "$@" --drag 500 --at 55s
+
+      # Each whole gram between those, on either side of the threshold in NOTES.md.
+      if [ $load = 0 ]; then threshold=4; else threshold=6; fi
+      for grams in 3 4 5 6 7; do
+        if [ $grams -lt $threshold ]; then outcome=0; else outcome=3; fi
+        expect_cycle $outcome "$@" --imbalance $grams --speed 2000 --hold 20s
+        expect_cycle $outcome "$@" --imbalance $grams --hold 30s --at 55s
+      done
     done
   done
 done
