@@ -278,13 +278,14 @@ test "the scout is right in each phase" {
   set_time_limit(120s)
   var bench = Bench(Plan { rpm: 2000, hold_ticks: ticks_per_second }, Setup {})
   var block = Block.boxed(), verdicts = List<Verdict>()
+  var readings = Readings(1000, bench.reading(0))
   bench.run(1)
   while not bench.drive.is_off() {
     var ahead = Scout.starting_from(bench.drive, bench.machine) else panic("it's switching")
     var noise = copy bench.machine.noise
     block.prepare(edit noise)
     ahead.run(edit block)
-    verdict = bench.follow(block, 1000, _ => {})
+    verdict = bench.follow(block, edit readings)
     if verdict is :wrong { bench.run(block_ticks) }
     if verdict is :wrong or bench.machine.rpm() > 600.0 { verdicts.push(verdict) }
   }

@@ -25,10 +25,11 @@ pub fn Bench.run_to_end<T: Plain, E>(
   deliver: fn([T]) fails E,
 ) {
   var blocks = (Block.boxed(), Block.boxed()), records = List<T>()
+  var readings = Readings(interval, @reading(0))
   record(edit records, @reading(0))
   deliver(records)
   while not @drive.is_off() {
-    if @follow_a_scout(edit blocks.0, edit blocks.1, interval, edit records, record, deliver)
+    if @follow_a_scout(edit blocks.0, edit blocks.1, edit readings, edit records, record, deliver)
         is :wrong {
       records.clear()
       @run_until(@machine.ticks + block_ticks, interval, reading => record(edit records, reading))
@@ -43,7 +44,7 @@ fn Bench.follow_a_scout<T: Plain, E>(
   edit self,
   edit filled: Box<Block>,
   edit empty: Box<Block>,
-  interval: Interval,
+  edit readings: Readings,
   edit records: List<T>,
   record: pure fn(edit List<T>, Reading),
   deliver: fn([T]) fails E,
@@ -58,7 +59,8 @@ fn Bench.follow_a_scout<T: Plain, E>(
     (_, verdict) = parallel.both_complete(
       () => ahead.run(edit empty),
       () => {
-        found = @follow(filled, interval, reading => record(edit records, reading))
+        found = @follow(filled, edit readings)
+        for reading in readings.taken() { record(edit records, reading) }
         filled.prepare(edit noise)
         found
       },
@@ -69,6 +71,20 @@ fn Bench.follow_a_scout<T: Plain, E>(
     if verdict is :drifted and @machine.rpm().abs() >= steady_rpm { return :drifted }
     swap(edit filled, edit empty)
   }
+}
+
+// Room for one block's readings, so that following a block needs no more memory.
+type Readings { interval: Interval, slots: List<Reading>, count: Size = 0 }
+
+fn Readings.new(interval: Interval, filler: Reading) -> Readings {
+  Readings { interval, slots: List.filled(block_ticks.ceil_div(interval), filler) }
+}
+
+fn Readings.taken(self) -> [Reading] { @slots[..@count] }
+
+inline fn Readings.add(edit self, reading: Reading) {
+  @slots[@count] = reading
+  @count += 1
 }
 
 // A block is followed in batches, so that their cosines and sines stay in the nearest cache.
@@ -93,13 +109,16 @@ simd fn Directions.find(edit self, block: Block, first: BatchStart) {
 }
 
 // Runs a block's ticks, or leaves the bench as it was if the scout was wrong.
-fn Bench.follow(edit self, block: Block, interval: Interval, record: fn(Reading)) -> Verdict {
+fn Bench.follow(edit self, block: Block, edit readings: Readings) -> Verdict {
+  claim never allocates
+
+  readings.count = 0
   controller = block.controller else return :wrong
   noise = block.noise_after else return :wrong
   var trial = self, verdict = Verdict.exact, directions = Directions {}
   for first in 0..block_ticks by batch_ticks {
     directions.find(block, first)
-    match trial.follow_batch(block, first, directions, interval, record) {
+    match trial.follow_batch(block, first, directions, edit readings) {
       :exact => {}
       :drifted => verdict = :drifted
       :wrong => return :wrong
@@ -118,13 +137,12 @@ simd fn Bench.follow_batch(
   block: Block,
   first: BatchStart,
   directions: Directions,
-  interval: Interval,
-  record: fn(Reading),
+  edit readings: Readings,
 ) -> Verdict {
   match @drive.sequencer.phase {
-    :hold => @follow_in(:hold, block, first, directions, interval, record)
-    :brake => @follow_in(:brake, block, first, directions, interval, record)
-    else => @follow_in(@drive.sequencer.phase, block, first, directions, interval, record)
+    :hold => @follow_in(:hold, block, first, directions, edit readings)
+    :brake => @follow_in(:brake, block, first, directions, edit readings)
+    else => @follow_in(@drive.sequencer.phase, block, first, directions, edit readings)
   }
 }
 
@@ -134,9 +152,9 @@ inline fn Bench.follow_in(
   block: Block,
   first: BatchStart,
   directions: Directions,
-  interval: Interval,
-  record: fn(Reading),
+  edit readings: Readings,
 ) -> Verdict {
+  interval = readings.interval
   var verdict = Verdict.exact, until_reading = interval - @machine.ticks % interval
   for at in 0..batch_ticks {
     block.entries.prefetch(first + at + 12)  // The log is still in the other core's cache.
@@ -155,7 +173,7 @@ inline fn Bench.follow_in(
 
     until_reading -= 1
     if until_reading == 0 {
-      record(@reading(entry.report(phase).rotor.speed))
+      readings.add(@reading(entry.report(phase).rotor.speed))
       until_reading = interval
     }
   }
