@@ -45,6 +45,8 @@ pub fn Controller.new() -> Controller { Controller {} }
 
 // The first part of a tick, before the phase is chosen.
 pub inline fn Controller.sense(edit self, phase: Phase, sample: Sample) -> Report {
+  claim (self, result) == (old self).sensed(phase, sample)
+
   emf = @meter.measure(inverter.current(sample), sample.supply)
   rotor = @observer.update(emf)
   if phase.is_observed { return Report { rotor } }
@@ -70,10 +72,53 @@ pub fn Controller.begin_phase(edit self, phase: Phase) {
 // The rest of the tick.
 pub inline fn Controller.act(edit self, phase: Phase, target: Rpm, sample: Sample) -> Duties {
   require sample.supply >= inverter.min_supply
+  claim (self, result) == (old self).acted(phase, target, sample)
 
   supply = sample.supply
   @steer(phase, target, supply)
   @commutate(phase, inverter.current(sample), supply)
+}
+
+// `sense` and `act` on a copy. Claims use these two to name their results, and nothing runs them.
+pub fn Controller.sensed(self, phase: Phase, sample: Sample) -> (Controller, Report) {
+  claim result.1.rotor.angle == result.0.observer.angle
+  claim result.1.rotor.speed == result.0.observer.speed
+  claim if phase.is_observed { result.1 == Report { rotor: result.1.rotor } }
+  claim never panics
+  claim terminates
+
+  var after = self
+  report = after.sense(phase, sample)
+  (after, report)
+}
+
+pub fn Controller.acted(self, phase: Phase, target: Rpm, sample: Sample) -> (Controller, Duties) {
+  require sample.supply >= inverter.min_supply
+  claim if phase.is_observed { result.0.observer == @observer }
+  claim never panics
+  claim terminates
+
+  var after = self
+  duties = after.act(phase, target, sample)
+  (after, duties)
+}
+
+// All that a controller does in a tick that doesn't change the phase.
+pub data Step { after: Controller, report: Report, duties: Duties }
+
+pub fn Controller.step(self, phase: Phase, target: Rpm, sample: Sample) -> Step {
+  require sample.supply >= inverter.min_supply
+  claim never panics
+  claim terminates
+  claim if phase.is_observed {
+    result.report == Report { rotor: result.report.rotor }
+      and result.report.rotor.angle == result.after.observer.angle
+      and result.report.rotor.speed == result.after.observer.speed
+  }
+
+  (between, report) = @sensed(phase, sample)
+  (after, duties) = between.acted(phase, target, sample)
+  Step { after, report, duties }
 }
 
 // Sets the current to ask for, and moves the field if it's in use.

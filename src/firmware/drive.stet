@@ -100,26 +100,61 @@ pub inline fn Drive.supervise(edit self, sample: Sample, report: Report) {
 // Takes back the copy that ran ahead, once all of its reports have been supervised.
 pub fn Drive.catch_up(edit self, ahead: Controller) { @controller = ahead }
 
-// This is why the claims of `tick` also hold when the controller runs ahead. The program never
-// calls it.
-pub fn running_ahead_changes_nothing(
-  drive: Drive,
-  left_behind: Controller,
-  sample: Sample,
-) -> Bool {
+// `tick` and `supervise` on a copy. Claims use these two to name their results.
+pub fn Drive.ticked(self, sample: Sample) -> (Drive, Gates) {
+  claim never panics
+  claim terminates
+  claim if not @is_off() and sample.supply >= inverter.min_supply {
+    step = @controller.step(@sequencer.phase, @sequencer.plan.rpm, sample)
+    behind = @supervised(sample, step.report)
+    if behind.sequencer.phase == @sequencer.phase {
+      result.0 == behind.with_controller(step.after) and result.1 == :switching(step.duties)
+    }
+  }
+
+  spec (between, report) = @controller.sensed(@sequencer.phase, sample)
+  proof supervision_ignores_the_controller(self, between, sample, report)
+  var after = self
+  gates = after.tick(sample)
+  (after, gates)
+}
+
+pub fn Drive.supervised(self, sample: Sample, report: Report) -> Drive {
+  claim never panics
+  claim terminates
+
+  var after = self
+  after.supervise(sample, report)
+  after
+}
+
+pub spec fn Drive.with_controller(self, controller: Controller) -> Drive {
+  Drive { ..self, controller }
+}
+
+// If the phase stays the same, a step of the controller and its supervision make up a whole tick,
+// whatever controller was left behind in the drive.
+pub proof fn running_ahead_changes_nothing(drive: Drive, ahead: Controller, sample: Sample) {
   require not drive.is_off(), sample.supply >= inverter.min_supply
-  tested claim result
 
-  var ticked = copy drive
-  gates = ticked.tick(sample)
+  spec step = ahead.step(drive.sequencer.phase, drive.sequencer.plan.rpm, sample)
+  spec behind = drive.supervised(sample, step.report)
+  claim if behind.sequencer.phase == drive.sequencer.phase {
+    drive.with_controller(ahead).ticked(sample)
+      == (behind.with_controller(step.after), :switching(step.duties))
+  }
 
-  phase = drive.sequencer.phase
-  var ahead = copy drive.controller, behind = Drive { ..drive, controller: left_behind }
-  report = ahead.sense(phase, sample)
-  duties = ahead.act(phase, drive.sequencer.plan.rpm, sample)
-  behind.supervise(sample, report)
-  behind.catch_up(ahead)
-  behind.sequencer.phase != phase or (behind == ticked and gates == :switching(duties))
+  supervision_ignores_the_controller(drive, ahead, sample, step.report)
+}
+
+proof fn supervision_ignores_the_controller(
+  drive: Drive,
+  other: Controller,
+  sample: Sample,
+  report: Report,
+) {
+  claim drive.with_controller(other).supervised(sample, report)
+    == drive.supervised(sample, report).with_controller(other)
 }
 
 inline fn trip(sample: Sample, report: Report) -> Fault? {

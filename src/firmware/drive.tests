@@ -48,7 +48,13 @@ test "in each phase, a controller that runs ahead does what `tick` does" {
   for step in 0..200 {
     sample = Sample { a: 1950 + step, b: 2150 - step, c: 2048, supply: 2600 + 5 * step }
     if drive.is_off() { return }
-    expect running_ahead_changes_nothing(drive, Controller(), sample)
-    _ = drive.tick(sample)
+    phase = drive.sequencer.phase
+    ahead = drive.controller.step(phase, plan.rpm, sample)
+    var behind = Drive { ..drive, controller: Controller() }
+    behind.supervise(sample, ahead.report)
+    behind.catch_up(ahead.after)
+    gates = drive.tick(sample)
+    expect behind.sequencer.phase != phase
+      or (behind == drive and gates == :switching(ahead.duties))
   }
 }
