@@ -44,6 +44,20 @@ pub inline fn Noise.next(edit self) -> Offsets {
   offsets
 }
 
+// `next` on a copy, for claims to name.
+pub fn Noise.drawn(self) -> (Noise, Offsets) {
+  claim never panics
+  claim terminates
+
+  var after = self
+  offsets = after.next()
+  (after, offsets)
+}
+
+pub spec fn Noise.after(self, ticks: Int) -> Noise {
+  if ticks <= 0 { self } else { @after(ticks - 1).drawn().0 }
+}
+
 type NarrowCount = u16 where it <= board.max_count
 pub type Counts = [NarrowCount; 4]
 

@@ -1,10 +1,10 @@
 // Runs a copy of the firmware's controller against a forecast of the machine, and logs each tick.
 // It assumes that the phase won't change. Nothing that it says counts until the bench has checked
 // it.
-import ./board { Duties }
+import ./board { Duties, Sample }
 import ./firmware/angles { max_speed }
 import ./firmware/back_emf { max_axis_emf }
-import ./firmware/controller { Controller, Report }
+import ./firmware/controller { Controller, Report, Step }
 import ./firmware/drive { Drive }
 import ./firmware/inverter
 import ./firmware/observer { Sighting, max_error, max_estimate }
@@ -35,6 +35,8 @@ pub type Entry {
 }
 
 inline fn Entry.put_report(edit self, phase: Phase, report: Report) {
+  claim @report(phase) == if phase.is_observed { Report { rotor: report.rotor } } else { report }
+
   @angle = u32(report.rotor.angle)
   @speed = i32(report.rotor.speed)
   @error = i32(report.rotor.error)
@@ -74,12 +76,49 @@ pub inline fn Entry.new_duties(self) -> Duties {
   Duties { a: @duties[0], b: @duties[1], c: @duties[2] }
 }
 
+// Whether this is just what the controller `before` makes of the entry's sample.
+pub spec fn Entry.is_step(
+  self,
+  before: Controller,
+  after: Controller,
+  phase: Phase,
+  target: Rpm,
+) -> Bool {
+  opaque
+
+  sample = to_sample(@counts)
+  sample.supply >= inverter.min_supply
+    and before.step(phase, target, sample)
+      == Step { after, report: @report(phase), duties: @new_duties() }
+}
+
 pub type Block {
   pub readonly offsets: [Offsets; block_ticks] = [[0.0; 4]; block_ticks],
   pub readonly noise_after: Noise? = none,
   pub readonly halfways: [F64; block_ticks] = [0.0; block_ticks],
   pub readonly entries: [Entry; block_ticks] = [Entry {}; block_ticks],
   pub readonly controller: Controller? = none,  // after the last tick, if the scout got that far
+  pub readonly history: ProofOnly<List<Controller>> = proof_only([]),  // before and after each tick
+}
+
+// Whether the block has the noise that a machine would draw, starting from `first`.
+pub spec fn Block.has_noise(self, first: Noise) -> Bool {
+  @noise_after == first.after(block_ticks)
+    and every at in 0..block_ticks { identical(@offsets[at], first.after(at).drawn().1) }
+}
+
+// Whether a finished log is what the controller `first` makes of its samples, and nothing else.
+pub spec fn Block.has_log(self, first: Controller, phase: Phase, target: Rpm) -> Bool {
+  if @controller is some(last) {
+    @history.size == block_ticks + 1
+      and @history[0] == first
+      and @history[block_ticks] == last
+      and every at in 0..block_ticks {
+        @entries[at].is_step(@history[at], @history[at + 1], phase, target)
+      }
+  } else {
+    true
+  }
 }
 
 // It's built in its box, since a copy on the stack would stay in memory too.
@@ -88,18 +127,25 @@ pub fn Block.boxed() -> Box<Block> { Box.of(Block {}) }
 // Puts in the noise for the next block of ticks.
 pub simd fn Block.prepare(edit self, edit noise: Noise) {
   claim never allocates
+  claim @has_noise(old noise) and @noise_after == noise
 
   var source = noise
-  for edit offsets in @offsets { offsets = source.next() }
+  for at, edit offsets in @offsets {
+    invariant source == noise.after(at)
+    invariant every done in 0..at { identical(@offsets[done], noise.after(done).drawn().1) }
+
+    offsets = source.next()
+  }
+
   (noise, @noise_after) = (source, source)
 }
 
 pub type Scout {
-  controller: Controller,
+  pub readonly controller: Controller,
   forecast: Forecast,
   rates: Rates,
-  phase: Phase,
-  target: Rpm,
+  pub readonly phase: Phase,
+  pub readonly target: Rpm,
 }
 
 pub fn Scout.starting_from(drive: Drive, motor: Machine) -> Scout? {
@@ -116,14 +162,19 @@ pub fn Scout.starting_from(drive: Drive, motor: Machine) -> Scout? {
 // Fills a block that has been prepared.
 pub fn Scout.run(edit self, edit block: Block) {
   claim never allocates
+  claim @phase == old @phase and @target == old @target
+  claim identical(block.offsets, old block.offsets) and block.noise_after == old block.noise_after
 
-  block.controller = none
+  // The forecast only chooses the samples. Nothing else of it reaches the controller or its log.
+  claim block.has_log(old @controller, @phase, @target)
+  claim if block.controller is some(last) { @controller == last }
+
   match @phase {
     :spin_up => @run_spinning_up(edit block)
     :hold => @run_holding(edit block)
     :brake => @run_braking(edit block)
     :park | :align | :blind_start | :blind_brake | :settle => @run_blind(edit block)
-    :off => {}
+    :off => block.controller = none
   }
 }
 
@@ -137,12 +188,25 @@ simd fn Scout.run_braking(edit self, edit block: Block) { @run_in(:brake, edit b
 simd fn Scout.run_blind(edit self, edit block: Block) { @run_in(@phase, edit block) }
 
 inline fn Scout.run_in(edit self, phase: Phase, edit block: Block) {
+  claim block.has_log(old @controller, phase, @target)
+  claim if block.controller is some(last) { @controller == last }
+
+  block.controller = none
+
   // These copies keep the loop away from cache lines that the other core writes to.
   var control = @controller, forecast = @forecast
   rates = copy @rates
   target = @target
   var counts = forecast.read(block.offsets[0])
+  spec var history: List<Controller> = [control]
   for at in 0..block_ticks {
+    invariant history.size == at + 1
+    invariant history[0] == @controller
+    invariant history[at] == control
+    invariant every done in 0..at {
+      block.entries[done].is_step(history[done], history[done + 1], phase, target)
+    }
+
     edit entry = block.entries[at]
     entry.counts = counts
     sample = to_sample(entry.counts)
@@ -153,7 +217,11 @@ inline fn Scout.run_in(edit self, phase: Phase, edit block: Block) {
     // tried.
     heading = forecast.heading()
     block.halfways[at] = heading.halfway
-    entry.put_report(phase, control.sense(phase, sample))
+    spec before = control
+    report = control.sense(phase, sample)
+    spec between = control
+    prove (between, report) == before.sensed(phase, sample)
+    entry.put_report(phase, report)
 
     amps = forecast.drive_windings(heading, rates)
     counts = forecast.read(block.offsets[(at + 1) % block_ticks])  // The last of these isn't used.
@@ -162,8 +230,30 @@ inline fn Scout.run_in(edit self, phase: Phase, edit block: Block) {
     duties = control.act(phase, target, sample)
     entry.put_duties(duties)
     forecast.load(duties, rates)
+    prove to_sample(block.entries[at].counts) == sample
+    prove (control, duties) == between.acted(phase, target, sample)
+    prove block.entries[at].report(phase) == report
+    prove block.entries[at].new_duties() == duties
+    proof halves_make_a_step(block.entries[at], sample, before, between, control, phase, target)
+    spec history += [control]
   }
 
   (@controller, @forecast) = (control, forecast)
   block.controller = control
+  block.history = proof_only(history)
+}
+
+proof fn halves_make_a_step(
+  entry: Entry,
+  sample: Sample,
+  before: Controller,
+  between: Controller,
+  after: Controller,
+  phase: Phase,
+  target: Rpm,
+) {
+  require sample == to_sample(entry.counts), sample.supply >= inverter.min_supply
+  require before.sensed(phase, sample) == (between, entry.report(phase))
+  require between.acted(phase, target, sample) == (after, entry.new_duties())
+  claim entry.is_step(before, after, phase, target)
 }

@@ -45,8 +45,6 @@ pub fn Controller.new() -> Controller { Controller {} }
 
 // The first part of a tick, before the phase is chosen.
 pub inline fn Controller.sense(edit self, phase: Phase, sample: Sample) -> Report {
-  claim (self, result) == (old self).sensed(phase, sample)
-
   emf = @meter.measure(inverter.current(sample), sample.supply)
   rotor = @observer.update(emf)
   if phase.is_observed { return Report { rotor } }
@@ -72,7 +70,6 @@ pub fn Controller.begin_phase(edit self, phase: Phase) {
 // The rest of the tick.
 pub inline fn Controller.act(edit self, phase: Phase, target: Rpm, sample: Sample) -> Duties {
   require sample.supply >= inverter.min_supply
-  claim (self, result) == (old self).acted(phase, target, sample)
 
   supply = sample.supply
   @steer(phase, target, supply)
@@ -110,6 +107,8 @@ pub fn Controller.step(self, phase: Phase, target: Rpm, sample: Sample) -> Step 
   require sample.supply >= inverter.min_supply
   claim never panics
   claim terminates
+  claim result.report == @sensed(phase, sample).1
+  claim (result.after, result.duties) == @sensed(phase, sample).0.acted(phase, target, sample)
   claim if phase.is_observed {
     result.report == Report { rotor: result.report.rotor }
       and result.report.rotor.angle == result.after.observer.angle

@@ -60,16 +60,26 @@ pub fn Drive.tick(edit self, sample: Sample) -> Gates {
     @controller.current_loop.demand.y >= 0
   }
 
+  // This is why the controller can run ahead.
+  claim comes_in_halves(old self, sample, self, result)
+
   if @is_off() { return :off }
 
   before = @sequencer.phase
   report = @controller.sense(before, sample)
+  spec sensed = self
+  prove (@controller, report) == (old @controller).sensed(before, sample)
   @supervise(sample, report)
+  prove self == sensed.supervised(sample, report)
+  proof supervision_ignores_the_controller(old self, sensed.controller, sample, report)
   if @is_off() { return :off }
 
   phase = @sequencer.phase
   if phase != before { @controller.begin_phase(phase) }
-  :switching(@controller.act(phase, @sequencer.plan.rpm, sample))
+  spec ready = @controller
+  duties = @controller.act(phase, @sequencer.plan.rpm, sample)
+  prove (@controller, duties) == ready.acted(phase, @sequencer.plan.rpm, sample)
+  :switching(duties)
 }
 
 spec fn is_safe(sample: Sample) -> Bool {
@@ -102,18 +112,10 @@ pub fn Drive.catch_up(edit self, ahead: Controller) { @controller = ahead }
 
 // `tick` and `supervise` on a copy. Claims use these two to name their results.
 pub fn Drive.ticked(self, sample: Sample) -> (Drive, Gates) {
+  claim comes_in_halves(self, sample, result.0, result.1)
   claim never panics
   claim terminates
-  claim if not @is_off() and sample.supply >= inverter.min_supply {
-    step = @controller.step(@sequencer.phase, @sequencer.plan.rpm, sample)
-    behind = @supervised(sample, step.report)
-    if behind.sequencer.phase == @sequencer.phase {
-      result.0 == behind.with_controller(step.after) and result.1 == :switching(step.duties)
-    }
-  }
 
-  spec (between, report) = @controller.sensed(@sequencer.phase, sample)
-  proof supervision_ignores_the_controller(self, between, sample, report)
   var after = self
   gates = after.tick(sample)
   (after, gates)
@@ -132,8 +134,17 @@ pub spec fn Drive.with_controller(self, controller: Controller) -> Drive {
   Drive { ..self, controller }
 }
 
-// If the phase stays the same, a step of the controller and its supervision make up a whole tick,
-// whatever controller was left behind in the drive.
+// If the phase stays the same, a step of the controller and its supervision make up a whole tick.
+spec fn comes_in_halves(before: Drive, sample: Sample, after: Drive, gates: Gates) -> Bool {
+  if before.is_off() or sample.supply < inverter.min_supply { return true }
+
+  step = before.controller.step(before.sequencer.phase, before.sequencer.plan.rpm, sample)
+  behind = before.supervised(sample, step.report)
+  behind.sequencer.phase != before.sequencer.phase
+    or (after == behind.with_controller(step.after) and gates == :switching(step.duties))
+}
+
+// That holds whatever controller was left behind in the drive.
 pub proof fn running_ahead_changes_nothing(drive: Drive, ahead: Controller, sample: Sample) {
   require not drive.is_off(), sample.supply >= inverter.min_supply
 
@@ -144,6 +155,8 @@ pub proof fn running_ahead_changes_nothing(drive: Drive, ahead: Controller, samp
       == (behind.with_controller(step.after), :switching(step.duties))
   }
 
+  whole = drive.with_controller(ahead)
+  prove comes_in_halves(whole, sample, whole.ticked(sample).0, whole.ticked(sample).1)
   supervision_ignores_the_controller(drive, ahead, sample, step.report)
 }
 
