@@ -1,5 +1,5 @@
 // Wires the firmware to the machine, and watches the true values that the firmware can't see.
-part lookahead
+part lookahead, lemmas
 
 import ./firmware/angles { Angle, Speed, turn }
 import ./firmware/drive { Drive }
@@ -76,22 +76,74 @@ fn Bench.reading(self, estimate: Speed, was_driving: Bool = false) -> Reading {
   }
 }
 
+// Whether `later` is, to the bit, where some number of plain ticks lead from here, with none of
+// them after the drive has gone off.
+pub spec fn Bench.leads_to(self, later: Bench) -> Bool {
+  opaque
+
+  ticks = later.machine.ticks - @machine.ticks
+  ticks >= 0 and identical(later, @after(ticks))
+}
+
+spec fn Bench.after(self, ticks: Int) -> Bench {
+  if ticks <= 0 { return self }
+
+  before = @after(ticks - 1)
+  if before.drive.is_off() or before.machine.ticks == max_ticks { before } else { before.ticked() }
+}
+
+// A count can't go higher. That's 100,000 years.
+const max_ticks = 1 << 56
+
+// `tick` on a copy, for claims to name.
+fn Bench.ticked(self) -> Bench {
+  require @machine.ticks < max_ticks
+  claim result.machine.ticks == @machine.ticks + 1
+  spec drawn = @machine.noise.drawn()
+  spec answer = @drive.ticked(machine.to_sample(@machine.read(drawn.1)))
+  claim identical(
+    result,
+    @with_parts(answer.0, drawn.0).finished(answer.0.controller.observer.angle, answer.1),
+  )
+  claim never panics
+  claim terminates
+
+  var after = self
+  after.tick()
+  after
+}
+
 // Runs until the phase changes, or for `ticks` if that's sooner.
 pub fn Bench.run(edit self, ticks: Size) {
   claim never allocates
+  claim if not (old @drive).is_off() { (old self).leads_to(self) }
 
   phase = @drive.sequencer.phase
+  proof no_ticks_lead_here(self)
   for _ in 0..ticks {
+    invariant @drive.sequencer.phase == phase
+    invariant if not (old @drive).is_off() { (old self).leads_to(self) }
+
+    spec before = self
     @tick()
+    proof if not before.drive.is_off() { one_tick_leads_on(before, self) }
+    proof runs_join(old self, before, self)
     if @drive.sequencer.phase != phase { return }
   }
 }
 
 // Runs tick by tick until the machine has done `end` of them, or the drive is off.
 fn Bench.run_until(edit self, end: Size, interval: Interval, record: fn(Reading)) {
+  claim (old self).leads_to(self)
+
+  proof no_ticks_lead_here(self)
   while @machine.ticks < end and not @drive.is_off() {
+    invariant (old self).leads_to(self)
+
+    spec before = self
     phase = @drive.sequencer.phase
     @run(min(interval - @machine.ticks % interval, end - @machine.ticks))
+    proof runs_join(old self, before, self)
     if @machine.ticks % interval == 0 or @drive.sequencer.phase != phase {
       record(@reading(@drive.controller.observer.speed, phase.is_driving()))
     }

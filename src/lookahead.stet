@@ -24,11 +24,18 @@ pub fn Bench.run_to_end<T: Plain, E>(
   record: pure fn(edit List<T>, Reading),
   deliver: fn([T]) fails E,
 ) {
+  // So all that's proved of `Bench.tick` and `Drive.tick` holds for every tick of the cycle.
+  claim (old self).leads_to(self)
+  claim if succeeds { @drive.is_off() }
+
+  proof no_ticks_lead_here(self)
   var blocks = (Block.boxed(), Block.boxed()), records = List<T>()
   var readings = Readings(interval, @reading(0))
   record(edit records, @reading(0))
   deliver(records)
   while not @drive.is_off() {
+    invariant (old self).leads_to(self)
+
     if @follow_a_scout(edit blocks.0, edit blocks.1, edit readings, edit records, record, deliver)
         is :wrong {
       records.clear()
@@ -49,12 +56,24 @@ fn Bench.follow_a_scout<T: Plain, E>(
   record: pure fn(edit List<T>, Reading),
   deliver: fn([T]) fails E,
 ) -> Verdict {
+  proved require not @drive.is_off()
+  claim (old self).leads_to(self)
+
+  proof no_ticks_lead_here(self)
   var ahead = Scout.starting_from(@drive, @machine) else return :wrong
   var noise = copy @machine.noise
   filled.prepare(edit noise)
   empty.prepare(edit noise)
   ahead.run(edit filled)
   loop {
+    invariant (old self).leads_to(self)
+    invariant @can_follow(filled)
+    invariant filled.noise_after is some(next)
+      and empty.has_noise(next)
+      and empty.noise_after == noise
+    invariant ahead.phase == @drive.sequencer.phase and ahead.target == @drive.sequencer.plan.rpm
+    invariant if filled.controller is some(last) { ahead.controller == last }
+
     records.clear()
     (_, verdict) = parallel.both_complete(
       () => ahead.run(edit empty),
@@ -97,12 +116,31 @@ type Directions {
   sines: [F64; batch_ticks] = [0.0; batch_ticks],
 }
 
+data Guess { halfway: F64, cos: F64, sin: F64 }
+
+spec fn Guess.is_sound(self) -> Bool {
+  identical(@cos, @halfway.cos()) and identical(@sin, @halfway.sin())
+}
+
+type InBatch = Int where 0 <= it < batch_ticks
+
+inline fn Directions.guess(self, block: Block, first: BatchStart, at: InBatch) -> Guess {
+  Guess { halfway: block.halfways[first + at], cos: @cosines[at], sin: @sines[at] }
+}
+
+spec fn Directions.are_those_of(self, block: Block, first: BatchStart) -> Bool {
+  every at in 0..batch_ticks { @guess(block, first, at).is_sound() }
+}
+
 // With the angles known in advance, vectors can work out many at once. Call this from an ordinary
 // function, or it's inlined and loses its version for AVX-512.
 simd fn Directions.find(edit self, block: Block, first: BatchStart) {
   claim never allocates
+  claim @are_those_of(block, first)
 
   for at in 0..batch_ticks {
+    invariant every done in 0..at { @guess(block, first, done).is_sound() }
+
     halfway = block.halfways[first + at]
     (@cosines[at], @sines[at]) = (halfway.cos(), halfway.sin())
   }
@@ -110,23 +148,43 @@ simd fn Directions.find(edit self, block: Block, first: BatchStart) {
 
 // Runs a block's ticks, or leaves the bench as it was if the scout was wrong.
 fn Bench.follow(edit self, block: Block, edit readings: Readings) -> Verdict {
+  proved require @can_follow(block)
   claim never allocates
+  claim (old self).leads_to(self)
+  claim if result is :wrong {
+    identical(self, old self)
+  } else {
+    @drive.controller == block.controller
+      and @machine.noise == block.noise_after
+      and @drive.sequencer.phase == old @drive.sequencer.phase
+      and @drive.sequencer.plan == old @drive.sequencer.plan
+  }
 
+  proof no_ticks_lead_here(self)
   readings.count = 0
   controller = block.controller else return :wrong
   noise = block.noise_after else return :wrong
   var trial = self, verdict = Verdict.exact, directions = Directions {}
-  for first in 0..block_ticks by batch_ticks {
+  prove identical(@as_of(block, 0), self)
+  for batch in 0..block_ticks / batch_ticks {
+    invariant trial.has_followed(self, block, 0, batch * batch_ticks)
+
+    first = batch * batch_ticks
+    spec before = trial
     directions.find(block, first)
     match trial.follow_batch(block, first, directions, edit readings) {
       :exact => {}
       :drifted => verdict = :drifted
       :wrong => return :wrong
     }
+
+    proof runs_join(self, before.as_of(block, first), trial.as_of(block, first + batch_ticks))
   }
 
+  spec caught_up = trial.as_of(block, block_ticks)
   trial.machine.resume_noise(noise)
   trial.drive.catch_up(controller)
+  prove identical(trial, caught_up)
   self = trial
   verdict
 }
@@ -139,6 +197,10 @@ simd fn Bench.follow_batch(
   directions: Directions,
   edit readings: Readings,
 ) -> Verdict {
+  proved require @can_follow(block), block.controller is not none
+  proved require directions.are_those_of(block, first)
+  claim if result is not :wrong { @has_followed(old self, block, first, first + batch_ticks) }
+
   match @drive.sequencer.phase {
     :hold => @follow_in(:hold, block, first, directions, edit readings)
     :brake => @follow_in(:brake, block, first, directions, edit readings)
@@ -154,26 +216,32 @@ inline fn Bench.follow_in(
   directions: Directions,
   edit readings: Readings,
 ) -> Verdict {
+  proved require @can_follow(block), block.controller is not none
+  proved require directions.are_those_of(block, first)
+  claim if result is not :wrong { @has_followed(old self, block, first, first + batch_ticks) }
+
+  proof no_ticks_lead_here(@as_of(block, first))
   interval = readings.interval
   var verdict = Verdict.exact, until_reading = interval - @machine.ticks % interval
   for at in 0..batch_ticks {
-    block.entries.prefetch(first + at + 12)  // The log is still in the other core's cache.
-    entry = block.entries[first + at]
-    guess = Guess {
-      halfway: block.halfways[first + at],
-      cos: directions.cosines[at],
-      sin: directions.sines[at],
-    }
+    invariant @has_followed(old self, block, first, first + at)
 
-    match @follow_tick(phase, entry, block.offsets[first + at], guess) {
+    block.entries.prefetch(first + at + 12)  // The log is still in the other core's cache.
+    spec before = self
+    match @follow_tick(phase, block, first + at, directions.guess(block, first, at)) {
       :exact => {}
       :drifted => verdict = :drifted
       :wrong => return :wrong
     }
 
+    proof runs_join(
+      (old self).as_of(block, first),
+      before.as_of(block, first + at),
+      @as_of(block, first + at + 1),
+    )
     until_reading -= 1
     if until_reading == 0 {
-      readings.add(@reading(entry.report(phase).rotor.speed))
+      readings.add(@reading(block.entries[first + at].report(phase).rotor.speed))
       until_reading = interval
     }
   }
@@ -181,34 +249,44 @@ inline fn Bench.follow_in(
   verdict
 }
 
-data Guess { halfway: F64, cos: F64, sin: F64 }
+type Tick = Int where 0 <= it < block_ticks
 
 // This is `tick`, with the controller's part taken from the log.
 inline fn Bench.follow_tick(
   edit self,
   phase: Phase,
-  entry: Entry,
-  offsets: machine.Offsets,
+  block: Block,
+  at: Tick,
   guess: Guess,
 ) -> Verdict {
+  proved require @can_follow(block), block.controller is not none
+  proved require guess.is_sound()
   claim never allocates
+  claim if result is not :wrong { @has_followed(old self, block, at, at + 1) }
 
-  if @machine.read(offsets) != entry.counts { return :wrong }
+  entry = block.entries[at]
+  if @machine.read(block.offsets[at]) != entry.counts { return :wrong }
 
   // The first of these two tests can't fail. It tells the compiler which phase to build for.
   report = entry.report(phase)
   if @drive.sequencer.phase != phase { return :wrong }
-  @drive.supervise(machine.to_sample(entry.counts), report)
+  sample = machine.to_sample(entry.counts)
+  @drive.supervise(sample, report)
+  prove @drive == (old @drive).supervised(sample, report)
   if @drive.sequencer.phase != phase { return :wrong }
 
   var cos = guess.cos, sin = guess.sin, verdict = Verdict.exact
   halfway = @machine.halfway()
-  if halfway != guess.halfway {
+  if halfway.bits() != guess.halfway.bits() {
     (cos, sin, verdict) = (halfway.cos(), halfway.sin(), :drifted)
   }
 
+  prove identical(cos, halfway.cos()) and identical(sin, halfway.sin())
+  spec supervised = self
   @note_angle(report.rotor.angle)
   @machine.step_with(:switching(entry.new_duties()), cos, sin)
   @note_levels()
+  prove identical(self, supervised.finished(report.rotor.angle, :switching(entry.new_duties())))
+  proof following_is_ticking(old self, self, block, at)
   verdict
 }

@@ -142,6 +142,12 @@ pub inline fn Machine.read(self, offsets: Offsets) -> Counts {
 // After such a caller has run its ticks, the machine carries on from where the noise got to.
 pub fn Machine.resume_noise(edit self, noise: Noise) { @noise = noise }
 
+pub spec fn Machine.with_noise(self, noise: Noise) -> Machine { Machine { ..self, noise } }
+
+pub proof fn reading_ignores_the_source(motor: Machine, noise: Noise, offsets: Offsets) {
+  claim motor.with_noise(noise).read(offsets) == motor.read(offsets)
+}
+
 // The rotor turns too far in a tick to be taken as still, so a tick uses its angle halfway through.
 pub fn Machine.halfway(self) -> F64 { @angle + @speed * (tick / 2.0) }
 

@@ -7,6 +7,9 @@ import ./rows { decimal, seconds }
 
 // Prints a row at the start, at each change of phase and at each multiple of `interval` ticks.
 pub fn run<E>(edit cycle: Bench, interval: Interval, print: fn([u8]) fails E) {
+  claim (old cycle).leads_to(cycle)
+  claim if succeeds { cycle.drive.is_off() }
+
   // A tick is 0.00005 s, so rows that aren't whole milliseconds apart need more places.
   places: rows.Places = if interval % (ticks_per_second / 1000) == 0 { 3 } else { 5 }
   print(rows.headings)

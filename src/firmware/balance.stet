@@ -45,11 +45,7 @@ pub inline fn BalanceMonitor.update(edit self, error: AngleError, step: Speed, s
   @rotor_angle = advance(@rotor_angle, step / pole_pairs)
   @lag = smooth(@lag, error, 10)
 
-  var ripple = error - @lag
-  if speed < alert_speed {
-    ripple = ripple * max(speed - deaf_speed, 0) / (alert_speed - deaf_speed)
-  }
-
+  ripple = faded(error - @lag, speed)
   mixed = Vector {
     x: fixed.multiply(ripple, angles.cosine(@rotor_angle)),
     y: fixed.multiply(ripple, angles.sine(@rotor_angle)),
@@ -66,7 +62,19 @@ pub inline fn BalanceMonitor.update(edit self, error: AngleError, step: Speed, s
   @wobble = smoothed(@wobble, @second, 6)
 }
 
-inline fn smoothed(stage: Stage, input: Vector, bits: Int) -> Vector {
+type Ripple = Int where -(1 << 30) <= it <= 1 << 30
+
+inline fn faded(ripple: Ripple, speed: Speed) -> Int {
+  claim -(1 << 30) <= result <= 1 << 30
+
+  if speed >= alert_speed { return ripple }
+
+  ripple * max(speed - deaf_speed, 0) / (alert_speed - deaf_speed)
+}
+
+inline fn smoothed(stage: Stage, input: Stage, bits: Int) -> Vector {
+  claim result.extent() <= 1 << 30
+
   Vector { x: smooth(stage.x, input.x, bits), y: smooth(stage.y, input.y, bits) }
 }
 

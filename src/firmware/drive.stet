@@ -30,6 +30,7 @@ pub fn Drive.tick(edit self, sample: Sample) -> Gates {
   claim never allocates
   claim terminates
   claim (result is :off) == @is_off()
+  claim @sequencer.plan == old @sequencer.plan
   claim if (old self).is_off() {
     self == old self
   } else {
@@ -67,11 +68,11 @@ pub fn Drive.tick(edit self, sample: Sample) -> Gates {
 
   before = @sequencer.phase
   report = @controller.sense(before, sample)
-  spec sensed = self
   prove (@controller, report) == (old @controller).sensed(before, sample)
-  @supervise(sample, report)
-  prove self == sensed.supervised(sample, report)
-  proof supervision_ignores_the_controller(old self, sensed.controller, sample, report)
+  proof supervision_ignores_the_controller(old self, @controller, sample, report)
+
+  // With `supervise` inlined here, the bench's proofs couldn't show that a tick returns.
+  self = @supervised(sample, report)
   if @is_off() { return :off }
 
   phase = @sequencer.phase

@@ -32,6 +32,8 @@ pub inline fn divide(value: Dividend, divisor: Divisor) -> Int {
 
 // One step of a low-pass filter whose time constant is 2^bits steps.
 pub inline fn smooth(value: Fixed, input: Fixed, bits: Shift) -> Int {
+  claim min(value, input) <= result <= max(value, input)
+
   value + shift_down(input - value, bits)
 }
 
