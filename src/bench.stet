@@ -1,5 +1,5 @@
 // Wires the firmware to the machine, and watches the true values that the firmware can't see.
-part lookahead, lemmas
+part lookahead, rules, lemmas
 
 import ./firmware/angles { Angle, Speed, turn }
 import ./firmware/drive { Drive }
@@ -36,6 +36,9 @@ pub type Bench {
   claim identical(@extremes.amps, @most_amps_squared.sqrt()) and not @most_amps_squared < 0.0
 
 pub fn Bench.new(plan: Plan, setup: Setup) -> Bench {
+  // The firmware is told nothing of the setup.
+  claim result.drive == Drive(plan) and result.machine.ticks == 0
+
   volts = F64(setup.supply_volts)
   Bench {
     drive: Drive(plan),
@@ -99,6 +102,11 @@ const max_ticks = 1 << 56
 fn Bench.ticked(self) -> Bench {
   require @machine.ticks < max_ticks
   claim result.machine.ticks == @machine.ticks + 1
+  claim if result.extremes.are_within_limits() {
+    @extremes.are_within_limits() and result.is_within_limits()
+  }
+
+  claim result.drive == @drive.ticked(@machine.next_sample()).0
   spec drawn = @machine.noise.drawn()
   spec answer = @drive.ticked(machine.to_sample(@machine.read(drawn.1)))
   claim identical(
@@ -150,14 +158,19 @@ fn Bench.run_until(edit self, end: Size, interval: Interval, record: fn(Reading)
   }
 }
 
+// The limits in NOTES.md, for the last tick alone.
+spec fn Bench.is_within_limits(self) -> Bool {
+  @machine.amps() <= 12.0
+    and 36.0 <= @machine.supply_volts <= 60.0
+    and if @drive.sequencer.phase is :spin_up | :hold | :brake {
+      @angle_error is some(degrees) and degrees.abs() <= 15.0
+    }
+}
+
 fn Bench.tick(edit self) {
   // The limits only count as kept if this tick kept them, and so did those before it.
   claim if @extremes.are_within_limits() { (old @extremes).are_within_limits() }
-  claim if @extremes.are_within_limits() { @machine.amps() <= 12.0 }
-  claim if @extremes.are_within_limits() { 36.0 <= @machine.supply_volts <= 60.0 }
-  claim if @extremes.are_within_limits() and @drive.sequencer.phase.is_observed {
-    @angle_error is some(degrees) and degrees.abs() <= 15.0
-  }
+  claim if @extremes.are_within_limits() { @is_within_limits() }
 
   gates = @drive.tick(@machine.sample())
   @note_angle(@drive.controller.observer.angle)

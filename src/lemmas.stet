@@ -177,3 +177,60 @@ proof fn ticks_add_up(bench: Bench, some_ticks: Int, more: Int) {
 
   if more > 0 { ticks_add_up(bench, some_ticks, more - 1) }
 }
+
+proof fn find_tick(first: Bench, last: Bench, at: Int) {
+  require has_tick(first, last, at)
+
+  spec before = first.after(at)
+  spec next = first.after(at + 1)
+  claim not before.drive.is_off() and before.machine.ticks < max_ticks
+  claim identical(next, before.ticked())
+  claim before.machine.ticks == first.machine.ticks + at
+  claim first.leads_to(before) and next.leads_to(last)
+
+  total = last.machine.ticks - first.machine.ticks
+  prove identical(last, first.after(total))
+  ticks_add_up(first, at + 1, total - at - 1)
+  no_more_ticks_than_asked(first, at)
+  no_more_ticks_than_asked(next, total - at - 1)
+}
+
+proof fn no_more_ticks_than_asked(bench: Bench, ticks: Int) {
+  require ticks >= 0
+  claim bench.after(ticks).machine.ticks <= bench.machine.ticks + ticks
+
+  if ticks > 0 { no_more_ticks_than_asked(bench, ticks - 1) }
+}
+
+// What's true of any two points in a run.
+spec fn Bench.may_become(self, later: Bench) -> Bool {
+  (now, then) = (@drive.sequencer, later.drive.sequencer)
+  then.plan == now.plan
+    and then.ticks - now.ticks == later.machine.ticks - @machine.ticks
+    and Int(then.phase) >= Int(now.phase)
+    and (now.outcome is :completed or then.outcome is not :completed)
+    and (now.phase is not :off or identical(later, self))
+    and (@extremes.are_within_limits() or not later.extremes.are_within_limits())
+}
+
+proof fn what_a_run_keeps(first: Bench, last: Bench) {
+  require first.leads_to(last)
+  claim first.may_become(last)
+
+  what_ticks_keep(first, last.machine.ticks - first.machine.ticks)
+}
+
+proof fn what_ticks_keep(bench: Bench, ticks: Int) {
+  claim bench.may_become(bench.after(ticks))
+
+  if ticks > 0 {
+    what_ticks_keep(bench, ticks - 1)
+    what_a_tick_keeps(bench.after(ticks - 1))
+  }
+}
+
+proof fn what_a_tick_keeps(bench: Bench) {
+  claim if not bench.drive.is_off() and bench.machine.ticks < max_ticks {
+    bench.may_become(bench.ticked())
+  }
+}

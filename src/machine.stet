@@ -142,6 +142,16 @@ pub inline fn Machine.read(self, offsets: Offsets) -> Counts {
 // After such a caller has run its ticks, the machine carries on from where the noise got to.
 pub fn Machine.resume_noise(edit self, noise: Noise) { @noise = noise }
 
+// What `sample` would return.
+pub spec fn Machine.next_sample(self) -> Sample { to_sample(@read(@noise.drawn().1)) }
+
+// A sample tells nothing of the machine but its currents and its supply voltage.
+pub proof fn a_sample_hides_the_rest(one: Machine, other: Machine) {
+  require identical(one.current, other.current), identical(one.supply_volts, other.supply_volts)
+  require one.noise == other.noise
+  claim one.next_sample() == other.next_sample()
+}
+
 pub spec fn Machine.with_noise(self, noise: Noise) -> Machine { Machine { ..self, noise } }
 
 pub proof fn reading_ignores_the_source(motor: Machine, noise: Noise, offsets: Offsets) {

@@ -48,8 +48,9 @@ pub fn Drive.tick(edit self, sample: Sample) -> Gates {
     @sequencer.phase is :brake | :off and @sequencer.outcome is not :completed
   }
 
-  // No phase comes twice.
+  // No phase comes twice, and bad news is never taken back.
   claim Int(@sequencer.phase) >= Int(old @sequencer.phase)
+  claim if old @sequencer.outcome is not :completed { @sequencer.outcome is not :completed }
 
   // A reading above 10 A or 58 V, or below 38 V, switches the drive off in the same tick.
   claim if not (old self).is_off() and not is_safe(sample) {
@@ -83,7 +84,7 @@ pub fn Drive.tick(edit self, sample: Sample) -> Gates {
   :switching(duties)
 }
 
-spec fn is_safe(sample: Sample) -> Bool {
+pub spec fn is_safe(sample: Sample) -> Bool {
   (sample.a - 2048).abs() <= 1280
     and (sample.b - 2048).abs() <= 1280
     and (sample.c - 2048).abs() <= 1280

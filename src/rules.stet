@@ -1,0 +1,62 @@
+// The rules of a whole run, from `first` to `last`. `run_to_end` claims to make such a run.
+part of bench
+
+// Whether the run has a tick that takes it from `first.after(at)` to `first.after(at + 1)`.
+spec fn has_tick(first: Bench, last: Bench, at: Int) -> Bool {
+  first.leads_to(last) and 0 <= at < last.machine.ticks - first.machine.ticks
+}
+
+pub proof fn the_firmware_is_given_only_samples(first: Bench, last: Bench, at: Int) {
+  require has_tick(first, last, at)
+
+  spec before = first.after(at)
+  claim first.after(at + 1).drive == before.drive.ticked(before.machine.next_sample()).0
+
+  find_tick(first, last, at)
+}
+
+pub proof fn a_bad_reading_ends_the_run(first: Bench, last: Bench, at: Int) {
+  require has_tick(first, last, at), not drive.is_safe(first.after(at).machine.next_sample())
+  claim last.machine.ticks == first.machine.ticks + at + 1
+  claim last.drive.is_off() and last.drive.sequencer.outcome is :fault(_)
+
+  find_tick(first, last, at)
+  what_a_run_keeps(first.after(at + 1), last)
+}
+
+pub proof fn a_start_hands_over_or_fails(first: Bench, last: Bench, at: Int) {
+  require has_tick(first, last, at), first.after(at).drive.sequencer.phase.is_starting()
+
+  spec next = first.after(at + 1).drive.sequencer.phase
+  claim first.drive.sequencer.ticks + at <= 17 * 20_000
+  claim next.is_starting()
+    or next is :spin_up
+    or (last.drive.is_off() and last.drive.sequencer.outcome is :fault(_))
+
+  find_tick(first, last, at)
+  what_a_run_keeps(first, first.after(at))
+  what_a_run_keeps(first.after(at + 1), last)
+}
+
+pub proof fn an_imbalance_is_answered(first: Bench, last: Bench, at: Int) {
+  spec next = first.after(at + 1).drive
+
+  require has_tick(first, last, at), first.after(at).drive.sequencer.phase is :spin_up | :hold
+  require next.balance.is_unbalanced()
+
+  claim next.sequencer.phase is :brake | :off
+  claim last.drive.sequencer.phase is :brake | :blind_brake | :settle | :off
+  claim last.drive.sequencer.outcome is not :completed
+
+  find_tick(first, last, at)
+  what_a_run_keeps(first.after(at + 1), last)
+}
+
+// A run is only reported to have kept the limits if each of its ticks did.
+pub proof fn no_broken_limit_is_missed(first: Bench, last: Bench, at: Int) {
+  require has_tick(first, last, at), last.extremes.are_within_limits()
+  claim first.after(at + 1).is_within_limits()
+
+  find_tick(first, last, at)
+  what_a_run_keeps(first.after(at + 1), last)
+}
