@@ -125,10 +125,12 @@ fn Bench.ticked(self) -> Bench {
 pub fn Bench.run(edit self, ticks: Size) {
   claim never allocates
   claim if not (old @drive).is_off() { (old self).leads_to(self) }
+  claim @machine.ticks >= old @machine.ticks + min(ticks, 1)
 
   phase = @drive.sequencer.phase
   proof no_ticks_lead_here(self)
-  for _ in 0..ticks {
+  for done in 0..ticks {
+    invariant @machine.ticks == old @machine.ticks + done
     invariant @drive.sequencer.phase == phase
     invariant if not (old @drive).is_off() { (old self).leads_to(self) }
 
@@ -143,10 +145,13 @@ pub fn Bench.run(edit self, ticks: Size) {
 // Runs tick by tick until the machine has done `end` of them, or the drive is off.
 fn Bench.run_until(edit self, end: Size, interval: Interval, record: fn(Reading)) {
   claim (old self).leads_to(self)
+  claim @machine.ticks >= end or @drive.is_off()
+  claim terminates
 
   proof no_ticks_lead_here(self)
   while @machine.ticks < end and not @drive.is_off() {
     invariant (old self).leads_to(self)
+    decreases end - @machine.ticks
 
     spec before = self
     phase = @drive.sequencer.phase

@@ -35,6 +35,7 @@ pub fn Bench.run_to_end<T: Plain, E>(
   deliver(records)
   while not @drive.is_off() {
     invariant (old self).leads_to(self)
+    decreases if @drive.is_off() { 0 } else { 1 + max_ticks - @machine.ticks }
 
     if @follow_a_scout(edit blocks.0, edit blocks.1, edit readings, edit records, record, deliver)
         is :wrong {
@@ -58,6 +59,8 @@ fn Bench.follow_a_scout<T: Plain, E>(
 ) -> Verdict {
   proved require not @drive.is_off()
   claim (old self).leads_to(self)
+  claim @machine.ticks >= old @machine.ticks
+  claim if succeeds and result is not :wrong { @machine.ticks > old @machine.ticks }
 
   proof no_ticks_lead_here(self)
   var ahead = Scout.starting_from(@drive, @machine) else return :wrong
@@ -73,6 +76,8 @@ fn Bench.follow_a_scout<T: Plain, E>(
       and empty.noise_after == noise
     invariant ahead.phase == @drive.sequencer.phase and ahead.target == @drive.sequencer.plan.rpm
     invariant if filled.controller is some(last) { ahead.controller == last }
+    invariant @machine.ticks >= old @machine.ticks
+    decreases max_ticks - @machine.ticks
 
     records.clear()
     (_, verdict) = parallel.both_complete(
@@ -155,6 +160,7 @@ fn Bench.follow(edit self, block: Block, edit readings: Readings) -> Verdict {
     identical(self, old self)
   } else {
     @drive.controller == block.controller
+      and @machine.ticks == old @machine.ticks + block_ticks
       and @machine.noise == block.noise_after
       and @drive.sequencer.phase == old @drive.sequencer.phase
       and @drive.sequencer.plan == old @drive.sequencer.plan

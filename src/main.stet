@@ -95,6 +95,8 @@ fn run_cycle(plan: Plan, setup: Setup, interval: bench.Interval) -> u8 {
     return io.report(cli.io_error_code, "centrifuge: the trace is incomplete: {e}")
   }
 
+  // What's reported is a whole cycle, so the rules in rules.stet hold of it.
+  prove Bench(plan, setup).leads_to(cycle) and cycle.drive.is_off()
   exit_code(cycle)
 }
 

@@ -60,3 +60,10 @@ pub proof fn no_broken_limit_is_missed(first: Bench, last: Bench, at: Int) {
   find_tick(first, last, at)
   what_a_run_keeps(first.after(at + 1), last)
 }
+
+pub proof fn a_cycle_keeps_its_deadline(plan: Plan, setup: Setup, last: Bench) {
+  require Bench(plan, setup).leads_to(last)
+  claim last.machine.ticks <= plan.hold_ticks + 400 * 20_000
+
+  what_a_run_keeps(Bench(plan, setup), last)
+}
