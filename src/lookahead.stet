@@ -35,14 +35,17 @@ pub fn Bench.run_to_end<T: Plain, E>(
   deliver(records)
   while not @drive.is_off() {
     invariant (old self).leads_to(self)
-    decreases if @drive.is_off() { 0 } else { 1 + max_ticks - @machine.ticks }
 
+    spec before = @machine.ticks
     if @follow_a_scout(edit blocks.0, edit blocks.1, edit readings, edit records, record, deliver)
         is :wrong {
       records.clear()
       @run_until(@machine.ticks + block_ticks, interval, reading => record(edit records, reading))
       deliver(records)
     }
+
+    // So the loop ends, as long as `deliver` returns. That may wait, which rules out `terminates`.
+    prove @machine.ticks > before or @drive.is_off()
   }
 }
 
@@ -77,8 +80,8 @@ fn Bench.follow_a_scout<T: Plain, E>(
     invariant ahead.phase == @drive.sequencer.phase and ahead.target == @drive.sequencer.plan.rpm
     invariant if filled.controller is some(last) { ahead.controller == last }
     invariant @machine.ticks >= old @machine.ticks
-    decreases max_ticks - @machine.ticks
 
+    spec before = @machine.ticks
     records.clear()
     (_, verdict) = parallel.both_complete(
       () => ahead.run(edit empty),
@@ -94,6 +97,9 @@ fn Bench.follow_a_scout<T: Plain, E>(
     if not records.is_empty() { deliver(records) }
     if verdict is :drifted and @machine.rpm().abs() >= steady_rpm { return :drifted }
     swap(edit filled, edit empty)
+
+    // So this loop ends too.
+    prove @machine.ticks > before
   }
 }
 

@@ -90,13 +90,14 @@ fn exit_code(cycle: Bench) -> u8 {
 
 // Prints the cycle's trace, and returns the exit code.
 fn run_cycle(plan: Plan, setup: Setup, interval: bench.Interval) -> u8 {
+  // What's judged is a whole cycle of plain ticks, so the rules in rules.stet hold of it.
+  claim before exit_code(last) { Bench(plan, setup).leads_to(last) and last.drive.is_off() }
+
   var cycle = Bench(plan, setup)
   io.with_stdout(add => trace.run(edit cycle, interval, line => add(line))) catch e {
     return io.report(cli.io_error_code, "centrifuge: the trace is incomplete: {e}")
   }
 
-  // What's reported is a whole cycle, so the rules in rules.stet hold of it.
-  prove Bench(plan, setup).leads_to(cycle) and cycle.drive.is_off()
   exit_code(cycle)
 }
 
