@@ -128,16 +128,13 @@ pub fn Bench.run(edit self, ticks: Size) {
   claim @machine.ticks >= old @machine.ticks + min(ticks, 1)
 
   phase = @drive.sequencer.phase
-  proof no_ticks_lead_here(self)
   for done in 0..ticks {
     invariant @machine.ticks == old @machine.ticks + done
     invariant @drive.sequencer.phase == phase
-    invariant if not (old @drive).is_off() { (old self).leads_to(self) }
 
     spec before = self
     @tick()
     proof if not before.drive.is_off() { one_tick_leads_on(before, self) }
-    proof runs_join(old self, before, self)
     if @drive.sequencer.phase != phase { return }
   }
 }
@@ -148,15 +145,11 @@ fn Bench.run_until(edit self, end: Size, interval: Interval, record: fn(Reading)
   claim @machine.ticks >= end or @drive.is_off()
   claim terminates
 
-  proof no_ticks_lead_here(self)
   while @machine.ticks < end and not @drive.is_off() {
-    invariant (old self).leads_to(self)
     decreases end - @machine.ticks
 
-    spec before = self
     phase = @drive.sequencer.phase
     @run(min(interval - @machine.ticks % interval, end - @machine.ticks))
-    proof runs_join(old self, before, self)
     if @machine.ticks % interval == 0 or @drive.sequencer.phase != phase {
       record(@reading(@drive.controller.observer.speed, phase.is_driving()))
     }

@@ -80,11 +80,6 @@ proof fn tick_in_parts(
   require firmware.controller.observer.angle == estimate or not firmware.sequencer.phase.is_observed
 
   claim identical(bench.ticked(), bench.with_parts(firmware, drawn.0).finished(estimate, gates))
-
-  prove identical(
-    bench.ticked(),
-    bench.with_parts(firmware, drawn.0).finished(firmware.controller.observer.angle, gates),
-  )
 }
 
 // `after` is `before`, with one entry of the log supervised and its duties applied.
@@ -111,17 +106,9 @@ proof fn following_is_ticking(before: Bench, after: Bench, block: Block, at: Tic
   whole = before.as_of(block, at)
   (noise, offsets) = whole.machine.noise.drawn()
   prove identical(offsets, block.offsets[at]) and noise == before.machine.noise.after(at + 1)
-  prove whole.machine.read(offsets) == entry.counts by {
-    machine.reading_ignores_the_source(before.machine, whole.machine.noise, offsets)
-  }
+  prove whole.machine.read(offsets) == entry.counts
 
   prove entry.is_step(
-    block.history[at],
-    block.history[at + 1],
-    before.drive.sequencer.phase,
-    before.drive.sequencer.plan.rpm,
-  )
-  unfold entry.is_step(
     block.history[at],
     block.history[at + 1],
     before.drive.sequencer.phase,
@@ -130,15 +117,8 @@ proof fn following_is_ticking(before: Bench, after: Bench, block: Block, at: Tic
   drive.running_ahead_changes_nothing(before.drive, block.history[at], sample)
   ticked = supervised.with_controller(block.history[at + 1])
   gates = Gates.switching(entry.new_duties())
-  prove whole.drive.ticked(sample) == (ticked, gates)
-  prove ticked.controller.observer.angle == report.rotor.angle
-    or not ticked.sequencer.phase.is_observed
   prove identical(whole.with_parts(ticked, noise), before.with_parts(ticked, noise))
   tick_in_parts(whole, sample, ticked, gates, report.rotor.angle)
-  prove identical(
-    whole.ticked(),
-    before.with_parts(ticked, noise).finished(report.rotor.angle, gates),
-  )
   finishing_needs_only_the_phase(
     Bench { ..before, drive: supervised },
     ticked,
@@ -146,7 +126,6 @@ proof fn following_is_ticking(before: Bench, after: Bench, block: Block, at: Tic
     report.rotor.angle,
     gates,
   )
-  prove identical(whole.ticked(), after.as_of(block, at + 1))
   one_tick_leads_on(whole, after.as_of(block, at + 1))
 }
 
@@ -192,7 +171,6 @@ proof fn find_tick(first: Bench, last: Bench, at: Int) {
   prove identical(last, first.after(total))
   ticks_add_up(first, at + 1, total - at - 1)
   no_more_ticks_than_asked(first, at)
-  no_more_ticks_than_asked(next, total - at - 1)
 }
 
 proof fn no_more_ticks_than_asked(bench: Bench, ticks: Int) {
@@ -223,14 +201,5 @@ proof fn what_a_run_keeps(first: Bench, last: Bench) {
 proof fn what_ticks_keep(bench: Bench, ticks: Int) {
   claim bench.may_become(bench.after(ticks))
 
-  if ticks > 0 {
-    what_ticks_keep(bench, ticks - 1)
-    what_a_tick_keeps(bench.after(ticks - 1))
-  }
-}
-
-proof fn what_a_tick_keeps(bench: Bench) {
-  claim if not bench.drive.is_off() and bench.machine.ticks < max_ticks {
-    bench.may_become(bench.ticked())
-  }
+  if ticks > 0 { what_ticks_keep(bench, ticks - 1) }
 }

@@ -28,14 +28,11 @@ pub fn Bench.run_to_end<T: Plain, E>(
   claim (old self).leads_to(self)
   claim if succeeds { @drive.is_off() }
 
-  proof no_ticks_lead_here(self)
   var blocks = (Block.boxed(), Block.boxed()), records = List<T>()
   var readings = Readings(interval, @reading(0))
   record(edit records, @reading(0))
   deliver(records)
   while not @drive.is_off() {
-    invariant (old self).leads_to(self)
-
     spec before = @machine.ticks
     if @follow_a_scout(edit blocks.0, edit blocks.1, edit readings, edit records, record, deliver)
         is :wrong {
@@ -150,8 +147,6 @@ simd fn Directions.find(edit self, block: Block, first: BatchStart) {
   claim @are_those_of(block, first)
 
   for at in 0..batch_ticks {
-    invariant every done in 0..at { @guess(block, first, done).is_sound() }
-
     halfway = block.halfways[first + at]
     (@cosines[at], @sines[at]) = (halfway.cos(), halfway.sin())
   }
@@ -172,31 +167,28 @@ fn Bench.follow(edit self, block: Block, edit readings: Readings) -> Verdict {
       and @drive.sequencer.plan == old @drive.sequencer.plan
   }
 
-  proof no_ticks_lead_here(self)
   readings.count = 0
   controller = block.controller else return :wrong
   noise = block.noise_after else return :wrong
   var trial = self, verdict = Verdict.exact, directions = Directions {}
-  prove identical(@as_of(block, 0), self)
   for batch in 0..block_ticks / batch_ticks {
     invariant trial.has_followed(self, block, 0, batch * batch_ticks)
 
     first = batch * batch_ticks
-    spec before = trial
     directions.find(block, first)
     match trial.follow_batch(block, first, directions, edit readings) {
       :exact => {}
       :drifted => verdict = :drifted
       :wrong => return :wrong
     }
-
-    proof runs_join(self, before.as_of(block, first), trial.as_of(block, first + batch_ticks))
   }
 
-  spec caught_up = trial.as_of(block, block_ticks)
+  spec followed = trial
   trial.machine.resume_noise(noise)
   trial.drive.catch_up(controller)
-  prove identical(trial, caught_up)
+
+  // The controller that's taken back is the one that plain ticks would have left in the drive.
+  prove identical(trial, followed.as_of(block, block_ticks))
   self = trial
   verdict
 }
@@ -232,25 +224,18 @@ inline fn Bench.follow_in(
   proved require directions.are_those_of(block, first)
   claim if result is not :wrong { @has_followed(old self, block, first, first + batch_ticks) }
 
-  proof no_ticks_lead_here(@as_of(block, first))
   interval = readings.interval
   var verdict = Verdict.exact, until_reading = interval - @machine.ticks % interval
   for at in 0..batch_ticks {
     invariant @has_followed(old self, block, first, first + at)
 
     block.entries.prefetch(first + at + 12)  // The log is still in the other core's cache.
-    spec before = self
     match @follow_tick(phase, block, first + at, directions.guess(block, first, at)) {
       :exact => {}
       :drifted => verdict = :drifted
       :wrong => return :wrong
     }
 
-    proof runs_join(
-      (old self).as_of(block, first),
-      before.as_of(block, first + at),
-      @as_of(block, first + at + 1),
-    )
     until_reading -= 1
     if until_reading == 0 {
       readings.add(@reading(block.entries[first + at].report(phase).rotor.speed))

@@ -154,10 +154,6 @@ pub proof fn a_sample_hides_the_rest(one: Machine, other: Machine) {
 
 pub spec fn Machine.with_noise(self, noise: Noise) -> Machine { Machine { ..self, noise } }
 
-pub proof fn reading_ignores_the_source(motor: Machine, noise: Noise, offsets: Offsets) {
-  claim motor.with_noise(noise).read(offsets) == motor.read(offsets)
-}
-
 // The rotor turns too far in a tick to be taken as still, so a tick uses its angle halfway through.
 pub fn Machine.halfway(self) -> F64 { @angle + @speed * (tick / 2.0) }
 

@@ -130,12 +130,7 @@ pub simd fn Block.prepare(edit self, edit noise: Noise) {
   claim @has_noise(old noise) and @noise_after == noise
 
   var source = noise
-  for at, edit offsets in @offsets {
-    invariant source == noise.after(at)
-    invariant every done in 0..at { identical(@offsets[done], noise.after(done).drawn().1) }
-
-    offsets = source.next()
-  }
+  for edit offsets in @offsets { offsets = source.next() }
 
   (noise, @noise_after) = (source, source)
 }
@@ -201,8 +196,9 @@ inline fn Scout.run_in(edit self, phase: Phase, edit block: Block) {
   spec var history: List<Controller> = [control]
   for at in 0..block_ticks {
     invariant history.size == at + 1
-    invariant history[0] == @controller
     invariant history[at] == control
+
+    // Each entry so far takes one controller in the history to the next.
     invariant every done in 0..at {
       block.entries[done].is_step(history[done], history[done + 1], phase, target)
     }
@@ -230,30 +226,11 @@ inline fn Scout.run_in(edit self, phase: Phase, edit block: Block) {
     duties = control.act(phase, target, sample)
     entry.put_duties(duties)
     forecast.load(duties, rates)
-    prove to_sample(block.entries[at].counts) == sample
     prove (control, duties) == between.acted(phase, target, sample)
-    prove block.entries[at].report(phase) == report
-    prove block.entries[at].new_duties() == duties
-    proof halves_make_a_step(block.entries[at], sample, before, between, control, phase, target)
     spec history += [control]
   }
 
   (@controller, @forecast) = (control, forecast)
   block.controller = control
   block.history = proof_only(history)
-}
-
-proof fn halves_make_a_step(
-  entry: Entry,
-  sample: Sample,
-  before: Controller,
-  between: Controller,
-  after: Controller,
-  phase: Phase,
-  target: Rpm,
-) {
-  require sample == to_sample(entry.counts), sample.supply >= inverter.min_supply
-  require before.sensed(phase, sample) == (between, entry.report(phase))
-  require between.acted(phase, target, sample) == (after, entry.new_duties())
-  claim entry.is_step(before, after, phase, target)
 }

@@ -76,7 +76,7 @@ pub inline fn Controller.act(edit self, phase: Phase, target: Rpm, sample: Sampl
   @commutate(phase, inverter.current(sample), supply)
 }
 
-// `sense` and `act` on a copy. Claims use these two to name their results, and nothing runs them.
+// `sense` and `act` on a copy, so that claims can name their results. The command never runs them.
 pub fn Controller.sensed(self, phase: Phase, sample: Sample) -> (Controller, Report) {
   claim result.1.rotor.angle == result.0.observer.angle
   claim result.1.rotor.speed == result.0.observer.speed

@@ -78,10 +78,7 @@ pub fn Drive.tick(edit self, sample: Sample) -> Gates {
 
   phase = @sequencer.phase
   if phase != before { @controller.begin_phase(phase) }
-  spec ready = @controller
-  duties = @controller.act(phase, @sequencer.plan.rpm, sample)
-  prove (@controller, duties) == ready.acted(phase, @sequencer.plan.rpm, sample)
-  :switching(duties)
+  :switching(@controller.act(phase, @sequencer.plan.rpm, sample))
 }
 
 pub spec fn is_safe(sample: Sample) -> Bool {
@@ -112,7 +109,7 @@ pub inline fn Drive.supervise(edit self, sample: Sample, report: Report) {
 // Takes back the copy that ran ahead, once all of its reports have been supervised.
 pub fn Drive.catch_up(edit self, ahead: Controller) { @controller = ahead }
 
-// `tick` and `supervise` on a copy. Claims use these two to name their results.
+// `tick` and `supervise` on a copy, so that claims can name their results.
 pub fn Drive.ticked(self, sample: Sample) -> (Drive, Gates) {
   claim comes_in_halves(self, sample, result.0, result.1)
   claim never panics
@@ -157,8 +154,6 @@ pub proof fn running_ahead_changes_nothing(drive: Drive, ahead: Controller, samp
       == (behind.with_controller(step.after), :switching(step.duties))
   }
 
-  whole = drive.with_controller(ahead)
-  prove comes_in_halves(whole, sample, whole.ticked(sample).0, whole.ticked(sample).1)
   supervision_ignores_the_controller(drive, ahead, sample, step.report)
 }
 
