@@ -17,6 +17,7 @@
 7. A cycle of several minutes runs in seconds, and no tick allocates.
 8. Running ahead never changes a trace. It's what running tick by tick would give, on any number of
    cores.
+9. A run that breaks a limit of rule 1 or 3 in any tick says so, and exits with 4.
 
 ## Other rules
 - The imbalance threshold is about 4 g in an empty rotor and 6 g in a full one. The detector is deaf

@@ -83,8 +83,12 @@ the build's profile, src/main.counts, again:
 
 ## What's proved
 
-These hold for the firmware's tick, `Drive.tick`, whatever its sensors read:
-- Its arithmetic never overflows, and a tick always ends. No tick allocates, in the simulator either.
+**Running ahead ends where plain ticks do.** After a cycle, the firmware, the machine and the recorded
+extremes are, to the bit, what calling `Drive.tick` on each of the machine's samples would leave. That
+holds whatever the forecast guesses. So the summary and the exit code are those of the plain loop, and
+these rules hold of the cycle that the command runs, whatever the sensors read. The claims are on
+`run_cycle` in src/main.stet, in src/rules.stet, and on `Drive.tick`.
+- The firmware's arithmetic never overflows, and a tick always ends.
 - Its current loop is never asked for more than 8 A. In the brake phase, it's asked for no braking
   current while the supply reads 55 V or more.
 - A reading above 10 A or 58 V, or below 38 V, switches the drive off in that tick, with a fault.
@@ -92,17 +96,39 @@ These hold for the firmware's tick, `Drive.tick`, whatever its sensors read:
   drive is off, it stays off.
 - Once the detector signals an imbalance, the drive brakes or switches off in that tick. It doesn't
   spin up again, and doesn't report the cycle as completed.
-- A cycle is over within 400 seconds more than its hold.
+- A cycle is over within 400 seconds more than its hold, in simulated time.
+- The firmware's state comes from its plan and its samples alone, and a sample comes from the
+  machine's currents, its supply voltage and the noise alone.
+
+**A broken limit is reported.** If the true current is above 12 A after any tick, or the supply is
+outside 36 to 60 V, or the observer is in charge with a measured error above 15 degrees, the extremes
+count as broken. The summary then ends in `BROKEN`, and the exit code for the cycle is 4. With the
+extremes inside the limits, it ends in `kept`, and the code is that of the firmware's outcome.
+
+**No tick allocates.** That covers a plain tick and its loop, the scout's loop, and all of following a
+block. It doesn't cover writing rows, or handing a block from one core to the other.
+
+## What's checked as it runs
+
+That the current, the supply and the observer's angle stay within their limits depends on the physics,
+and isn't proved. Every tick of every run checks it, and reports it as above.
 
 ## What's only tested
 
-The bench runs most ticks in two halves, as above. That this gives the same results as calling
-`Drive.tick` for each is tested, against the plain loop and against the untuned program's traces. So
-is the quick way of writing a row.
+The proofs stop at the state of the bench. These are tested:
+- The trace's rows are those of the plain loop, on one core or more, and so is the quick way of
+  writing them. Whole traces are compared with the untuned program's, and with the sample above.
+- The summary's numbers are the true extremes, and the angle's error is measured correctly.
+- Breaking each limit in a real cycle ends with `BROKEN` printed, and exit code 4.
+- Memory stays level through a 35-minute hold, and with a row for every tick. That's all that checks
+  the handover between cores, where the runtime may allocate.
+- The scout is nearly always right, and a ten-minute cycle runs in seconds.
 
-Whatever depends on the physics is tested, at the corners of the options and in generated conditions:
+Whatever depends on the physics is tested too, at the corners of the options and in generated
+conditions:
 - The true current stays within 12 A, the supply within 36 to 60 V, and the observer's angle within
-  15 degrees. These three are also checked in every tick of every run.
+  15 degrees.
 - A sound machine starts, reaches its speed, and is braked gently to rest.
 - A jammed or slipping rotor and an open lead are recognized as failed starts.
-- An imbalance of 8 g is detected, and one of 2 g is left alone.
+- An imbalance of 4 g is detected in an empty rotor, and one of 6 g in a full one. A gram less is left
+  alone.
