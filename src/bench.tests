@@ -182,6 +182,21 @@ test "a bearing that binds just as the detector starts isn't taken for an imbala
   expect spin(2566, setup, hold_seconds: 10).outcome == :fault(:too_slow)
 }
 
+test "nor is one that seizes at 1,700 rpm, with an imbalance that's under the threshold" {
+  setup = Setup {
+    load_grams: 0,
+    imbalance_grams: 3,
+    drag_millinewton_meters: 500,
+    trouble_tick: 185_530,
+    winding_celsius: 100,
+    supply_volts: 52,
+    rotor_degrees: 97,
+    seed: 504_621,
+  }
+
+  expect spin(3000, setup).outcome == :fault(:too_slow)
+}
+
 type Grams = Int where 0 <= it <= 300
 type Celsius = Int where 0 <= it <= 100
 type Volts = Int where 44 <= it <= 52
