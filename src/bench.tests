@@ -9,6 +9,7 @@ data Cycle {
   phases: List<Phase> = [:park],
   top_rpm: F64 = 0.0,
   hardest_braking: F64 = 0.0,  // the largest current against the rotation, in amps
+  most_wobble: Int = 0,        // the detector's highest reading, as a percentage
   final_rpm: F64 = 0.0,
   seconds: Int = 0,
 }
@@ -21,6 +22,7 @@ fn spin(rpm: Int, setup: Setup, hold_seconds: Int = 1) -> Cycle {
     bench.run(200)
     cycle.phases.push_unique(bench.drive.sequencer.phase)
     cycle.top_rpm = max(cycle.top_rpm, bench.machine.rpm())
+    cycle.most_wobble = max(cycle.most_wobble, bench.drive.balance.percent())
     if bench.machine.rpm() > 200.0 {
       cycle.hardest_braking = max(cycle.hardest_braking, -bench.machine.dq_amps().1)
     }
@@ -197,6 +199,24 @@ test "nor is one that seizes at 1,700 rpm, with an imbalance that's under the th
   expect spin(3000, setup).outcome == :fault(:too_slow)
 }
 
+// A balanced rotor has to read well under the threshold, since noise can add 20 to any reading.
+const most_balanced_wobble = 70
+
+// The jolt is worst in an empty rotor, and near the speed at which the detector is fully alert. The
+// rotor goes from 1,100 to 2,500 rpm in the first of these times, and back in the second.
+test "a balanced rotor reads well under the threshold, at whatever speed its bearing seizes" {
+  set_time_limit(120s)
+  step = each(0..25)
+  onset_ms = each(8000 + 100 * step, 14_500 + 220 * step)
+  setup = Setup {
+    load_grams: 0,
+    drag_millinewton_meters: 500,
+    trouble_tick: onset_ms * ticks_per_second / 1000,
+  }
+
+  expect spin(3000, setup).most_wobble <= most_balanced_wobble
+}
+
 type Grams = Int where 0 <= it <= 300
 type Celsius = Int where 0 <= it <= 100
 type Volts = Int where 44 <= it <= 52
@@ -236,6 +256,7 @@ test "in any conditions the limits hold, and the outcome fits the cause" (given:
   }
 
   if cycle.outcome is :unbalanced { expect given.is_unbalanced }
+  if not given.is_unbalanced { expect cycle.most_wobble <= most_balanced_wobble }
   if not cycle.phases.has(:spin_up) { expect cycle.outcome is :fault(_) }
 }
 
