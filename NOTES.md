@@ -22,6 +22,8 @@
 ## Other rules
 - The imbalance threshold is about 4 g in an empty rotor and 6 g in a full one. The detector is deaf
   below 1,200 rpm and fully alert from 1,700 rpm, which is why the lowest speed is 2,000 rpm.
+  Below 1,700 rpm its threshold is doubled, so that a bearing that seizes isn't taken for an
+  imbalance.
 - The detector needs about a second, and stops once braking has begun. An imbalance that begins
   later than that isn't reported.
 - A start may fail if the drag is above 40 mN m.

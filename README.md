@@ -117,7 +117,7 @@ and isn't proved. Every tick of every run checks it, and reports it as above.
 
 The proofs stop at the state of the bench. These are tested:
 - The trace's rows are those of the plain loop, on one core or more, and so is the quick way of
-  writing them. Whole traces are compared with the untuned program's, and with the sample above.
+  writing them. Whole traces are compared with recorded ones, and with the sample above.
 - The summary's numbers are the true extremes, and the angle's error is measured correctly.
 - Breaking each limit in a real cycle ends with `BROKEN` printed, and exit code 4.
 - Memory stays level through a 35-minute hold, and with a row for every tick. That's all that checks

@@ -21,7 +21,12 @@ const alert_speed = 1700 * rpm
 
 // A wobble of 0.2 milliradians, which is 4 g in an empty rotor or 6 g in a full one. The detector
 // sees half of a wobble's amplitude.
-const threshold = radian / 5000 / 2
+const alert_threshold = radian / 5000 / 2
+
+// This one applies below `alert_speed`. The jolt of a bearing that seizes near that speed can read
+// as much as 4 g does, but it takes 0.4 s to come through the filter, and by then the rotor is
+// slower.
+const slow_threshold = 2 * alert_threshold
 
 // The filter has three stages of 4096 ticks. The last two take a step of 1/64 in every 64th tick,
 // since the small signal would be lost in the rounding of smaller steps.
@@ -32,6 +37,7 @@ type Stage = Vector where it.extent() <= 1 << 30
 pub type BalanceMonitor {
   rotor_angle: Angle = 0,  // mechanical, from any starting point
   lag: AngleError = 0,     // the steady part of the observer's error, which acceleration causes
+  is_alert: Bool = false,
   countdown: Countdown = 0,
   first: Stage = Vector {},
   second: Stage = Vector {},
@@ -60,6 +66,7 @@ pub inline fn BalanceMonitor.update(edit self, error: AngleError, step: Speed, s
   @countdown = stride - 1
   @second = smoothed(@second, @first, 6)
   @wobble = smoothed(@wobble, @second, 6)
+  @is_alert = speed >= alert_speed
 }
 
 type Ripple = Int where -(1 << 30) <= it <= 1 << 30
@@ -78,9 +85,15 @@ inline fn smoothed(stage: Stage, input: Stage, bits: Int) -> Vector {
   Vector { x: smooth(stage.x, input.x, bits), y: smooth(stage.y, input.y, bits) }
 }
 
-pub fn BalanceMonitor.is_unbalanced(self) -> Bool { @wobble_squared() >= threshold * threshold }
+pub fn BalanceMonitor.is_unbalanced(self) -> Bool {
+  @wobble_squared() >= @threshold() * @threshold()
+}
 
 // The wobble as a percentage of the threshold.
-pub fn BalanceMonitor.percent(self) -> Int { @wobble_squared().isqrt() * 100 / threshold }
+pub fn BalanceMonitor.percent(self) -> Int { @wobble_squared().isqrt() * 100 / @threshold() }
+
+fn BalanceMonitor.threshold(self) -> Int {
+  if @is_alert { alert_threshold } else { slow_threshold }
+}
 
 fn BalanceMonitor.wobble_squared(self) -> Int { @wobble.x * @wobble.x + @wobble.y * @wobble.y }

@@ -20,6 +20,10 @@ test "a wobble once in each turn reads the same at any speed" {
   expect (reading(speed, 1.0, 0.4) - 200).abs() <= 4
 }
 
+test "halfway through its fade, the detector needs four times the wobble" {
+  expect (reading(1450, 1.0, 1.6) - 200).abs() <= 8
+}
+
 test "an error twice in each turn, as a sensor's offset would cause, is ignored" {
   expect reading(each(1700, 12_000), 2.0, 5.0) <= 2
 }
