@@ -57,6 +57,15 @@ test "an unbalanced load is reported, and exits with 3" with scenarios {
   })
 }
 
+test "so is one that begins just before the hold ends, or during the braking" with scenarios {
+  with_tool(() => {
+    run = run_command("--speed 4000 --hold 1s --imbalance 50 --at {each("16.5s", "20s")}")
+    expect 16.5 < start_of("brake", rows(run.stdout)) < 16.6
+    expect run.exit_code == 3
+      and run.stdout.contains("result       unbalanced load, braked to rest")
+  })
+}
+
 // No option is known to break a limit, so these machines are beyond what the options allow.
 test "each limit that's broken is reported, and exits with 4" with scenarios {
   (setup, line) = each<(Setup, Str)>(
