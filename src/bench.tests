@@ -10,6 +10,7 @@ data Cycle {
   top_rpm: F64 = 0.0,
   hardest_braking: F64 = 0.0,  // the largest current against the rotation, in amps
   most_wobble: Int = 0,        // the detector's highest reading, as a percentage
+  troubled_ticks: Int = 0,     // spent above 1,700 rpm, once the imbalance and the drag had begun
   final_rpm: F64 = 0.0,
   seconds: Int = 0,
 }
@@ -19,7 +20,12 @@ fn spin(rpm: Int, setup: Setup, hold_seconds: Int = 1) -> Cycle {
   var bench = Bench(Plan { rpm, hold_ticks: hold_seconds * ticks_per_second }, setup)
   var cycle = Cycle {}
   while not bench.drive.is_off() {
+    began = bench.machine.ticks
     bench.run(200)
+    if began >= setup.trouble_tick and bench.machine.rpm() > 1700.0 {
+      cycle.troubled_ticks += bench.machine.ticks - began
+    }
+
     cycle.phases.push_unique(bench.drive.sequencer.phase)
     cycle.top_rpm = max(cycle.top_rpm, bench.machine.rpm())
     cycle.most_wobble = max(cycle.most_wobble, bench.drive.balance.percent())
@@ -166,6 +172,17 @@ test "a tube that bursts at full speed is braked without overcharging the supply
   setup = Setup { imbalance_grams: 30, trouble_tick: 40 * ticks_per_second, supply_volts: 52 }
   cycle = spin(12_000, setup, hold_seconds: 600)
   expect cycle.outcome == :unbalanced and cycle.phases == Phase.all and cycle.seconds < 110
+  expect cycle.final_rpm.abs() < 2.0 and cycle.hardest_braking < 5.0
+}
+
+// The onsets are 1.5 s apart, from the start until the rotor is nearly at rest.
+test "whenever an imbalance begins, it's reported if the rotor stays fast for 1.5 s more" {
+  set_time_limit(120s)
+  (load_grams, imbalance_grams) = each((0, 50), (300, 8))
+  onset = each(0..30) * 3 * ticks_per_second / 2
+  cycle = spin(4000, Setup { load_grams, imbalance_grams, trouble_tick: onset })
+  expect cycle.outcome is :completed | :unbalanced
+  if cycle.troubled_ticks >= 3 * ticks_per_second / 2 { expect cycle.outcome == :unbalanced }
   expect cycle.final_rpm.abs() < 2.0 and cycle.hardest_braking < 5.0
 }
 
