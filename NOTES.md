@@ -24,13 +24,15 @@
   below 1,200 rpm and fully alert from 1,700 rpm, which is why the lowest speed is 2,000 rpm.
   Below 1,700 rpm its threshold is doubled, so that a bearing that seizes isn't taken for an
   imbalance.
-- The detector needs about a second, and stops once braking has begun. An imbalance that begins
-  later than that isn't reported.
+- The detector listens for as long as the observer is in charge. An imbalance that it finds during
+  the braking is reported too, and the braking carries on as it was.
+- The detector needs up to 1.5 s above 1,700 rpm for 8 g or more, and longer near the threshold. An
+  imbalance that doesn't get that time isn't reported.
 - A start may fail if the drag is above 40 mN m.
 - A rotor that takes over two minutes to reach its speed, stalls, or falls 200 rpm short during the
   hold is braked to rest, and reported as the fault `too_slow`. After any other fault the drive
   switches off at once, and the trace ends even if the rotor is still coasting.
-- If a fault follows an imbalance, the fault is what's reported.
+- If a cycle has both a fault and an imbalance, the fault is what's reported.
 - The drive takes the rotor to be still below about 2 rpm. Under heavy drag it may switch off at up
   to about 10 rpm, and the drag then stops the rotor.
 - Times are rounded down to whole ticks. The same options always give the same trace.

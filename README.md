@@ -23,8 +23,8 @@ Here a tube leaks after a minute:
        36.353  hold            11990     11990      0.30     -0.01      2.40     47.68         2
        60.000  hold            12000     12000      0.33     -0.01      1.87     47.75         1
        60.546  brake           11997     12000      0.32     -0.01      1.89     47.75       100
-       90.000  brake            7339      7344      0.26      7.01     -2.02     53.79         -
-      120.000  brake            1409      1415      0.22      7.01     -3.48     47.88         -
+       90.000  brake            7339      7344      0.26      7.01     -2.02     53.79       200
+      120.000  brake            1409      1415      0.22      7.01     -3.48     47.88        65
       124.944  blind-brake       395         -         -      7.02     -3.47     47.84         -
       127.330  settle              6         -         -      7.50     -2.24     47.83         -
       128.026  off                 0         -         -      0.00      0.00     47.99         -
@@ -50,7 +50,7 @@ load, 4 if a limit was broken, and 74 if the trace couldn't be written.
 | park, align | Holds the rotor at two angles, damps its swing, and measures the winding's resistance |
 | blind-start | Drags it up to 600 rpm, and hands over once the back-EMF observer has locked on |
 | spin-up, hold | Regulates the speed, and watches for a wobble once in each turn |
-| brake | Brakes with up to 3.5 A, and no faster than the windings can burn the energy |
+| brake | Brakes with up to 3.5 A, and no faster than the windings can burn the energy. It still watches for a wobble |
 | blind-brake, settle | Drags the rotor down from 400 rpm, and holds it until it's still |
 
 The firmware is in src/firmware/, and drive.stet is the place to start. It runs at 20 kHz, with amps
@@ -95,7 +95,8 @@ these rules hold of the cycle that the command runs, whatever the sensors read. 
 - Within 17 seconds, a start has either handed over or ended in a fault with the drive off. Once the
   drive is off, it stays off.
 - Once the detector signals an imbalance, the drive brakes or switches off in that tick. It doesn't
-  spin up again, and doesn't report the cycle as completed.
+  spin up again, and doesn't report the cycle as completed. Nor does it if the signal comes while
+  it's braking.
 - A cycle is over within 400 seconds more than its hold, in simulated time.
 - The firmware's state comes from its plan and its samples alone, and a sample comes from the
   machine's currents, its supply voltage and the noise alone.

@@ -62,8 +62,7 @@ pub data Reading {
   wobble_percent: Int?,
 }
 
-// `was_driving` keeps the wobble in the reading at which braking begins.
-fn Bench.reading(self, estimate: Speed, was_driving: Bool = false) -> Reading {
+fn Bench.reading(self, estimate: Speed) -> Reading {
   phase = @drive.sequencer.phase
   (d_amps, q_amps) = @machine.dq_amps()
   Reading {
@@ -75,7 +74,7 @@ fn Bench.reading(self, estimate: Speed, was_driving: Bool = false) -> Reading {
     d_amps,
     q_amps,
     supply_volts: @machine.supply_volts,
-    wobble_percent: if phase.is_driving() or was_driving { @drive.balance.percent() } else { none },
+    wobble_percent: if phase.is_observed { @drive.balance.percent() } else { none },
   }
 }
 
@@ -151,7 +150,7 @@ fn Bench.run_until(edit self, end: Size, interval: Interval, record: fn(Reading)
     phase = @drive.sequencer.phase
     @run(min(interval - @machine.ticks % interval, end - @machine.ticks))
     if @machine.ticks % interval == 0 or @drive.sequencer.phase != phase {
-      record(@reading(@drive.controller.observer.speed, phase.is_driving()))
+      record(@reading(@drive.controller.observer.speed))
     }
   }
 }

@@ -282,9 +282,8 @@ fn Bench.plain_readings(edit self, interval: Interval) -> List<Reading> {
   var readings = List<Reading>()
   readings.push(@reading(0))
   while not @drive.is_off() {
-    was_driving = @drive.sequencer.phase.is_driving()
     @run(interval - @machine.ticks % interval)
-    readings.push(@reading(@drive.controller.observer.speed, was_driving))
+    readings.push(@reading(@drive.controller.observer.speed))
   }
 
   readings

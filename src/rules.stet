@@ -52,6 +52,15 @@ pub proof fn an_imbalance_is_answered(first: Bench, last: Bench, at: Int) {
   what_a_run_keeps(first.after(at + 1), last)
 }
 
+pub proof fn an_imbalance_while_braking_is_reported(first: Bench, last: Bench, at: Int) {
+  require has_tick(first, last, at), first.after(at).drive.sequencer.phase is :brake
+  require first.after(at + 1).drive.balance.is_unbalanced()
+  claim last.drive.sequencer.outcome is not :completed
+
+  find_tick(first, last, at)
+  what_a_run_keeps(first.after(at + 1), last)
+}
+
 // A run is only reported to have kept the limits if each of its ticks did.
 pub proof fn no_broken_limit_is_missed(first: Bench, last: Bench, at: Int) {
   require has_tick(first, last, at), last.extremes.are_within_limits()

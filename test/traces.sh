@@ -17,26 +17,26 @@ while read -r expected_code expected_sum options; do
   fi
 done << 'END'
 # A batch of ordinary cycles, which is the load that README.md gives the time of.
-0 1591186077 --hold 30m --every 100ms
-0 2357386034 --every 1ms
-0 2514927441 --speed 12000 --hold 180s --load 100 --winding 25 --supply 48 --seed 11
-0 596495614  --speed 3000 --hold 40s --load 20 --winding 10 --supply 44 --seed 12
-0 2505937085 --speed 4000 --hold 240s --load 300 --winding 60 --supply 52 --seed 13
-0 4027622352 --speed 5000 --hold 90s --load 180 --winding 85 --supply 46 --seed 14
-0 1451298345 --speed 6000 --hold 150s --load 60 --winding 35 --supply 50 --seed 15
-0 4179956178 --speed 7000 --hold 30s --load 240 --winding 0 --supply 47 --seed 16
-0 2625584399 --speed 8000 --hold 200s --load 0 --winding 70 --supply 51 --seed 17
-0 642892597  --speed 9000 --hold 60s --load 130 --winding 45 --supply 45 --seed 18
-0 614284320  --speed 10000 --hold 120s --load 280 --winding 20 --supply 49 --seed 19
-0 658361494  --speed 11000 --hold 100s --load 90 --winding 95 --supply 48 --seed 20
-0 2178205780 --speed 12000 --hold 45s --load 210 --winding 100 --supply 44 --seed 21
-0 3625501172 --speed 2000 --hold 270s --load 160 --winding 30 --supply 52 --seed 22
-0 1648099164 --speed 6500 --hold 170s --load 40 --winding 55 --supply 46 --seed 23
-3 1451734142 --speed 12000 --hold 180s --load 150 --winding 40 --supply 48 --seed 24 --imbalance 10 --at 120s
-3 1531492897 --speed 4500 --hold 120s --load 70 --winding 15 --supply 50 --seed 25 --imbalance 10 --at 80s
-3 2890856045 --speed 8500 --hold 200s --load 260 --winding 65 --supply 45 --seed 26 --imbalance 10 --at 150s
-3 1942086356 --speed 10500 --hold 90s --load 10 --winding 80 --supply 52 --seed 27 --imbalance 10 --at 60s
-3 3964521925 --speed 2500 --hold 240s --load 190 --winding 50 --supply 47 --seed 28 --imbalance 10 --at 200s
+0 3590624287 --hold 30m --every 100ms
+0 3613209903 --every 1ms
+0 3427250560 --speed 12000 --hold 180s --load 100 --winding 25 --supply 48 --seed 11
+0 4111814271 --speed 3000 --hold 40s --load 20 --winding 10 --supply 44 --seed 12
+0 1453938564 --speed 4000 --hold 240s --load 300 --winding 60 --supply 52 --seed 13
+0 415819654  --speed 5000 --hold 90s --load 180 --winding 85 --supply 46 --seed 14
+0 2123147594 --speed 6000 --hold 150s --load 60 --winding 35 --supply 50 --seed 15
+0 2648352099 --speed 7000 --hold 30s --load 240 --winding 0 --supply 47 --seed 16
+0 3393660546 --speed 8000 --hold 200s --load 0 --winding 70 --supply 51 --seed 17
+0 1965889646 --speed 9000 --hold 60s --load 130 --winding 45 --supply 45 --seed 18
+0 4154835734 --speed 10000 --hold 120s --load 280 --winding 20 --supply 49 --seed 19
+0 3467925088 --speed 11000 --hold 100s --load 90 --winding 95 --supply 48 --seed 20
+0 4175459158 --speed 12000 --hold 45s --load 210 --winding 100 --supply 44 --seed 21
+0 2829576535 --speed 2000 --hold 270s --load 160 --winding 30 --supply 52 --seed 22
+0 4047506645 --speed 6500 --hold 170s --load 40 --winding 55 --supply 46 --seed 23
+3 3076389217 --speed 12000 --hold 180s --load 150 --winding 40 --supply 48 --seed 24 --imbalance 10 --at 120s
+3 245394240  --speed 4500 --hold 120s --load 70 --winding 15 --supply 50 --seed 25 --imbalance 10 --at 80s
+3 212734726  --speed 8500 --hold 200s --load 260 --winding 65 --supply 45 --seed 26 --imbalance 10 --at 150s
+3 1063879959 --speed 10500 --hold 90s --load 10 --winding 80 --supply 52 --seed 27 --imbalance 10 --at 60s
+3 1165373308 --speed 2500 --hold 240s --load 190 --winding 50 --supply 47 --seed 28 --imbalance 10 --at 200s
 1 3484396212 --speed 9000 --hold 120s --load 120 --winding 30 --supply 49 --seed 29 --drag 200
 1 3692549480 --speed 5000 --hold 60s --load 220 --winding 75 --supply 46 --seed 30 --drag 200
 
@@ -44,13 +44,13 @@ done << 'END'
 1 122144024  --open-lead a --every 50us
 1 367573738  --open-lead b --every 150us --angle 0
 1 3337127512 --open-lead c --seed -5
-0 898258989  --speed 2000 --hold 0s --every 50us
-0 3456167619 --speed 2000 --hold 1s --every 350us --angle 359 --load 300
+0 375008567  --speed 2000 --hold 0s --every 50us
+0 3388905512 --speed 2000 --hold 1s --every 350us --angle 359 --load 300
 1 3973948895 --drag 130 --every 10ms
-1 2570525654 --drag 500 --at 55s --every 7ms
-0 2543797046 --drag 60 --winding 100 --supply 44 --hold 10s --every 1s
-3 3383924283 --imbalance 50 --every 1ms
-0 2748480486 --imbalance 2 --load 0 --at 17.00035s --hold 20s --every 51200us
+1 2039730711 --drag 500 --at 55s --every 7ms
+0 381637783  --drag 60 --winding 100 --supply 44 --hold 10s --every 1s
+3 4140623504 --imbalance 50 --every 1ms
+0 255718632  --imbalance 2 --load 0 --at 17.00035s --hold 20s --every 51200us
 0 3126938875 --hold 1s --every 1000h
 END
 

@@ -48,6 +48,11 @@ pub fn Drive.tick(edit self, sample: Sample) -> Gates {
     @sequencer.phase is :brake | :off and @sequencer.outcome is not :completed
   }
 
+  // One that's detected during the braking is reported too.
+  claim if old @sequencer.phase is :brake and @balance.is_unbalanced() {
+    @sequencer.outcome is not :completed
+  }
+
   // No phase comes twice, and bad news is never taken back.
   claim Int(@sequencer.phase) >= Int(old @sequencer.phase)
   claim if old @sequencer.outcome is not :completed { @sequencer.outcome is not :completed }
@@ -93,7 +98,7 @@ pub spec fn is_safe(sample: Sample) -> Bool {
 // order.
 pub inline fn Drive.supervise(edit self, sample: Sample, report: Report) {
   rotor = report.rotor
-  if @sequencer.phase.is_driving() { @balance.update(rotor.error, rotor.step(), rotor.speed) }
+  if @sequencer.phase.is_observed { @balance.update(rotor.error, rotor.step(), rotor.speed) }
 
   is_locked = @lock.update(rotor)
   @sequencer.advance(Signs {

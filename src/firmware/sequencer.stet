@@ -75,6 +75,7 @@ pub type Sequencer {
   // A start can't hang, and nor can a cycle.
   claim if @phase.is_starting() { @ticks <= 17 * second }
   claim @ticks <= @plan.hold_ticks + 400 * second
+  claim if @phase.is_starting() or @phase.is_driving() { @outcome is :completed }
 
 fn time_allowed(phase: Phase, plan: Plan) -> Size {
   match phase {
@@ -140,10 +141,17 @@ pub inline fn Sequencer.advance(edit self, signs: Signs) {
     }
   }
 
-  // Bad news is never taken back.
+  // One that's found during the braking is reported too.
+  claim if old @phase is :brake and signs.is_unbalanced { @outcome is not :completed }
+
+  // Bad news is never taken back, and an imbalance never hides a fault.
   claim if old @outcome is not :completed { @outcome is not :completed }
+  claim if old @outcome is :fault(_) { @outcome is :fault(_) }
 
   if @phase is :off { return }
+
+  // The rotor is being braked already, so only the outcome changes.
+  if @phase is :brake and signs.is_unbalanced and @outcome is :completed { @outcome = :unbalanced }
 
   decision = @decide(signs)
   @ticks += 1

@@ -32,6 +32,14 @@ fn reach(phase: Phase) -> Sequencer {
 
 test "a good cycle goes through every phase" { expect reach(each(Phase.all)).outcome == :completed }
 
+test "an imbalance that's found while braking is reported, and the braking carries on" {
+  var sequencer = reach(:brake)
+  sequencer.advance(Signs { ..turning(3000), is_unbalanced: true })
+  expect sequencer.phase == :brake and sequencer.outcome == :unbalanced
+  expect sequencer.wait(turning(400)) == 0
+  expect sequencer.phase == :blind_brake and sequencer.outcome == :unbalanced
+}
+
 test "a phase that goes wrong ends in time, with its own fault" {
   (phase, signs, ms, next, fault) = each<(Phase, Signs, Int, Phase, Fault)>(
     (:park, Signs {}, 5000, :off, :not_still),
