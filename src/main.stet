@@ -92,6 +92,7 @@ fn exit_code(cycle: Bench) -> u8 {
 fn run_cycle(plan: Plan, setup: Setup, interval: bench.Interval) -> u8 {
   // What's judged is a whole cycle of plain ticks, so the rules in rules.stet hold of it.
   claim before exit_code(last) { Bench(plan, setup).leads_to(last) and last.drive.is_off() }
+  claim result == cli.io_error_code or exit_code returned result
 
   var cycle = Bench(plan, setup)
   io.with_stdout(add => trace.run(edit cycle, interval, line => add(line))) catch e {

@@ -9,6 +9,7 @@ import ./rows { decimal, seconds }
 pub fn run<E>(edit cycle: Bench, interval: Interval, print: fn([u8]) fails E) {
   claim (old cycle).leads_to(cycle)
   claim if succeeds { cycle.drive.is_off() }
+  claim before summary(last) { (old cycle).leads_to(last) and last.drive.is_off() }
 
   // A tick is 0.00005 s, so rows that aren't whole milliseconds apart need more places.
   places: rows.Places = if interval % (ticks_per_second / 1000) == 0 { 3 } else { 5 }
