@@ -5,6 +5,13 @@
   turn. That's taken to be allowed. It's done in one place, as an explicit remainder.
 - SPEC.md doesn't give the machine's limits, or say how close the observer has to stay. The numbers
   below were chosen with the motor model.
+- Should a cycle be made longer, so that the detector is sure of a load that's near the threshold?
+  As built, the hold is as short as it's asked to be. So with `--speed 2000 --hold 0s`, a full rotor
+  with 6 g is reported in only two runs of three.
+- Should a bearing that seizes during the braking be a fault? As built, the rotor just stops sooner,
+  and the cycle is reported as completed.
+- Should the drive wait for a coasting rotor after a failed start? As built, it's off at once, and
+  the trace can end with the rotor at 300 rpm.
 
 ## Rules that must always hold
 1. The motor never carries more than 12 A, and the supply stays between 36 V and 60 V, even while
@@ -27,7 +34,8 @@
 - The detector listens for as long as the observer is in charge. An imbalance that it finds during
   the braking is reported too, and the braking carries on as it was.
 - The detector needs up to 1.5 s above 1,700 rpm for 8 g or more, and longer near the threshold. An
-  imbalance that doesn't get that time isn't reported.
+  imbalance that doesn't get that time isn't reported. Within a gram of the threshold, the sensors'
+  noise can decide either way.
 - A start may fail if the drag is above 40 mN m.
 - A rotor that takes over two minutes to reach its speed, stalls, or falls 200 rpm short during the
   hold is braked to rest, and reported as the fault `too_slow`. After any other fault the drive
@@ -35,4 +43,5 @@
 - If a cycle has both a fault and an imbalance, the fault is what's reported.
 - The drive takes the rotor to be still below about 2 rpm. Under heavy drag it may switch off at up
   to about 10 rpm, and the drag then stops the rotor.
-- Times are rounded down to whole ticks. The same options always give the same trace.
+- Times are rounded down to whole ticks, and the hold lasts one tick longer than that. The same
+  options always give the same trace.

@@ -41,7 +41,7 @@ imbalance detector's reading against its threshold. The other columns are the ma
 and the summary covers every tick.
 
 The exit code is 0 for a completed cycle, 1 for a fault, 2 for a bad option, 3 for an unbalanced
-load, 4 if a limit was broken, and 74 if the trace couldn't be written.
+load, 4 if a limit was broken, 74 if the trace couldn't be written, and 141 if its reader went away.
 
 ## How it works
 
@@ -94,9 +94,9 @@ these rules hold of the cycle that the command runs, whatever the sensors read. 
 - A reading above 10 A or 58 V, or below 38 V, switches the drive off in that tick, with a fault.
 - Within 17 seconds, a start has either handed over or ended in a fault with the drive off. Once the
   drive is off, it stays off.
-- Once the detector signals an imbalance, the drive brakes or switches off in that tick. It doesn't
-  spin up again, and doesn't report the cycle as completed. Nor does it if the signal comes while
-  it's braking.
+- If the detector signals an imbalance, even during the brake phase, the cycle isn't reported as
+  completed. A drive that was spinning up or holding begins to brake or switches off in that tick,
+  and doesn't spin up again. That the detector signals when it should is only tested.
 - A cycle is over within 400 seconds more than its hold, in simulated time.
 - The firmware's state comes from its plan and its samples alone, and a sample comes from the
   machine's currents, its supply voltage and the noise alone.
@@ -104,7 +104,8 @@ these rules hold of the cycle that the command runs, whatever the sensors read. 
 **A broken limit is reported.** If the true current is above 12 A after any tick, or the supply is
 outside 36 to 60 V, or the observer is in charge with a measured error above 15 degrees, the extremes
 count as broken. The summary then ends in `BROKEN`, and the exit code for the cycle is 4. With the
-extremes inside the limits, it ends in `kept`, and the code is that of the firmware's outcome.
+extremes inside the limits, it ends in `kept`, and the code is that of the firmware's outcome. If the
+trace couldn't be written, the code is 74 instead.
 
 **No tick allocates.** That covers a plain tick and its loop, the scout's loop, and all of following a
 block. It doesn't cover writing rows, or handing a block from one core to the other.
@@ -116,7 +117,8 @@ and isn't proved. Every tick of every run checks it, and reports it as above.
 
 ## What's only tested
 
-The proofs stop at the state of the bench. These are tested:
+The proofs begin with a plan and a setup, and stop before anything is printed. These are tested:
+- The options become the right plan and setup.
 - The trace's rows are those of the plain loop, on one core or more, and so is the quick way of
   writing them. Whole traces are compared with recorded ones, and with the sample above.
 - The summary's numbers are the true extremes, and the angle's error is measured correctly.
@@ -131,5 +133,8 @@ conditions:
   15 degrees.
 - A sound machine starts, reaches its speed, and is braked gently to rest.
 - A jammed or slipping rotor and an open lead are recognized as failed starts.
-- An imbalance of 4 g is detected in an empty rotor, and one of 6 g in a full one. A gram less is left
-  alone.
+- In a hold of ten seconds or more, an imbalance of 4 g is detected in an empty rotor, and one of 6 g
+  in a full one. A gram less is left alone. NOTES.md says what a shorter cycle can miss.
+- An imbalance of 8 g or more is reported whenever it begins, if the rotor then stays above 1,700 rpm
+  for 1.5 s.
+- A bearing that seizes doesn't make a balanced rotor look unbalanced.
