@@ -133,7 +133,7 @@ conditions:
   15 degrees.
 - A sound machine starts, reaches its speed, and is braked gently to rest.
 - A jammed or slipping rotor and an open lead are recognized as failed starts.
-- In a hold of ten seconds or more, an imbalance of 4 g is detected in an empty rotor, and one of 6 g
+- In a hold of 20 seconds or more, an imbalance of 4 g is detected in an empty rotor, and one of 6 g
   in a full one. A gram less is left alone. NOTES.md says what a shorter cycle can miss.
 - An imbalance of 8 g or more is reported whenever it begins, if the rotor then stays above 1,700 rpm
   for 1.5 s.

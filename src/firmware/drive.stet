@@ -159,6 +159,7 @@ pub proof fn running_ahead_changes_nothing(drive: Drive, ahead: Controller, samp
       == (behind.with_controller(step.after), :switching(step.duties))
   }
 
+  // The tick supervises with `ahead` in the drive, and `behind` without it.
   supervision_ignores_the_controller(drive, ahead, sample, step.report)
 }
 
