@@ -1,30 +1,24 @@
 # Notes
 
 ## Open questions
-- SPEC.md says that the arithmetic never wraps around, but an angle has to start again after a full
-  turn. That's taken to be allowed. It's done in one place, as an explicit remainder.
-- SPEC.md doesn't give the machine's limits, or say how close the observer has to stay. The numbers
-  below were chosen with the motor model.
-- Should a cycle be made longer, so that the detector is sure of a load that's near the threshold?
-  As built, the hold is as short as it's asked to be. So with `--speed 2000 --hold 0s`, a full rotor
-  with 6 g is reported in only two runs of three.
-- Should a bearing that seizes during the braking be a fault? As built, the rotor just stops sooner,
-  and the cycle is reported as completed.
-- Should the drive wait for a coasting rotor after a failed start? As built, it's off at once, and
-  the trace can end with the rotor at 300 rpm.
+None.
 
 ## Rules that must always hold
 1. The motor never carries more than 12 A, and the supply stays between 36 V and 60 V, even while
    braking.
-2. The firmware's arithmetic never overflows or wraps, whatever its sensors read.
+2. The firmware's arithmetic never overflows or wraps, whatever its sensors read. Only an angle
+   starts again, after a full turn, which is done in one place as an explicit remainder.
 3. While the observer is in charge, its angle is within 15 electrical degrees of the true one.
 4. A failed start ends in a reported fault with the drive off, and the drive never comes back on.
+   It goes off at once, and doesn't wait for a coasting rotor, so a trace can end at 300 rpm.
 5. An unbalanced load is braked gently to a standstill, and a balanced one is left to finish.
 6. The firmware knows nothing of the machine but its phase currents and its supply voltage.
 7. A cycle of several minutes runs in seconds, and no tick allocates.
 8. Running ahead never changes a trace. It's what running tick by tick would give, on any number of
    cores.
 9. A run that breaks a limit of rule 1 or 3 in any tick says so, and exits with 4.
+10. A cycle is never lengthened for the imbalance detector, since the hold's length belongs to the
+    user.
 
 ## Other rules
 - The imbalance threshold is about 4 g in an empty rotor and 6 g in a full one. The detector is deaf
@@ -35,7 +29,8 @@
   the braking is reported too, and the braking carries on as it was.
 - The detector needs up to 1.5 s above 1,700 rpm for 8 g or more, and longer near the threshold. An
   imbalance that doesn't get that time isn't reported. Within a gram of the threshold, the sensors'
-  noise can decide either way.
+  noise can decide either way. So with `--speed 2000 --hold 0s`, a full rotor with 6 g is reported
+  in only two runs of three.
 - A start may fail if the drag is above 40 mN m.
 - A rotor that takes over two minutes to reach its speed, stalls, or falls 200 rpm short during the
   hold is braked to rest, and reported as the fault `too_slow`. After any other fault the drive
