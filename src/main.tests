@@ -66,6 +66,17 @@ test "so is one that begins just before the hold ends, or during the braking" wi
   })
 }
 
+const seized = "fault seized: the rotor slowed faster than it was braked"
+
+test "a bearing that seizes as the hold ends is reported, and exits with 1" with scenarios {
+  set_time_limit(120s)
+  with_tool(() => {
+    run = run_command("--drag 500 --at 216.3s --every 100s")
+    expect run.exit_code == 1 and run.stdout.contains("\nresult       {seized}\n")
+    expect run.stdout.contains("\ndrive off    at 227.655 s, after 4,553,099 ticks\n")
+  })
+}
+
 // No option is known to break a limit, so these machines are beyond what the options allow.
 test "each limit that's broken is reported, and exits with 4" with scenarios {
   (setup, line) = each<(Setup, Str)>(
