@@ -11,17 +11,25 @@ data Cycle {
   hardest_braking: F64 = 0.0,  // the largest current against the rotation, in amps
   most_wobble: Int = 0,        // the detector's highest reading, as a percentage
   troubled_ticks: Int = 0,     // spent above 1,700 rpm, once the imbalance and the drag had begun
+  dragged_ticks: Int = 0,      // spent in the brake phase, once the drag had begun
   final_rpm: F64 = 0.0,
   seconds: Int = 0,
 }
+
+// A jam has to be reported if it lasts this long in the brake phase.
+const jam_ticks = 3 * ticks_per_second / 2
 
 // Runs a cycle to its end, and checks what has to hold of every cycle.
 fn spin(rpm: Int, setup: Setup, hold_seconds: Int = 1) -> Cycle {
   var bench = Bench(Plan { rpm, hold_ticks: hold_seconds * ticks_per_second }, setup)
   var cycle = Cycle {}
   while not bench.drive.is_off() {
-    began = bench.machine.ticks
+    (began, phase) = (bench.machine.ticks, bench.drive.sequencer.phase)
     bench.run(200)
+    if phase is :brake and bench.machine.ticks > setup.trouble_tick {
+      cycle.dragged_ticks += bench.machine.ticks - max(began, setup.trouble_tick)
+    }
+
     if began >= setup.trouble_tick and bench.machine.rpm() > 1700.0 {
       cycle.troubled_ticks += bench.machine.ticks - began
     }
@@ -40,8 +48,13 @@ fn spin(rpm: Int, setup: Setup, hold_seconds: Int = 1) -> Cycle {
   expect (worst.angle_error else 0.0) <= 15.0
   expect bench.machine.amps() == 0.0
 
+  // A rotor that's jammed during the braking ends in a fault, and a sound one is never `seized`.
+  (outcome, drag) = (bench.drive.sequencer.outcome, setup.drag_millinewton_meters)
+  if drag >= 200 and cycle.dragged_ticks >= jam_ticks { expect outcome is :fault(_) }
+  if drag <= 40 or cycle.dragged_ticks == 0 { expect outcome != :fault(:seized) }
+
   // Whenever the firmware says that it stopped the rotor, the rotor is at rest a moment later.
-  if bench.drive.sequencer.outcome is :completed | :unbalanced | :fault(:too_slow) {
+  if outcome is :completed | :unbalanced | :fault(:too_slow | :seized) {
     var coasting = copy bench.machine
     for _ in 0..ticks_per_second / 2 { coasting.step(:off) }
     expect coasting.rpm() == 0.0
@@ -49,7 +62,7 @@ fn spin(rpm: Int, setup: Setup, hold_seconds: Int = 1) -> Cycle {
 
   Cycle {
     ..cycle,
-    outcome: bench.drive.sequencer.outcome,
+    outcome,
     final_rpm: bench.machine.rpm(),
     seconds: bench.machine.ticks / ticks_per_second,
   }
@@ -234,6 +247,42 @@ test "a balanced rotor reads well under the threshold, at whatever speed its bea
   expect spin(3000, setup).most_wobble <= most_balanced_wobble
 }
 
+// A jam slows a full rotor least, with a cold winding, near 8,200 rpm. The onsets at 2,000 rpm go
+// on until the brake phase is over.
+test "whenever a bearing seizes, it's reported if the brake phase lasts 1.5 s more" {
+  set_time_limit(120s)
+  step = each(0..20)
+  (rpm, onset_ms) = each((8500, 31_300 + 50 * step), (2000, 12_500 + 600 * step))
+  setup = Setup {
+    load_grams: 300,
+    imbalance_grams: each(0, 50),
+    drag_millinewton_meters: 200,
+    trouble_tick: onset_ms * ticks_per_second / 1000,
+    winding_celsius: 0,
+  }
+
+  cycle = spin(rpm, setup)
+  if cycle.dragged_ticks >= jam_ticks { expect cycle.outcome == :fault(:seized) }
+  expect cycle.phases == Phase.all
+}
+
+// The brake slows an empty rotor most, with a hot winding, near 6,000 rpm. A tube that bursts there
+// adds a jolt, whose size depends on the rotor's angle.
+test "the quickest stop of a sound machine isn't taken for a seizure" {
+  set_time_limit(120s)
+  (imbalance_grams, outcome) = each<(Int, Outcome)>((0, :completed), (50, :unbalanced))
+  setup = Setup {
+    load_grams: 0,
+    imbalance_grams,
+    drag_millinewton_meters: 40,
+    trouble_tick: 18 * ticks_per_second + 3001 * each(0..20),
+    winding_celsius: 100,
+    supply_volts: 52,
+  }
+
+  expect spin(6500, setup).outcome == outcome
+}
+
 type Grams = Int where 0 <= it <= 300
 type Celsius = Int where 0 <= it <= 100
 type Volts = Int where 44 <= it <= 52
@@ -275,6 +324,21 @@ test "in any conditions the limits hold, and the outcome fits the cause" (given:
   if cycle.outcome is :unbalanced { expect given.is_unbalanced }
   if not given.is_unbalanced { expect cycle.most_wobble <= most_balanced_wobble }
   if not cycle.phases.has(:spin_up) { expect cycle.outcome is :fault(_) }
+}
+
+type Imbalance = Int where 0 <= it <= 50
+
+test "so it does if the trouble begins during the braking" (given: Conditions, grams: Imbalance) {
+  set_time_limit(120s)
+
+  // With no hold, the braking from 2,000 rpm begins within 13 s.
+  early = given.setup()
+  trouble_tick = early.trouble_tick + 13 * ticks_per_second
+  cycle = spin(2000, Setup { ..early, imbalance_grams: grams, trouble_tick }, hold_seconds: 0)
+  if given.drag <= 40 { expect cycle.outcome is :completed | :unbalanced }
+  if given.drag >= 200 and cycle.dragged_ticks >= jam_ticks {
+    expect cycle.outcome == :fault(:seized)
+  }
 }
 
 // The plain version of `run_to_end`, with no scout.

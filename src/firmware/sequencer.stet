@@ -40,6 +40,7 @@ pub table Fault | message: Str {
   lost_rotor    | "the observer lost the rotor"
   too_slow      | "the rotor couldn't reach or keep its speed"
   no_braking    | "the rotor didn't slow down"
+  seized        | "the rotor slowed faster than it was braked"
 }
 
 pub type Outcome = completed | unbalanced | fault(Fault)
