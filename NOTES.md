@@ -19,6 +19,10 @@ None.
 9. A run that breaks a limit of rule 1 or 3 in any tick says so, and exits with 4.
 10. A cycle is never lengthened for the imbalance detector, since the hold's length belongs to the
     user.
+11. A cycle whose rotor was jammed, by a drag of 200 mN m or more, for 1.5 s of the `brake` phase
+    ends in a reported fault.
+12. A sound machine, with a drag of 40 mN m or less, is never reported as `seized`, whatever the
+    imbalance.
 
 ## Other rules
 - The imbalance threshold is about 4 g in an empty rotor and 6 g in a full one. The detector is deaf
@@ -33,8 +37,12 @@ None.
   in only two runs of three.
 - A start may fail if the drag is above 40 mN m.
 - A rotor that takes over two minutes to reach its speed, stalls, or falls 200 rpm short during the
-  hold is braked to rest, and reported as the fault `too_slow`. After any other fault the drive
-  switches off at once, and the trace ends even if the rotor is still coasting.
+  hold is braked to rest, and reported as the fault `too_slow`. It's still `too_slow` if its bearing
+  has seized.
+- After `seized`, the braking carries on to rest as it was. A drag that begins after the `brake`
+  phase isn't reported as `seized`.
+- After any fault but those two, the drive switches off at once, and the trace ends even if the rotor
+  is still coasting. That fault is the one reported, even if one of those two came first.
 - If a cycle has both a fault and an imbalance, the fault is what's reported.
 - The drive takes the rotor to be still below about 2 rpm. Under heavy drag it may switch off at up
   to about 10 rpm, and the drag then stops the rotor.

@@ -50,8 +50,11 @@ load, 4 if a limit was broken, 74 if the trace couldn't be written, and 141 if i
 | park, align | Holds the rotor at two angles, damps its swing, and measures the winding's resistance |
 | blind-start | Drags it up to 600 rpm, and hands over once the back-EMF observer has locked on |
 | spin-up, hold | Regulates the speed, and watches for a wobble once in each turn |
-| brake | Brakes with up to 3.5 A, and no faster than the windings can burn the energy. It still watches for a wobble |
+| brake | Brakes with up to 3.5 A, and no faster than the windings can burn the energy. It still watches for a wobble, and for a seized bearing |
 | blind-brake, settle | Drags the rotor down from 400 rpm, and holds it until it's still |
+
+In each half second of the brake phase, the observer's speed may fall by up to 230 rpm. If it falls by
+more, the cycle is reported as the fault `seized`, and the braking carries on to rest.
 
 The firmware is in src/firmware/, and drive.stet is the place to start. It runs at 20 kHz, with amps
 and volts in Q16.16. src/machine.stet models a motor with two pole pairs that differs a little from
@@ -138,3 +141,6 @@ conditions:
 - An imbalance of 8 g or more is reported whenever it begins, if the rotor then stays above 1,700 rpm
   for 1.5 s.
 - A bearing that seizes doesn't make a balanced rotor look unbalanced.
+- A drag of 200 mN m or more that acts for 1.5 s of the brake phase ends in a fault, and one of
+  40 mN m or less is never reported as `seized`, whatever the imbalance. Between those, it depends on
+  the load, the speed and the temperature.

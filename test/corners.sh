@@ -25,6 +25,12 @@ for load in 0 300; do
       expect_cycle 3 "$@" --imbalance 50 --at 55s
       expect_cycle 1 "$@" --drag 500 --at 55s
 
+      # With no hold, each of these rotors is being braked at 45 s.
+      expect_cycle 0 "$@" --hold 0s --drag 40
+      expect_cycle 3 "$@" --hold 0s --drag 40 --imbalance 50 --at 45s
+      expect_cycle 1 "$@" --hold 0s --drag 200 --at 45s
+      grep -q '^result  *fault seized: ' trace
+
       # Each whole gram between those, on either side of the threshold in NOTES.md.
       if [ $load = 0 ]; then threshold=4; else threshold=6; fi
       for grams in 3 4 5 6 7; do

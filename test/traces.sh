@@ -52,6 +52,15 @@ done << 'END'
 3 4140623504 --imbalance 50 --every 1ms
 0 255718632  --imbalance 2 --load 0 --at 17.00035s --hold 20s --every 51200us
 0 3126938875 --hold 1s --every 1000h
+
+# A bearing that seizes during the braking, and cycles that mustn't be taken for that.
+1 3264959400 --drag 500 --at 216.3s --every 100s
+1 874839154  --load 300 --winding 0 --hold 10s --drag 200 --at 60s --every 100s
+1 2406449274 --imbalance 20 --drag 300 --at 230s --every 100s
+1 1631300344 --drag 500 --at 216s --every 100s
+0 2145263462 --load 0 --winding 100 --hold 10s --drag 40 --every 100s
+3 1631297411 --load 0 --winding 100 --hold 10s --drag 40 --imbalance 50 --at 45s --every 100s
+0 1033630620 --drag 500 --at 281s --every 100s
 END
 
 exit $status

@@ -3,6 +3,7 @@ must not panic
 
 import ../board { Count, Gates, Sample }
 import ./balance { BalanceMonitor }
+import ./bearing { BearingMonitor }
 import ./controller { Controller, Report }
 import ./inverter
 import ./observer { LockDetector }
@@ -15,6 +16,7 @@ const trip_supply = 58 * board.counts_per_volt
 pub type Drive {
   pub readonly sequencer: Sequencer,
   pub readonly balance: BalanceMonitor = BalanceMonitor(),
+  pub readonly bearing: BearingMonitor = BearingMonitor(),
   lock: LockDetector = LockDetector(),
   pub readonly controller: Controller = Controller(),
 }
@@ -99,6 +101,7 @@ pub spec fn is_safe(sample: Sample) -> Bool {
 pub inline fn Drive.supervise(edit self, sample: Sample, report: Report) {
   rotor = report.rotor
   if @sequencer.phase.is_observed { @balance.update(rotor.error, rotor.step(), rotor.speed) }
+  if @sequencer.phase is :brake { @bearing.update(rotor.speed) }
 
   is_locked = @lock.update(rotor)
   @sequencer.advance(Signs {
@@ -106,6 +109,7 @@ pub inline fn Drive.supervise(edit self, sample: Sample, report: Report) {
     is_still: report.is_still,
     is_locked,
     is_unbalanced: @balance.is_unbalanced(),
+    is_seized: @bearing.is_seized,
     speed: rotor.speed,
     field_speed: report.field_speed,
   })

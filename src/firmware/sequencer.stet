@@ -55,6 +55,7 @@ pub data Signs {
   is_still: Bool = false,
   is_locked: Bool = false,
   is_unbalanced: Bool = false,
+  is_seized: Bool = false,
   speed: Speed = 0,  // the observer's
   field_speed: Speed = 0,
 }
@@ -152,7 +153,13 @@ pub inline fn Sequencer.advance(edit self, signs: Signs) {
   if @phase is :off { return }
 
   // The rotor is being braked already, so only the outcome changes.
-  if @phase is :brake and signs.is_unbalanced and @outcome is :completed { @outcome = :unbalanced }
+  if @phase is :brake and @outcome is not :fault(_) {
+    if signs.is_seized {
+      @outcome = :fault(:seized)
+    } else if signs.is_unbalanced {
+      @outcome = :unbalanced
+    }
+  }
 
   decision = @decide(signs)
   @ticks += 1

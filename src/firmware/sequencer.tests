@@ -40,6 +40,45 @@ test "an imbalance that's found while braking is reported, and the braking carri
   expect sequencer.phase == :blind_brake and sequencer.outcome == :unbalanced
 }
 
+const seizing = Signs { ..turning(3000), is_seized: true }
+
+test "so is a seizure, which outranks an imbalance whichever came first" {
+  wobbling = Signs { ..turning(3000), is_unbalanced: true }
+  (first, then) = each(
+    (seizing, turning(3000)),
+    (seizing, wobbling),
+    (wobbling, seizing),
+    (turning(3000), Signs { ..seizing, is_unbalanced: true }),
+  )
+
+  var sequencer = reach(:brake)
+  sequencer.advance(first)
+  sequencer.advance(then)
+  expect sequencer.phase == :brake and sequencer.outcome == :fault(:seized)
+  for (signs, ms) in good_cycle[Int(Phase.brake)..] { expect sequencer.wait(signs) == ms }
+  expect sequencer.phase == :off and sequencer.outcome == :fault(:seized)
+}
+
+test "a seizure doesn't replace `too_slow`" {
+  var sequencer = reach(:hold)
+  sequencer.advance(turning(2799))
+  sequencer.advance(seizing)
+  expect sequencer.phase == :brake and sequencer.outcome == :fault(:too_slow)
+}
+
+test "a fault that switches the drive off replaces a seizure" {
+  (signs, ms, fault) = each<(Signs, Int, Fault)>(
+    (Signs { ..seizing, trip: :overvoltage }, 0, :overvoltage),
+    (Signs { ..seizing, is_locked: false }, 0, :lost_rotor),
+    (seizing, 240_000, :no_braking),
+  )
+
+  var sequencer = reach(:brake)
+  sequencer.advance(seizing)
+  expect sequencer.wait(signs) == ms
+  expect sequencer.phase == :off and sequencer.outcome == :fault(fault)
+}
+
 test "a phase that goes wrong ends in time, with its own fault" {
   (phase, signs, ms, next, fault) = each<(Phase, Signs, Int, Phase, Fault)>(
     (:park, Signs {}, 5000, :off, :not_still),
