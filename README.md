@@ -100,6 +100,8 @@ these rules hold of the cycle that the command runs, whatever the sensors read. 
 - If the detector signals an imbalance, even during the brake phase, the cycle isn't reported as
   completed. A drive that was spinning up or holding begins to brake or switches off in that tick,
   and doesn't spin up again. That the detector signals when it should is only tested.
+- If the bearing's monitor signals a seizure in the brake phase, the cycle ends in a fault, and no
+  other cycle is reported as `seized`. That it signals just when it should is only tested.
 - A cycle is over within 400 seconds more than its hold, in simulated time.
 - The firmware's state comes from its plan and its samples alone, and a sample comes from the
   machine's currents, its supply voltage and the noise alone.

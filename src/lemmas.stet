@@ -187,6 +187,7 @@ spec fn Bench.may_become(self, later: Bench) -> Bool {
     and then.ticks - now.ticks == later.machine.ticks - @machine.ticks
     and Int(then.phase) >= Int(now.phase)
     and (now.outcome is :completed or then.outcome is not :completed)
+    and (now.outcome is not :fault(_) or then.outcome is :fault(_))
     and (now.phase is not :off or identical(later, self))
     and (@extremes.are_within_limits() or not later.extremes.are_within_limits())
 }

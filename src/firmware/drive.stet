@@ -55,9 +55,16 @@ pub fn Drive.tick(edit self, sample: Sample) -> Gates {
     @sequencer.outcome is not :completed
   }
 
+  // A seizure that's detected during the braking is a fault, and nothing else is reported as one.
+  claim if old @sequencer.phase is :brake and @bearing.is_seized { @sequencer.outcome is :fault(_) }
+  claim if @sequencer.outcome is :fault(:seized) and old @sequencer.outcome is not :fault(:seized) {
+    old @sequencer.phase is :brake and @bearing.is_seized
+  }
+
   // No phase comes twice, and bad news is never taken back.
   claim Int(@sequencer.phase) >= Int(old @sequencer.phase)
   claim if old @sequencer.outcome is not :completed { @sequencer.outcome is not :completed }
+  claim if old @sequencer.outcome is :fault(_) { @sequencer.outcome is :fault(_) }
 
   // A reading above 10 A or 58 V, or below 38 V, switches the drive off in the same tick.
   claim if not (old self).is_off() and not is_safe(sample) {

@@ -146,6 +146,17 @@ pub inline fn Sequencer.advance(edit self, signs: Signs) {
   // One that's found during the braking is reported too.
   claim if old @phase is :brake and signs.is_unbalanced { @outcome is not :completed }
 
+  // So is a seizure, even after an imbalance, and nothing else is reported as one.
+  claim if old @phase is :brake and signs.is_seized { @outcome is :fault(_) }
+  claim if signs.trip is none
+      and @outcome is :fault(:seized)
+      and old @outcome is not :fault(:seized) {
+    old @phase is :brake and signs.is_seized
+  }
+
+  // A fault only gives way to one that switches the drive off.
+  claim if old @outcome is :fault(_) and @phase is not :off { @outcome == old @outcome }
+
   // Bad news is never taken back, and an imbalance never hides a fault.
   claim if old @outcome is not :completed { @outcome is not :completed }
   claim if old @outcome is :fault(_) { @outcome is :fault(_) }
