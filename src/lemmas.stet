@@ -117,7 +117,6 @@ proof fn following_is_ticking(before: Bench, after: Bench, block: Block, at: Tic
   drive.running_ahead_changes_nothing(before.drive, block.history[at], sample)
   ticked = supervised.with_controller(block.history[at + 1])
   gates = Gates.switching(entry.new_duties())
-  prove identical(whole.with_parts(ticked, noise), before.with_parts(ticked, noise))
   tick_in_parts(whole, sample, ticked, gates, report.rotor.angle)
   finishing_needs_only_the_phase(
     Bench { ..before, drive: supervised },
