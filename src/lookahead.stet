@@ -229,7 +229,9 @@ inline fn Bench.follow_in(
   for at in 0..batch_ticks {
     invariant @has_followed(old self, block, first, first + at)
 
-    block.entries.prefetch(first + at + 12)  // The log is still in the other core's cache.
+    // The log and its noise are still in the other core's cache.
+    block.entries.prefetch(first + at + 12)
+    block.offsets.prefetch(first + at + 24)
     match @follow_tick(phase, block, first + at, directions.guess(block, first, at)) {
       :exact => {}
       :drifted => verdict = :drifted
