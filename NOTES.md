@@ -1,7 +1,9 @@
 # Notes
 
 ## Open questions
-None.
+- Should a cut that's ridden through add to the two minutes that a spin-up may take? The ticket says
+  that speed lost in a cut isn't `too_slow`, and also that the phase's clock keeps running. For now
+  the clock wins, which only matters with a drag that's well above 40 mN m.
 
 ## Rules that must always hold
 1. The motor never carries more than 12 A, and the supply stays between 36 V and 60 V, even while
@@ -23,6 +25,10 @@ None.
     ends in a reported fault.
 12. A sound machine, with a drag of 40 mN m or less, is never reported as `seized`, whatever the
     imbalance.
+13. While the observer is in charge of a sound machine above 1,500 rpm, no power cut switches the
+    drive off.
+14. Rules 1, 3 and 6 hold whenever the mains fail or return. The firmware isn't told of a cut.
+15. A cycle that was given up for a cut is never driven again, and always ends in a reported fault.
 
 ## Other rules
 - The imbalance threshold is about 4 g in an empty rotor and 6 g in a full one. The detector is deaf
@@ -39,12 +45,31 @@ None.
 - A rotor that takes over two minutes to reach its speed, stalls, or falls 200 rpm short during the
   hold is braked to rest, and reported as the fault `too_slow`. It's still `too_slow` if its bearing
   has seized.
+- Above 1,500 rpm, a cut of up to 2 s in spin-up or hold is ridden through, in the same phase and
+  with its clock running. The rotor loses at most 100 rpm more than a free coast would, and then
+  overshoots its speed by 50 rpm at most.
+- From such a cut until 5 s after the mains return, a hold that's 200 rpm short isn't `too_slow`,
+  unless the rotor is down to 1,500 rpm.
+- A cut that lasts 3 s of spin-up or hold is the fault `power_lost`. The rotor is braked on its own
+  energy, and to rest if the mains return. Of `power_lost` and `too_slow` the first stands, and a
+  seizure replaces neither.
+- Above 1,500 rpm, braking carries on through a cut of any length, within 10% of its usual rate, and
+  the cut doesn't change its result. That includes the braking for an imbalance that's found early
+  in a long cut.
+- A cut is never taken for an imbalance or a seizure, and hides neither. The imbalance detector may
+  need a second longer above 1,700 rpm. A drag of 200 mN m or more that begins before the braking
+  still ends in a fault.
+- At 1,500 rpm or less, or while running blind, a cut may end in `undervoltage`. One that never ends
+  always does.
 - After `seized`, the braking carries on to rest as it was. A drag that begins after the `brake`
   phase isn't reported as `seized`.
-- After any fault but those two, the drive switches off at once, and the trace ends even if the rotor
-  is still coasting. That fault is the one reported, even if one of those two came first.
+- After any fault but `too_slow`, `power_lost` and `seized`, the drive switches off at once, and the
+  trace ends even if the rotor is still coasting. That fault is the one reported, even if one of
+  those three came first.
 - If a cycle has both a fault and an imbalance, the fault is what's reported.
 - The drive takes the rotor to be still below about 2 rpm. Under heavy drag it may switch off at up
   to about 10 rpm, and the drag then stops the rotor.
 - Times are rounded down to whole ticks, and the hold lasts one tick longer than that. The same
   options always give the same trace.
+- If the mains fail or return at the very time that the drive goes off, the drive went off first. If
+  a row is due at that time anyway, the trace has just the one.
