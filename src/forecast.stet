@@ -11,7 +11,8 @@ pub type Forecast {
   supply_volts: F64,
 }
 
-// What happens in one tick, as long as the inverter switches and the rotor's load stays the same.
+// What happens in one tick, as long as the inverter switches, and the rotor's load and the mains
+// stay the same.
 pub type Rates {
   current_kept: F64,
   amps_per_speed: F64,
@@ -41,7 +42,7 @@ pub fn Machine.forecast(self) -> (Forecast, Rates)? {
     amps_per_speed: -magnet_flux * pole_pairs * @amps_per_volt,
     push_per_count: share_per_count.times(@amps_per_volt),
     volts_per_push: -0.75 * volts_per_amp / @amps_per_volt,
-    volts_from_source: @source_volts * (volts_per_amp / supply_ohms) + volts_from_controller,
+    volts_from_source: @mains_volts() * (volts_per_amp / supply_ohms) + volts_from_controller,
     speed_per_amp: 1.5 * pole_pairs * magnet_flux / 2.0 * @speed_per_torque,
     speed_from_windage: -windage * @speed_per_torque,
     speed_from_imbalance: imbalance * @speed_per_torque,

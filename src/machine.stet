@@ -36,12 +36,16 @@ const controller_amps = 0.04
 
 pub type Lead = a | b | c
 
+// The mains are off from the first of these ticks until the second, if there is one.
+pub data Cut { off_tick: Int, back_tick: Int? = none }
+
 // What differs from one cycle to the next. The firmware is told none of it.
 pub data Setup {
   load_grams: Int = 150,
   imbalance_grams: Int = 0,
   drag_millinewton_meters: Int = 0,
   trouble_tick: Int = 0,  // The imbalance and the drag begin at this tick.
+  cut: Cut? = none,
   open_lead: Lead? = none,
   winding_celsius: Int = 40,
   supply_volts: Int = 48,
@@ -245,8 +249,15 @@ inline fn within_a_turn(angle: F64) -> F64 {
   angle - tau.copysign(angle)
 }
 
+// What the rectifier is given in this tick.
+inline fn Machine.mains_volts(self) -> F64 {
+  cut = @setup.cut else return @source_volts
+  is_back = cut.back_tick is some(back_tick) and @ticks >= back_tick
+  if @ticks < cut.off_tick or is_back { @source_volts } else { 0.0 }
+}
+
 fn Machine.charge_capacitor(edit self, inverter_amps: F64) {
-  shortfall = @source_volts - @supply_volts
+  shortfall = @mains_volts() - @supply_volts
   rectifier_amps = (if shortfall > 0.0 { shortfall } else { 0.0 }) * (1.0 / supply_ohms)
   @supply_volts += (rectifier_amps - inverter_amps - controller_amps) * (tick / capacitance)
 }

@@ -66,6 +66,20 @@ test "careless braking takes the supply over its limit" {
   expect machine.supply_volts > max_volts
 }
 
+test "in a cut the controller drains the capacitor, until the mains return" {
+  var machine = Machine(Setup { cut: Cut { off_tick: 1000, back_tick: 3200 } })
+  machine.run(:off, 1000)
+  expect (machine.supply_volts - 47.992).abs() < 1e-6
+
+  // 40 mA takes a volt from 2.2 mF in 1,100 ticks.
+  machine.run(:off, 2200)
+  expect (machine.supply_volts - 45.992).abs() < 1e-6
+
+  // The 2 V that are missing draw 10 A through the supply's 0.2 ohms.
+  machine.step(:off)
+  expect (machine.supply_volts - 45.992 - 0.2273).abs() < 1e-4
+}
+
 test "an open lead carries nothing" {
   var machine = Machine(Setup { open_lead: :b })
   machine.run(along_a, 400)
@@ -97,6 +111,7 @@ test "a forecast gives the machine's own samples and angles" {
     Setup {},
     Setup { imbalance_grams: 50, drag_millinewton_meters: 30, winding_celsius: 100, seed: 7 },
     Setup { imbalance_grams: 50, drag_millinewton_meters: 30, trouble_tick: 5000, load_grams: 0 },
+    Setup { cut: Cut { off_tick: 0 } },
   )
 
   var machine = spinning(setup, each(3000.0, 12_000.0, -3000.0))
