@@ -148,11 +148,17 @@ fn Bench.run_until(edit self, end: Size, interval: Interval, record: fn(Reading)
     decreases end - @machine.ticks
 
     phase = @drive.sequencer.phase
-    @run(min(interval - @machine.ticks % interval, end - @machine.ticks))
-    if @machine.ticks % interval == 0 or @drive.sequencer.phase != phase {
+    due = @machine.ticks + @ticks_until_reading(interval)
+    @run(min(due, end) - @machine.ticks)
+    if @machine.ticks == due or @drive.sequencer.phase != phase {
       record(@reading(@drive.controller.observer.speed))
     }
   }
+}
+
+fn Bench.ticks_until_reading(self, interval: Interval) -> Interval {
+  regular = interval - @machine.ticks % interval
+  min(regular, @machine.ticks_until_mains_change() else regular)
 }
 
 // The limits in NOTES.md, for the last tick alone.

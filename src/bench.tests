@@ -2,7 +2,7 @@
 import math
 import ./board { ticks_per_second }
 import ./firmware/sequencer { Outcome, Phase }
-import ./machine { Lead }
+import ./machine { Cut, Lead }
 
 data Cycle {
   outcome: Outcome = :completed,
@@ -346,8 +346,13 @@ fn Bench.plain_readings(edit self, interval: Interval) -> List<Reading> {
   var readings = List<Reading>()
   readings.push(@reading(0))
   while not @drive.is_off() {
-    @run(interval - @machine.ticks % interval)
-    readings.push(@reading(@drive.controller.observer.speed))
+    phase = @drive.sequencer.phase
+    @tick()
+    now = @machine.ticks
+    is_edge = @machine.setup.cut is some(cut) and (now == cut.off_tick or now == cut.back_tick)
+    if now % interval == 0 or is_edge or @drive.sequencer.phase != phase {
+      readings.push(@reading(@drive.controller.observer.speed))
+    }
   }
 
   readings
@@ -382,6 +387,15 @@ test "so it does if the trouble begins at the edge of a block" {
   set_time_limit(120s)
   setup = Setup { drag_millinewton_meters: 500, trouble_tick: 2 * block_ticks + each(-1, 0, 1) }
   expect_plain_results(Plan { rpm: 2000, hold_ticks: 0 }, setup, 100)
+}
+
+// Blocks begin at multiples of their size until the first change of phase.
+test "or the mains fail or return there" {
+  set_time_limit(120s)
+  edge = 4 * block_ticks + each(-1, 0, 1)
+  (off_tick, back_tick) = each((edge, edge + 50), (edge - 50, edge), (edge, edge + 1))
+  setup = Setup { drag_millinewton_meters: 500, cut: Cut { off_tick, back_tick } }
+  expect_plain_results(Plan { rpm: 2000, hold_ticks: 0 }, setup, 1000)
 }
 
 test "and in any conditions" (given: Conditions, hold_ticks: u16, interval: u16) {

@@ -15,9 +15,9 @@ type Verdict = exact | drifted | wrong
 // Below this speed, a new scout would drift too soon to be worth starting.
 const steady_rpm = 100.0
 
-// Takes a reading at the start, at each change of phase and at each multiple of `interval` ticks.
-// `record` adds a reading to a list, on any core, and `deliver` is given that list a piece at a
-// time.
+// Takes a reading at the start, at each change of phase or of the mains, and at each multiple of
+// `interval` ticks. `record` adds a reading to a list, on any core, and `deliver` is given that
+// list a piece at a time.
 pub fn Bench.run_to_end<T: Plain, E>(
   edit self,
   interval: Interval,
@@ -168,6 +168,10 @@ fn Bench.follow(edit self, block: Block, edit readings: Readings) -> Verdict {
   }
 
   readings.count = 0
+
+  // A change of the mains needs a reading, even if it's one that the samples don't show.
+  if @machine.ticks_until_mains_change() is some(ticks) and ticks <= block_ticks { return :wrong }
+
   controller = block.controller else return :wrong
   noise = block.noise_after else return :wrong
   var trial = self, verdict = Verdict.exact, directions = Directions {}

@@ -37,7 +37,7 @@ const controller_amps = 0.04
 pub type Lead = a | b | c
 
 // The mains are off from the first of these ticks until the second, if there is one.
-pub data Cut { off_tick: Int, back_tick: Int? = none }
+pub data Cut { off_tick: Size, back_tick: Size? = none }
 
 // What differs from one cycle to the next. The firmware is told none of it.
 pub data Setup {
@@ -74,7 +74,7 @@ table axis(lead: Lead) -> Phasor {
 }
 
 pub type Machine {
-  setup: Setup,
+  pub readonly setup: Setup,
   resistance: F64,
   amps_per_volt: F64,     // How far a volt moves the current in one tick.
   speed_per_torque: F64,  // How far a newton meter moves the speed in one tick.
@@ -121,6 +121,15 @@ pub fn Machine.amps_squared(self) -> F64 { @current.dot(@current) }
 pub fn Machine.dq_amps(self) -> (F64, F64) {
   (cos, sin) = ((pole_pairs * @angle).cos(), (pole_pairs * @angle).sin())
   (@current.dot(Phasor { alpha: cos, beta: sin }), @current.dot(Phasor { alpha: -sin, beta: cos }))
+}
+
+// How long it is until the mains next fail or return, if they ever do.
+pub fn Machine.ticks_until_mains_change(self) -> Int? {
+  claim if result is some(ticks) { ticks > 0 }
+
+  cut = try @setup.cut
+  change = if @ticks < cut.off_tick { cut.off_tick } else { try cut.back_tick }
+  if @ticks < change { change - @ticks } else { none }
 }
 
 // Reads the converters.

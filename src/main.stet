@@ -4,7 +4,7 @@ import io
 import ./bench { Bench }
 import ./board
 import ./firmware/sequencer { Plan, Rpm }
-import ./machine { Lead, Setup }
+import ./machine { Cut, Lead, Setup }
 import ./trace
 
 const tick = 1s / board.ticks_per_second
@@ -29,12 +29,14 @@ data Options {
   imbalance: ImbalanceGrams = 0,  // the mass that has nothing opposite it
   drag: Drag = 0,                 // extra friction, in mN m; 200 jams the rotor
   at: Time = 0s,                  // when the imbalance and the drag begin
+  cut: Time?,                     // when the mains fail
+  cut_for: Interval?,             // how long they stay off, if not for good
   open_lead: Lead?,               // a motor lead that isn't connected
   winding: Celsius = 40,          // the motor's temperature
   supply: SupplyVolts = 48,       // the supply's voltage
   angle: Degrees = 70,            // where the rotor stands at first
   seed: Int = 1,                  // chooses the sensors' noise
-}
+} where cut_for is none or cut is not none, "--cut-for needs --cut"
 
 Options is cli.Cli {
   speed as "--speed RPM",
@@ -44,6 +46,8 @@ Options is cli.Cli {
   imbalance as "--imbalance GRAMS",
   drag as "--drag TORQUE",
   at as "--at TIME",
+  cut as "--cut TIME",
+  cut_for as "--cut-for TIME",
   open_lead as "--open-lead",
   winding as "--winding CELSIUS",
   supply as "--supply VOLTS",
@@ -58,12 +62,18 @@ fn Options.setup(self) -> Setup {
     imbalance_grams: @imbalance,
     drag_millinewton_meters: @drag,
     trouble_tick: @at / tick,
+    cut: @power_cut(),
     open_lead: @open_lead,
     winding_celsius: @winding,
     supply_volts: @supply,
     rotor_degrees: @angle,
     seed: @seed,
   }
+}
+
+fn Options.power_cut(self) -> Cut? {
+  off_tick = (try @cut) / tick
+  Cut { off_tick, back_tick: @cut_for.map(length => off_tick + length / tick) }
 }
 
 fn exit_code(cycle: Bench) -> u8 {

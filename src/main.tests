@@ -77,6 +77,43 @@ test "a bearing that seizes as the hold ends is reported, and exits with 1" with
   })
 }
 
+// The times of the rows that are neither the first nor at a change of phase.
+fn other_times(printed: [List<Text>]) -> List<Text> {
+  var times = List<Text>()
+  for at in 1..printed.size {
+    if printed[at][1] == printed[at - 1][1] { times.push(printed[at][0]) }
+  }
+
+  times
+}
+
+test "a cut gets a row at each end, and a line in the summary" with scenarios {
+  (options, times, line) = each<(Str, Str, Str)>(
+    ("--cut 0s --cut-for 2ms", "0.002 10.000 20.000", "off at 0.000 s, back at 0.002 s"),
+    ("--cut 10s --cut-for 1ms", "10.000 10.001 20.000", "off at 10.000 s, back at 10.001 s"),
+    (
+      "--cut 12s --cut-for 50us",
+      "10.000 12.000 12.000 20.000",
+      "off at 12.000 s, back at 12.000 s",
+    ),
+    ("--cut 4s --cut-for 1s", "4.000", "off at 4.000 s, not back"),
+  )
+
+  with_tool(() => {
+    trace = run_command("--speed 2000 --hold 2s --every 10s {options}").stdout
+    expect other_times(rows(trace)).join(" ") == times
+    summary = trace.cut_text("\nresult ").1 else panic("there's a summary")
+    expect summary.lines()[1] == "mains        {line}"
+  })
+}
+
+test "a cut that comes after the drive has gone off changes nothing" with scenarios {
+  with_tool(() => {
+    expect run_command("--drag 200 --cut {each("9s", "300000000h --cut-for 300000000h")}")
+      == run_command("--drag 200")
+  })
+}
+
 // No option is known to break a limit, so these machines are beyond what the options allow.
 test "each limit that's broken is reported, and exits with 4" with scenarios {
   (setup, line) = each<(Setup, Str)>(
@@ -119,6 +156,10 @@ test "a value that's out of range is refused" with scenarios {
     "--supply 53",
     "--angle 360",
     "--open-lead d",
+    "--cut -1s",
+    "--cut-for 1s",
+    "--cut-for 49us --cut 1s",
+    "--cut-for 0s --cut 1s",
   )
 
   with_tool(() => {

@@ -2,10 +2,11 @@
 import ./bench { Bench, Interval, max_angle_error }
 import ./board { ticks_per_second }
 import ./firmware/sequencer { Outcome }
-import ./machine
+import ./machine { Cut }
 import ./rows { decimal, seconds }
 
-// Prints a row at the start, at each change of phase and at each multiple of `interval` ticks.
+// Prints a row at the start, at each change of phase or of the mains, and at each multiple of
+// `interval` ticks.
 pub fn run<E>(edit cycle: Bench, interval: Interval, print: fn([u8]) fails E) {
   claim (old cycle).leads_to(cycle)
   claim if succeeds { cycle.drive.is_off() }
@@ -36,7 +37,7 @@ fn summary(cycle: Bench) -> Text {
   """
 
     result       {verdict(cycle.drive.sequencer.outcome)}
-    drive off    at {decimal(seconds(ticks), 3)} s, after {ticks.with_commas()} ticks
+    {mains_line(cycle.machine.setup.cut, ticks)}drive off    at {time(ticks)}, after {ticks.with_commas()} ticks
     current      at most {decimal(worst.amps, 2)} A (limit {machine.max_amps})
     supply       {supply} (limits {machine.min_volts} to {machine.max_volts})
     angle error  {angle_error}
@@ -45,10 +46,29 @@ fn summary(cycle: Bench) -> Text {
     """
 }
 
+// This is empty unless the mains failed before the drive went off, at the tick `end`.
+fn mains_line(cut: Cut?, end: Size) -> Text {
+  Cut { off_tick, back_tick } = cut else return ""
+  if off_tick >= end { return "" }
+
+  back = if back_tick is some(tick) and tick < end { "back at {time(tick)}" } else { "not back" }
+  "mains        off at {time(off_tick)}, {back}\n"
+}
+
+fn time(ticks: Size) -> Text { "{decimal(seconds(ticks), 3)} s" }
+
 fn verdict(outcome: Outcome) -> Text {
   match outcome {
     :completed => "completed"
     :unbalanced => "unbalanced load, braked to rest"
     :fault(fault) => "fault {fault.name}: {fault.message}"
   }
+}
+
+test mains_line {
+  none, 100                                 => ""
+  Cut { off_tick: 100 }, 100                => ""
+  Cut { off_tick: 0 }, 1                    => "mains        off at 0.000 s, not back\n"
+  Cut { off_tick: 20, back_tick: 100 }, 100 => "mains        off at 0.001 s, not back\n"
+  Cut { off_tick: 20, back_tick: 100 }, 101 => "mains        off at 0.001 s, back at 0.005 s\n"
 }
