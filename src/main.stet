@@ -5,7 +5,7 @@ import ./bench { Bench }
 import ./board
 import ./firmware/sequencer { Plan, Rpm }
 import ./machine { Cut, Lead, Setup }
-import ./trace
+import ./trace { Detail }
 
 const tick = 1s / board.ticks_per_second
 
@@ -25,6 +25,7 @@ data Options {
   speed: Rpm = 12_000,            // the speed to reach
   hold: Time = 3m,                // how long to stay at that speed
   every: Interval = 5s,           // the time between rows of the trace
+  brief: Bool,                    // print only the summary's result, mains and limits
   load: LoadGrams = 150,          // the mass in the tubes
   imbalance: ImbalanceGrams = 0,  // the mass that has nothing opposite it
   drag: Drag = 0,                 // extra friction, in mN m; 200 jams the rotor
@@ -76,6 +77,10 @@ fn Options.power_cut(self) -> Cut? {
   Cut { off_tick, back_tick: @cut_for.map(length => off_tick + length / tick) }
 }
 
+fn Options.detail(self) -> Detail {
+  if @brief { :brief } else { :full(@every / tick) }
+}
+
 fn exit_code(cycle: Bench) -> u8 {
   // A broken limit is reported, whatever the firmware made of the cycle.
   claim (result == 4) == not cycle.extremes.are_within_limits()
@@ -99,13 +104,13 @@ fn exit_code(cycle: Bench) -> u8 {
 }
 
 // Prints the cycle's trace, and returns the exit code.
-fn run_cycle(plan: Plan, setup: Setup, interval: bench.Interval) -> u8 {
+fn run_cycle(plan: Plan, setup: Setup, detail: Detail) -> u8 {
   // What's judged is a whole cycle of plain ticks, so the rules in rules.stet hold of it.
   claim before exit_code(last) { Bench(plan, setup).leads_to(last) and last.drive.is_off() }
   claim result == cli.io_error_code or exit_code returned result
 
   var cycle = Bench(plan, setup)
-  io.with_stdout(add => trace.run(edit cycle, interval, line => add(line))) catch e {
+  io.with_stdout(add => trace.run(edit cycle, detail, line => add(line))) catch e {
     return io.report(cli.io_error_code, "centrifuge: the trace is incomplete: {e}")
   }
 
@@ -114,5 +119,5 @@ fn run_cycle(plan: Plan, setup: Setup, interval: bench.Interval) -> u8 {
 
 fn main() -> u8 {
   options = cli.read<Options>("centrifuge") catch e { return cli.report(e) }
-  run_cycle(options.plan(), options.setup(), options.every / tick)
+  run_cycle(options.plan(), options.setup(), options.detail())
 }

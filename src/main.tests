@@ -114,6 +114,17 @@ test "a cut that comes after the drive has gone off changes nothing" with scenar
   })
 }
 
+test "a brief trace is the full one's result, mains and limits lines" with scenarios {
+  options = each("--speed 2000 --hold 0s", "--imbalance 50 --cut 5s --cut-for 1ms", "--cut 0s")
+  with_tool(() => {
+    full = run_command(options)
+    kept = full.stdout.lines()
+      .filter(line => ["result ", "mains ", "limits "].any(name => line.starts_with(name)))
+    brief = run_command("{options} --brief --every 50us")
+    expect brief.stdout == "{kept.join("\n")}\n" and brief.exit_code == full.exit_code
+  })
+}
+
 // No option is known to break a limit, so these machines are beyond what the options allow.
 test "each limit that's broken is reported, and exits with 4" with scenarios {
   (setup, line) = each<(Setup, Str)>(
@@ -124,10 +135,15 @@ test "each limit that's broken is reported, and exits with 4" with scenarios {
   )
 
   plan = Plan { rpm: 2000, hold_ticks: 20_000 }
-  scenarios.run(() => run_cycle(plan, setup, 20_000), autostart: false, () => {
+  scenarios.run(() => run_cycle(plan, setup, :full(20_000)), autostart: false, () => {
     run = run_command("")
     expect run.exit_code == 4 and run.stderr == ""
     expect run.stdout.contains(line) and run.stdout.ends_with("\nlimits       BROKEN\n")
+  })
+
+  scenarios.run(() => run_cycle(plan, setup, :brief), autostart: false, () => {
+    run = run_command("")
+    expect run.exit_code == 4 and run.stdout.ends_with("\nlimits       BROKEN\n")
   })
 }
 

@@ -5,27 +5,44 @@ import ./firmware/sequencer { Outcome }
 import ./machine { Cut }
 import ./rows { decimal, seconds }
 
-// Prints a row at the start, at each change of phase or of the mains, and at each multiple of
-// `interval` ticks.
-pub fn run<E>(edit cycle: Bench, interval: Interval, print: fn([u8]) fails E) {
+// A full trace has a row at the start, at each change of phase or of the mains, and at each
+// multiple of its interval. A brief one has no rows, and only part of the summary.
+pub type Detail = full(Interval) | brief
+
+// No cycle lasts this many ticks.
+const longest_interval = 1 << 56
+
+pub fn run<E>(edit cycle: Bench, detail: Detail, print: fn([u8]) fails E) {
   claim (old cycle).leads_to(cycle)
   claim if succeeds { cycle.drive.is_off() }
-  claim before summary(last) { (old cycle).leads_to(last) and last.drive.is_off() }
+  claim before summary(last, _) { (old cycle).leads_to(last) and last.drive.is_off() }
+
+  interval: Interval = if detail is :full(ticks) { ticks } else { longest_interval }
 
   // A tick is 0.00005 s, so rows that aren't whole milliseconds apart need more places.
   places: rows.Places = if interval % (ticks_per_second / 1000) == 0 { 3 } else { 5 }
-  print(rows.headings)
+  if detail is :full(_) { print(rows.headings) }
   cycle.run_to_end<u8, E>(
     interval,
-    (edit text, reading) => rows.add(edit text, reading, places),
+    (edit text, reading) => if detail is :full(_) { rows.add(edit text, reading, places) },
     print,
   )
-  print(summary(cycle))
+  print(summary(cycle, detail))
 }
 
-fn summary(cycle: Bench) -> Text {
+fn summary(cycle: Bench, detail: Detail) -> Text {
   claim result.ends_with(if cycle.extremes.are_within_limits() { " kept\n" } else { " BROKEN\n" })
 
+  outcome = "result       {verdict(cycle.drive.sequencer.outcome)}\n"
+  mains = mains_line(cycle.machine.setup.cut, cycle.machine.ticks)
+  limits = "limits       {if cycle.extremes.are_within_limits() { "kept" } else { "BROKEN" }}\n"
+  match detail {
+    :full(_) => "\n{outcome}{mains}{measurements(cycle)}{limits}"
+    :brief => "{outcome}{mains}{limits}"
+  }
+}
+
+fn measurements(cycle: Bench) -> Text {
   worst = cycle.extremes
   ticks = cycle.machine.ticks
   supply = "{decimal(worst.low_volts, 2)} to {decimal(worst.high_volts, 2)} V"
@@ -35,13 +52,10 @@ fn summary(cycle: Bench) -> Text {
   }
 
   """
-
-    result       {verdict(cycle.drive.sequencer.outcome)}
-    {mains_line(cycle.machine.setup.cut, ticks)}drive off    at {time(ticks)}, after {ticks.with_commas()} ticks
+    drive off    at {time(ticks)}, after {ticks.with_commas()} ticks
     current      at most {decimal(worst.amps, 2)} A (limit {machine.max_amps})
     supply       {supply} (limits {machine.min_volts} to {machine.max_volts})
     angle error  {angle_error}
-    limits       {if worst.are_within_limits() { "kept" } else { "BROKEN" }}
 
     """
 }
