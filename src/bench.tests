@@ -341,6 +341,82 @@ test "so it does if the trouble begins during the braking" (given: Conditions, g
   }
 }
 
+const ms = ticks_per_second / 1000
+
+fn cut_at(off_ms: Int, length_ms: Int) -> Cut {
+  Cut { off_tick: off_ms * ms, back_tick: (off_ms + length_ms) * ms }
+}
+
+fn Bench.run_to(edit self, end: Int) {
+  @run_until(end, 1 << 40, _ => {})
+}
+
+// An empty rotor has the least energy to spare, and a hot winding wastes the most. These cuts come
+// just above 1,500 rpm, and at full power.
+test "in a cut the rotor feeds the drive, and loses at most 100 rpm more than a free coast" {
+  set_time_limit(120s)
+  (off_ms, least_rpm) = each((8800, 1500.0), (28_000, 11_700.0))
+  cut = cut_at(off_ms, 2000)
+  setup = Setup { load_grams: 0, winding_celsius: 100, supply_volts: each(44, 52), cut }
+  var bench = Bench(Plan { rpm: 12_000, hold_ticks: 0 }, setup)
+  bench.run_to(cut.off_tick)
+  expect least_rpm < bench.machine.rpm() < least_rpm + 100.0
+
+  var coasting = copy bench.machine
+  for _ in 0..2000 * ms { coasting.step(:off) }
+  bench.run_to(cut.off_tick + 2000 * ms)
+  expect bench.drive.sequencer.phase == :spin_up and bench.extremes.are_within_limits()
+  expect bench.extremes.low_volts > 40.0
+  expect 0.0 < coasting.rpm() - bench.machine.rpm() <= 100.0
+}
+
+// Runs a cycle down to 1,500 rpm, and returns how many ticks each 500 rpm of its braking took.
+fn braking_times(plan: Plan, setup: Setup) -> List<Int> {
+  var bench = Bench(plan, setup), times = List<Int>()
+  for rpm in reverse 3..plan.rpm / 500 - 1 {
+    began = bench.machine.ticks
+    while bench.drive.sequencer.phase is not :brake or bench.machine.rpm() > F64(500 * rpm) {
+      expect not bench.drive.is_off()
+      bench.run(20)
+    }
+
+    times.push(bench.machine.ticks - began)
+  }
+
+  // The first of these includes all that came before the braking.
+  copy times[1..]
+}
+
+// Near 5,000 rpm, the windings begin to burn more than the rotor gives back.
+test "braking carries on through a cut at its usual rate, down to 1,500 rpm" {
+  set_time_limit(120s)
+  plan = Plan { rpm: 7500, hold_ticks: ticks_per_second }
+  setup = Setup { load_grams: 0, winding_celsius: each(0, 100) }
+  usual = braking_times(plan, setup)
+  for cut in [Cut { off_tick: 21_000 * ms }, cut_at(30_000, 5000)] {
+    for at, ticks in braking_times(plan, Setup { ..setup, cut }) {
+      expect (ticks - usual[at]).abs() <= usual[at] / 50
+    }
+  }
+}
+
+test "a cut that never ends finishes in `undervoltage`, at 1,500 rpm or less" {
+  set_time_limit(120s)
+  cut = Cut { off_tick: each(0, 1500, 4000, 7300, 12_000, 14_000, 19_000, 20_500) * ms }
+  cycle = spin(2000, Setup { cut, winding_celsius: each(0, 100) })
+  expect cycle.outcome == :fault(:undervoltage) and cycle.final_rpm <= 1500.0
+}
+
+// The blind braking takes over at 22.72 s, and needs the d current to hold a full rotor.
+test "after a cut late in the braking, the rotor is at rest or the supply has given out" {
+  set_time_limit(120s)
+  cut = cut_at(22_720 - each(-20, 5, 40, 100), each(2, 15, 30))
+  cycle = spin(2000, Setup { load_grams: 300, winding_celsius: 0, supply_volts: 44, cut })
+  expect cycle.outcome is :completed | :fault(:undervoltage)
+  if cut.back_tick == cut.off_tick + 2 * ms { expect cycle.outcome == :completed }
+  expect cycle.hardest_braking < 5.0
+}
+
 // The plain version of `run_to_end`, with no scout.
 fn Bench.plain_readings(edit self, interval: Interval) -> List<Reading> {
   var readings = List<Reading>()

@@ -9,7 +9,8 @@ import ./current_loop { CurrentLoop }
 import ./datasheet { rpm }
 import ./field { Field }
 import ./fixed { one }
-import ./inverter { Current, Supply }
+import ./inverter { Current, Supply, Volts }
+import ./mains
 import ./observer { Observer, Sighting }
 import ./sequencer { Phase, Rpm, handover_speed }
 import ./torque { SpeedLoop }
@@ -24,6 +25,10 @@ const holding_amps = 7 * one
 
 // During a blind start, the observer is left to find the rotor from this speed on.
 const listening_speed = 300 * rpm
+
+// Below this speed a hot motor can't feed the drive, whatever it does. So the brake keeps its d
+// current even without the mains, to have it in place if they return.
+const feeding_speed = 1000 * rpm
 
 // What the controller has made of a tick's sample. The last three only apply while it runs blind.
 pub data Report {
@@ -129,6 +134,10 @@ inline fn Controller.steer(edit self, phase: Phase, target: Rpm, supply: Supply)
       @field.ramp_to(handover_speed)
       if @field.speed < listening_speed { @observer.seed(@field.angle(), @field.speed) }
     }
+    // The speed loop waits for the mains, so that it doesn't wind up.
+    :spin_up | :hold if mains.is_low(supply) => {
+      @current_loop.jump_to(Vector { y: -torque.feeding_amps(inverter.volts(supply)) })
+    }
     :spin_up | :hold => {
       amps = @speed_loop.regulate(target * rpm, @observer.speed)
       @current_loop.aim(Vector { y: amps })
@@ -136,12 +145,27 @@ inline fn Controller.steer(edit self, phase: Phase, target: Rpm, supply: Supply)
     :brake => {
       @current_loop.aim(Vector { x: holding_amps, y: -torque.max_braking_amps })
       @current_loop.limit_braking(torque.braking_allowance(inverter.volts(supply)))
+      if mains.is_low(supply) { @brake_without_mains(inverter.volts(supply)) }
     }
     // The current stays as braking left it, so the rotor already leads it by about the right angle.
     // At these speeds the windings burn far more than the rotor gives back.
     :blind_brake => @field.ramp_to(0)
     :off => {}
   }
+}
+
+// The braking current carries on as it was, and the d current burns only what's left over.
+inline fn Controller.brake_without_mains(edit self, supply: Volts) {
+  demand = @current_loop.demand
+  can_feed = @observer.speed >= feeding_speed
+  @current_loop.jump_to(Vector {
+    x: if can_feed {
+      min(demand.x, torque.burning_allowance(holding_amps, supply))
+    } else {
+      demand.x
+    },
+    y: min(demand.y, -torque.feeding_amps(supply)),
+  })
 }
 
 inline fn Controller.hold_rotor(edit self, heading: Int) {

@@ -51,6 +51,14 @@ pub fn CurrentLoop.limit_braking(edit self, amps: Fixed) {
   @demand = Vector { x: @demand.x, y: max(@demand.y, -amps) }
 }
 
+// Sets the demand with no slew, for when the mains have failed. At full power, the supply would
+// last less than two milliseconds.
+pub fn CurrentLoop.jump_to(edit self, target: Demand) {
+  claim min(target.y, 0) <= @demand.y <= max(target.y, 0)
+
+  @demand = target.limited(max_amps)
+}
+
 // Works out the voltage that brings the measured current to the demand.
 pub fn CurrentLoop.regulate(edit self, measured: Measured, supply: Supply) {
   claim @demand == old @demand
