@@ -54,7 +54,7 @@ fn spin(rpm: Int, setup: Setup, hold_seconds: Int = 1) -> Cycle {
   if drag <= 40 or cycle.dragged_ticks == 0 { expect outcome != :fault(:seized) }
 
   // Whenever the firmware says that it stopped the rotor, the rotor is at rest a moment later.
-  if outcome is :completed | :unbalanced | :fault(:too_slow | :seized) {
+  if outcome is :completed | :unbalanced | :fault(:too_slow | :seized | :power_lost) {
     var coasting = copy bench.machine
     for _ in 0..ticks_per_second / 2 { coasting.step(:off) }
     expect coasting.rpm() == 0.0
@@ -368,6 +368,42 @@ test "in a cut the rotor feeds the drive, and loses at most 100 rpm more than a 
   expect bench.drive.sequencer.phase == :spin_up and bench.extremes.are_within_limits()
   expect bench.extremes.low_volts > 40.0
   expect 0.0 < coasting.rpm() - bench.machine.rpm() <= 100.0
+}
+
+// The drag of 40 mN m takes an empty rotor more than 300 rpm short.
+test "a hold regains its speed after a cut, and overshoots by 50 rpm at most" {
+  set_time_limit(120s)
+  setup = Setup {
+    load_grams: each(0, 300),
+    drag_millinewton_meters: each(0, 40),
+    supply_volts: 44,
+    cut: cut_at(16_000, each(100, 700, 2000)),
+  }
+
+  cycle = spin(2000, setup, hold_seconds: 15)
+  expect cycle.outcome == :completed and cycle.top_rpm <= 2050.0
+}
+
+// The capacitor hides most of a cut just after the hold begins, when the motor draws nothing.
+test "a cut of 3 s ends the cycle, and the rotor is braked to rest if the mains return" {
+  set_time_limit(120s)
+  cut = cut_at(each(10_500, 12_000, 12_900, 16_000), 3000)
+  cycle = spin(2200, Setup { load_grams: 300, supply_volts: each(44, 52), cut }, hold_seconds: 10)
+  expect cycle.outcome == :fault(:power_lost)
+  expect cycle.final_rpm.abs() < 2.0 and cycle.hardest_braking < 5.0
+}
+
+// The hold ends at 13.806 s, and both cuts still excuse its speed then.
+test "a cut doesn't hide a jam, however near the end of the hold it begins" {
+  set_time_limit(120s)
+  setup = Setup {
+    load_grams: 0,
+    drag_millinewton_meters: each(200, 500),
+    trouble_tick: (13_800 - 150 * each(0..10)) * ms,
+    cut: each(cut_at(11_000, 300), cut_at(12_000, 1900)),
+  }
+
+  expect spin(2000, setup, hold_seconds: 4).outcome is :fault(_)
 }
 
 // Runs a cycle down to 1,500 rpm, and returns how many ticks each 500 rpm of its braking took.

@@ -6,6 +6,7 @@ import ./balance { BalanceMonitor }
 import ./bearing { BearingMonitor }
 import ./controller { Controller, Report }
 import ./inverter
+import ./mains { MainsMonitor }
 import ./observer { LockDetector }
 import ./sequencer { Fault, Plan, Sequencer, Signs }
 
@@ -17,6 +18,7 @@ pub type Drive {
   pub readonly sequencer: Sequencer,
   pub readonly balance: BalanceMonitor = BalanceMonitor(),
   pub readonly bearing: BearingMonitor = BearingMonitor(),
+  pub readonly mains: MainsMonitor = MainsMonitor(),
   lock: LockDetector = LockDetector(),
   pub readonly controller: Controller = Controller(),
 }
@@ -117,6 +119,7 @@ pub inline fn Drive.supervise(edit self, sample: Sample, report: Report) {
     is_locked,
     is_unbalanced: @balance.is_unbalanced(),
     is_seized: @bearing.is_seized,
+    mains: @mains.update(sample.supply),
     speed: rotor.speed,
     field_speed: report.field_speed,
   })

@@ -1,9 +1,45 @@
-// Tells from the supply's voltage whether the mains have failed.
+// Tells from the supply's voltage whether the mains have failed, and for how long.
 must not panic
 
-import ../board { Count, counts_per_volt }
+import ../board { Count, counts_per_volt, ticks_per_second }
 
 // The weakest mains hold the supply above 42.6 V, even at full power.
 pub const low_volts = 42
 
+// They take it to 44 V when they return, since the motor is drawing nothing then.
+const restored_supply = 43 * counts_per_volt
+
+// The capacitor can hide the first 0.55 s of a cut. So one of 2 s never reads low for this long,
+// and one of 3 s always does.
+const max_low_ticks = 9 * ticks_per_second / 4
+
+// The rotor has this long to regain its speed.
+const recovery_ticks = 5 * ticks_per_second
+
 pub inline fn is_low(supply: Count) -> Bool { supply < low_volts * counts_per_volt }
+
+// `interrupted` lasts through a cut and the recovery from it, unless the cut has gone on too long.
+pub type Mains = steady | interrupted | lost
+
+type LowTicks = Int where 0 <= it <= max_low_ticks
+type Countdown = Int where 0 <= it <= recovery_ticks
+
+pub type MainsMonitor {
+  pub readonly low_ticks: LowTicks = 0,  // since the supply was last restored
+  countdown: Countdown = 0,              // to the end of the recovery
+}
+
+pub fn MainsMonitor.new() -> MainsMonitor { MainsMonitor {} }
+
+// Takes the supply's reading in each tick.
+pub inline fn MainsMonitor.update(edit self, supply: Count) -> Mains {
+  if is_low(supply) {
+    (@low_ticks, @countdown) = (min(@low_ticks + 1, max_low_ticks), recovery_ticks)
+    return if @low_ticks == max_low_ticks { :lost } else { :interrupted }
+  }
+
+  if @countdown == 0 { return :steady }
+  if supply >= restored_supply { (@low_ticks, @countdown) = (0, @countdown - 1) }
+
+  :interrupted
+}

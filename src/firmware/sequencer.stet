@@ -4,6 +4,7 @@ must not panic
 import ../board
 import ./angles { Speed }
 import ./datasheet { rpm }
+import ./mains { Mains }
 
 const second = board.ticks_per_second
 
@@ -41,6 +42,7 @@ pub table Fault | message: Str {
   too_slow      | "the rotor couldn't reach or keep its speed"
   no_braking    | "the rotor didn't slow down"
   seized        | "the rotor slowed faster than it was braked"
+  power_lost    | "the mains were off for too long"
 }
 
 pub type Outcome = completed | unbalanced | fault(Fault)
@@ -49,6 +51,10 @@ pub type Outcome = completed | unbalanced | fault(Fault)
 pub const handover_speed = 600 * rpm
 const faint_speed = 400 * rpm
 
+// No cut takes a sound rotor down to this speed from a hold. A jammed one that's braked from above
+// it still has time to be found `seized`.
+const least_excused_speed = 1500 * rpm
+
 // What the rest of the firmware has made of this tick's sample.
 pub data Signs {
   trip: Fault? = none,
@@ -56,6 +62,7 @@ pub data Signs {
   is_locked: Bool = false,
   is_unbalanced: Bool = false,
   is_seized: Bool = false,
+  mains: Mains = :steady,
   speed: Speed = 0,  // the observer's
   field_speed: Speed = 0,
 }
@@ -190,8 +197,9 @@ inline fn Sequencer.decide(self, signs: Signs) -> Decision {
   if signs.trip is some(fault) { return :switch_off(fault) }
   if @phase.is_observed and not signs.is_locked { return :switch_off(:lost_rotor) }
   if @phase.is_driving() and signs.is_unbalanced { return :abandon(:unbalanced) }
+  if @phase.is_driving() and signs.mains is :lost { return :abandon(:fault(:power_lost)) }
   if @goal_reached(signs) is some(next) { return :enter(next) }
-  if @is_falling_behind(signs.speed) { return :abandon(:fault(:too_slow)) }
+  if @is_falling_behind(signs) { return :abandon(:fault(:too_slow)) }
   if @ticks - @entered >= time_allowed(@phase, @plan) { return when_time_is_up(@phase) }
 
   :stay
@@ -213,10 +221,11 @@ inline fn Sequencer.goal_reached(self, signs: Signs) -> Phase? {
   }
 }
 
-fn Sequencer.is_falling_behind(self, speed: Speed) -> Bool {
+fn Sequencer.is_falling_behind(self, signs: Signs) -> Bool {
   match @phase {
-    :spin_up => speed <= faint_speed
-    :hold => speed < (@plan.rpm - 200) * rpm
+    :spin_up => signs.speed <= faint_speed
+    :hold if signs.mains is :steady => signs.speed < (@plan.rpm - 200) * rpm
+    :hold => signs.speed <= least_excused_speed
     else => false
   }
 }

@@ -79,6 +79,33 @@ test "a fault that switches the drive off replaces a seizure" {
   expect sequencer.phase == :off and sequencer.outcome == :fault(fault)
 }
 
+test "a cut that's ridden through excuses a slow hold, and doesn't stop its clock" {
+  var sequencer = reach(:hold)
+  expect sequencer.wait(Signs { ..turning(1501), mains: :interrupted }) == 2000
+  expect sequencer.phase == :brake and sequencer.outcome == :completed
+}
+
+const powerless = Signs { ..turning(2900), mains: :lost }
+
+test "of `power_lost` and `too_slow` the first stands, and a seizure replaces neither" {
+  (first, then, fault) = each<(Signs, Signs, Fault)>(
+    (powerless, turning(2799), :power_lost),
+    (powerless, Signs { ..seizing, is_unbalanced: true }, :power_lost),
+    (turning(2799), powerless, :too_slow),
+  )
+
+  var sequencer = reach(:hold)
+  sequencer.advance(first)
+  sequencer.advance(then)
+  expect sequencer.phase == :brake and sequencer.outcome == :fault(fault)
+}
+
+test "a long cut doesn't change the result of braking that has begun" {
+  var sequencer = reach(:brake)
+  sequencer.advance(powerless)
+  expect sequencer.phase == :brake and sequencer.outcome == :completed
+}
+
 test "a phase that goes wrong ends in time, with its own fault" {
   (phase, signs, ms, next, fault) = each<(Phase, Signs, Int, Phase, Fault)>(
     (:park, Signs {}, 5000, :off, :not_still),
@@ -87,7 +114,11 @@ test "a phase that goes wrong ends in time, with its own fault" {
     (:blind_start, turning(500), 6000, :off, :no_start),
     (:spin_up, turning(2900), 120_000, :brake, :too_slow),
     (:spin_up, turning(400), 0, :brake, :too_slow),
+    (:spin_up, powerless, 0, :brake, :power_lost),
     (:hold, turning(2799), 0, :brake, :too_slow),
+    (:hold, Signs { ..turning(1500), mains: :interrupted }, 0, :brake, :too_slow),
+    (:hold, powerless, 0, :brake, :power_lost),
+    (:hold, Signs { ..powerless, trip: :undervoltage }, 0, :off, :undervoltage),
     (:hold, Signs { ..turning(3000), is_locked: false }, 0, :off, :lost_rotor),
     (:brake, turning(401), 240_000, :off, :no_braking),
     (:blind_brake, turning(400), 5000, :off, :no_braking),
