@@ -403,7 +403,54 @@ test "a cut doesn't hide a jam, however near the end of the hold it begins" {
     cut: each(cut_at(11_000, 300), cut_at(12_000, 1900)),
   }
 
-  expect spin(2000, setup, hold_seconds: 4).outcome is :fault(_)
+  cycle = spin(2000, setup, hold_seconds: 4)
+  expect cycle.outcome is :fault(_) and cycle.most_wobble <= most_balanced_wobble
+}
+
+// The jolt is worst at full current, near the speed at which the detector is fully alert. The rotor
+// goes from 1,500 to 2,300 rpm in these times.
+test "a cut isn't taken for an imbalance" {
+  set_time_limit(120s)
+  cut = cut_at(8700 + 140 * each(0..10), each(20, 2000))
+  cycle = spin(2500, Setup { load_grams: 0, winding_celsius: 100, cut })
+  expect cycle.outcome == :completed and cycle.most_wobble <= 30
+}
+
+test "nor is the mains' return from a cut that never read low, with 3 g in an empty rotor" {
+  set_time_limit(120s)
+  setup = Setup {
+    load_grams: 0,
+    imbalance_grams: 3,
+    winding_celsius: 100,
+    supply_volts: 52,
+    rotor_degrees: 152,
+    seed: 14_985,
+    cut: Cut { off_tick: 290_878, back_tick: 291_364 },
+  }
+
+  expect spin(2600, setup).outcome == :completed
+}
+
+// The tick at which the detector first signals.
+fn detection(setup: Setup) -> Int {
+  var bench = Bench(Plan { rpm: 3000, hold_ticks: 3 * ticks_per_second }, setup)
+  while not bench.drive.balance.is_unbalanced() {
+    expect not bench.drive.is_off()
+    bench.run(20)
+  }
+
+  bench.machine.ticks
+}
+
+// The hold ends at 17.7 s. A cut that spans that time pauses the detector most often.
+test "a cut delays the finding of an imbalance by a second at most" {
+  set_time_limit(120s)
+  onset_ms = each(15_000, 17_200)
+  setup = Setup { load_grams: 300, imbalance_grams: 7, trouble_tick: onset_ms * ms }
+  usual = detection(setup)
+  for cut in [cut_at(onset_ms - 500, 2000), cut_at(onset_ms + 300, 940), cut_at(onset_ms, 300)] {
+    expect detection(Setup { ..setup, cut }) <= usual + ticks_per_second
+  }
 }
 
 // Runs a cycle down to 1,500 rpm, and returns how many ticks each 500 rpm of its braking took.

@@ -8,6 +8,7 @@
 // does.
 must not panic
 
+import ../board { ticks_per_second }
 import ./angles { Angle, Speed, advance, radian }
 import ./datasheet { pole_pairs, rpm }
 import ./fixed { smooth }
@@ -34,11 +35,18 @@ const stride = 64
 type Countdown = Int where 0 <= it < stride
 type Stage = Vector where it.extent() <= 1 << 30
 
+// The current steps when the mains fail, and the supply does when they return. Either jolts the
+// observer, so the filter pauses until that has died away, and fades back in as the pause ends.
+const pause_ticks = 3 * ticks_per_second / 20
+const fade_ticks = ticks_per_second / 10
+type Pause = Int where 0 <= it <= pause_ticks
+
 pub type BalanceMonitor {
   rotor_angle: Angle = 0,  // mechanical, from any starting point
   lag: AngleError = 0,     // the steady part of the observer's error, which acceleration causes
   is_alert: Bool = false,
   countdown: Countdown = 0,
+  pause_left: Pause = 0,
   first: Stage = Vector {},
   second: Stage = Vector {},
   wobble: Stage = Vector {},
@@ -52,9 +60,15 @@ pub inline fn BalanceMonitor.update(edit self, error: AngleError, step: Speed, s
   @lag = smooth(@lag, error, 10)
 
   ripple = faded(error - @lag, speed)
-  mixed = Vector {
+  var mixed: Stage = Vector {
     x: fixed.multiply(ripple, angles.cosine(@rotor_angle)),
     y: fixed.multiply(ripple, angles.sine(@rotor_angle)),
+  }
+
+  if @pause_left > 0 {
+    @pause_left -= 1
+    if @pause_left >= fade_ticks { return }
+    mixed = blended(mixed, @first, @pause_left)
   }
 
   @first = smoothed(@first, mixed, 12)
@@ -67,6 +81,23 @@ pub inline fn BalanceMonitor.update(edit self, error: AngleError, step: Speed, s
   @second = smoothed(@second, @first, 6)
   @wobble = smoothed(@wobble, @second, 6)
   @is_alert = speed >= alert_speed
+}
+
+// Call this as the mains change, before that tick's `update`.
+pub fn BalanceMonitor.pause(edit self) {
+  // The first stage swings with any change of load. Stopped in mid-swing, it would show a wobble.
+  @first = @second
+  @pause_left = pause_ticks
+}
+
+type Fade = Int where 0 <= it <= fade_ticks
+
+// This is `held` with all of the fade left, and `input` with none of it.
+fn blended(input: Stage, held: Stage, left: Fade) -> Stage {
+  Vector {
+    x: input.x + (held.x - input.x) * left / fade_ticks,
+    y: input.y + (held.y - input.y) * left / fade_ticks,
+  }
 }
 
 type Ripple = Int where -(1 << 30) <= it <= 1 << 30

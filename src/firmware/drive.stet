@@ -109,6 +109,8 @@ pub spec fn is_safe(sample: Sample) -> Bool {
 // order.
 pub inline fn Drive.supervise(edit self, sample: Sample, report: Report) {
   rotor = report.rotor
+  power = @mains.update(sample.supply)
+  if power is :changing { @balance.pause() }
   if @sequencer.phase.is_observed { @balance.update(rotor.error, rotor.step(), rotor.speed) }
   if @sequencer.phase is :brake { @bearing.update(rotor.speed) }
 
@@ -119,7 +121,7 @@ pub inline fn Drive.supervise(edit self, sample: Sample, report: Report) {
     is_locked,
     is_unbalanced: @balance.is_unbalanced(),
     is_seized: @bearing.is_seized,
-    mains: @mains.update(sample.supply),
+    mains: power,
     speed: rotor.speed,
     field_speed: report.field_speed,
   })

@@ -9,6 +9,9 @@ pub const low_volts = 42
 // They take it to 44 V when they return, since the motor is drawing nothing then.
 const restored_supply = 43 * counts_per_volt
 
+// Only their return raises it by more than this in a tick. Braking and noise make half as much.
+const max_rise = counts_per_volt / 4
+
 // The capacitor can hide the first 0.55 s of a cut. So one of 2 s never reads low for this long,
 // and one of 3 s always does.
 const max_low_ticks = 9 * ticks_per_second / 4
@@ -18,8 +21,11 @@ const recovery_ticks = 5 * ticks_per_second
 
 pub inline fn is_low(supply: Count) -> Bool { supply < low_volts * counts_per_volt }
 
-// `interrupted` lasts through a cut and the recovery from it, unless the cut has gone on too long.
-pub type Mains = steady | interrupted | lost
+pub type Mains =
+  | steady
+  | changing     // at a cut's first low reading, and as the supply leaps back up
+  | interrupted  // through the rest of the cut, and the recovery from it
+  | lost         // once the cut has gone on for too long
 
 type LowTicks = Int where 0 <= it <= max_low_ticks
 type Countdown = Int where 0 <= it <= recovery_ticks
@@ -27,19 +33,22 @@ type Countdown = Int where 0 <= it <= recovery_ticks
 pub type MainsMonitor {
   pub readonly low_ticks: LowTicks = 0,  // since the supply was last restored
   countdown: Countdown = 0,              // to the end of the recovery
+  last_supply: Count = board.max_count,
 }
 
 pub fn MainsMonitor.new() -> MainsMonitor { MainsMonitor {} }
 
 // Takes the supply's reading in each tick.
 pub inline fn MainsMonitor.update(edit self, supply: Count) -> Mains {
+  rise = supply - replace(edit @last_supply, supply)
   if is_low(supply) {
     (@low_ticks, @countdown) = (min(@low_ticks + 1, max_low_ticks), recovery_ticks)
-    return if @low_ticks == max_low_ticks { :lost } else { :interrupted }
+    if @low_ticks == 1 { return :changing }
+    if @low_ticks == max_low_ticks { return :lost }
+  } else if @countdown > 0 and supply >= restored_supply {
+    (@low_ticks, @countdown) = (0, @countdown - 1)
   }
 
-  if @countdown == 0 { return :steady }
-  if supply >= restored_supply { (@low_ticks, @countdown) = (0, @countdown - 1) }
-
-  :interrupted
+  if rise > max_rise { return :changing }
+  if @countdown > 0 { :interrupted } else { :steady }
 }
