@@ -34,6 +34,11 @@ fn spin(rpm: Int, setup: Setup, hold_seconds: Int = 1) -> Cycle {
       cycle.troubled_ticks += bench.machine.ticks - began
     }
 
+    // A cycle that was given up for a cut is never driven again, even if the mains return.
+    if phase is :brake and bench.drive.sequencer.outcome == :fault(:power_lost) {
+      expect bench.machine.dq_amps().1 < 0.1
+    }
+
     cycle.phases.push_unique(bench.drive.sequencer.phase)
     cycle.top_rpm = max(cycle.top_rpm, bench.machine.rpm())
     cycle.most_wobble = max(cycle.most_wobble, bench.drive.balance.percent())
@@ -52,6 +57,11 @@ fn spin(rpm: Int, setup: Setup, hold_seconds: Int = 1) -> Cycle {
   (outcome, drag) = (bench.drive.sequencer.outcome, setup.drag_millinewton_meters)
   if drag >= 200 and cycle.dragged_ticks >= jam_ticks { expect outcome is :fault(_) }
   if drag <= 40 or cycle.dragged_ticks == 0 { expect outcome != :fault(:seized) }
+
+  // Only a cut makes the supply give out, and never above 1,500 rpm.
+  if outcome is :fault(:undervoltage) {
+    expect setup.cut is not none and bench.machine.rpm() <= 1500.0
+  }
 
   // Whenever the firmware says that it stopped the rotor, the rotor is at rest a moment later.
   if outcome is :completed | :unbalanced | :fault(:too_slow | :seized | :power_lost) {
@@ -500,6 +510,32 @@ test "after a cut late in the braking, the rotor is at rest or the supply has gi
   expect cycle.hardest_braking < 5.0
 }
 
+// A cut of any length from a tick to 4 s, at any time in a cycle to 2,500 rpm.
+type CutOnset = Int where 0 <= it <= 28 * ticks_per_second
+type CutLength = Int where 1 <= it <= 4 * ticks_per_second
+data Outage { off_tick: CutOnset, ticks: CutLength, is_for_good: Bool }
+
+fn Outage.cut(self) -> Cut {
+  Cut { off_tick: @off_tick, back_tick: if @is_for_good { none } else { @off_tick + @ticks } }
+}
+
+test "with any cut the limits hold, and the outcome fits the cause" (
+  given: Conditions,
+  outage: Outage,
+) {
+  set_time_limit(120s)
+  cycle = spin(2500, Setup { ..given.setup(), cut: outage.cut() }, hold_seconds: 4)
+  if cycle.outcome is :unbalanced { expect given.is_unbalanced }
+  if cycle.outcome is :completed { expect not given.is_unbalanced and given.drag < 200 }
+  if cycle.outcome is :fault(:power_lost) {
+    expect outage.is_for_good or outage.ticks > 2 * ticks_per_second
+  }
+
+  if given.drag <= 40 {
+    expect cycle.outcome is :completed | :unbalanced | :fault(:power_lost | :undervoltage)
+  }
+}
+
 // The plain version of `run_to_end`, with no scout.
 fn Bench.plain_readings(edit self, interval: Interval) -> List<Reading> {
   var readings = List<Reading>()
@@ -560,6 +596,19 @@ test "or the mains fail or return there" {
 test "and in any conditions" (given: Conditions, hold_ticks: u16, interval: u16) {
   set_time_limit(120s)
   expect_plain_results(Plan { rpm: 2000, hold_ticks }, given.setup(), Int(interval) + 1)
+}
+
+test "and with any cut" (given: Conditions, outage: Outage, interval: u16) {
+  set_time_limit(120s)
+  setup = Setup { ..given.setup(), cut: outage.cut() }
+  expect_plain_results(Plan { rpm: 2500, hold_ticks: 0 }, setup, Int(interval) + 1)
+}
+
+// While it's braked from this speed, the rotor holds the supply above the mains.
+test "even one that no sample shows" {
+  set_time_limit(120s)
+  setup = Setup { load_grams: 0, cut: cut_at(21_000, 1000) }
+  expect_plain_results(Plan { rpm: 7500, hold_ticks: 0 }, setup, 100_000)
 }
 
 // A scout that's wrong only makes the program slow, so no other test would show it.

@@ -61,6 +61,13 @@ done << 'END'
 0 2145263462 --load 0 --winding 100 --hold 10s --drag 40 --every 100s
 3 1631297411 --load 0 --winding 100 --hold 10s --drag 40 --imbalance 50 --at 45s --every 100s
 0 1033630620 --drag 500 --at 281s --every 100s
+
+# Power cuts: ridden through, given up for, during the braking, and for good.
+0 2217114308 --cut 60s --cut-for 2s --hold 40s --every 10ms
+0 3673996668 --cut 20s --cut-for 500ms --supply 44 --hold 0s --every 7ms
+1 2065528851 --cut 40s --cut-for 10s --every 100ms
+0 4088618880 --cut 45s --cut-for 50s --hold 0s --every 100ms
+1 2559172086 --cut 15s --speed 4000 --every 1ms
 END
 
 exit $status
