@@ -210,6 +210,7 @@ simd fn Bench.follow_batch(
   claim if result is not :wrong { @has_followed(old self, block, first, first + batch_ticks) }
 
   match @drive.sequencer.phase {
+    :spin_up => @follow_in(:spin_up, block, first, directions, edit readings)
     :hold => @follow_in(:hold, block, first, directions, edit readings)
     :brake => @follow_in(:brake, block, first, directions, edit readings)
     else => @follow_in(@drive.sequencer.phase, block, first, directions, edit readings)

@@ -84,7 +84,7 @@ pub inline fn BalanceMonitor.update(edit self, error: AngleError, step: Speed, s
 }
 
 // Call this as the mains change, before that tick's `update`.
-pub fn BalanceMonitor.pause(edit self) {
+pub inline fn BalanceMonitor.pause(edit self) {
   // The first stage swings with any change of load. Stopped in mid-swing, it would show a wobble.
   @first = @second
   @pause_left = pause_ticks
@@ -93,7 +93,7 @@ pub fn BalanceMonitor.pause(edit self) {
 type Fade = Int where 0 <= it <= fade_ticks
 
 // This is `held` with all of the fade left, and `input` with none of it.
-fn blended(input: Stage, held: Stage, left: Fade) -> Stage {
+inline fn blended(input: Stage, held: Stage, left: Fade) -> Stage {
   Vector {
     x: input.x + (held.x - input.x) * left / fade_ticks,
     y: input.y + (held.y - input.y) * left / fade_ticks,

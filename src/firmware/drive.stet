@@ -108,14 +108,14 @@ pub spec fn is_safe(sample: Sample) -> Bool {
 // doesn't depend on this. So a copy of it can run ahead, if its reports are brought here in their
 // order.
 pub inline fn Drive.supervise(edit self, sample: Sample, report: Report) {
-  rotor = report.rotor
+  (phase, rotor) = (@sequencer.phase, report.rotor)
   power = @mains.update(sample.supply)
   if power is :changing { @balance.pause() }
-  if @sequencer.phase.is_observed { @balance.update(rotor.error, rotor.step(), rotor.speed) }
-  if @sequencer.phase is :brake { @bearing.update(rotor.speed) }
+  if phase.is_observed { @balance.update(rotor.error, rotor.step(), rotor.speed) }
+  if phase is :brake { @bearing.update(rotor.speed) }
 
   is_locked = @lock.update(rotor)
-  @sequencer.advance(Signs {
+  signs = Signs {
     trip: trip(sample, report),
     is_still: report.is_still,
     is_locked,
@@ -124,7 +124,10 @@ pub inline fn Drive.supervise(edit self, sample: Sample, report: Report) {
     mains: power,
     speed: rotor.speed,
     field_speed: report.field_speed,
-  })
+  }
+
+  // This test can't fail. It reminds the compiler which phase the bench's loop is built for.
+  if @sequencer.phase == phase { @sequencer.advance(signs) }
 }
 
 // Takes back the copy that ran ahead, once all of its reports have been supervised.

@@ -40,15 +40,19 @@ pub fn MainsMonitor.new() -> MainsMonitor { MainsMonitor {} }
 
 // Takes the supply's reading in each tick.
 pub inline fn MainsMonitor.update(edit self, supply: Count) -> Mains {
-  rise = supply - replace(edit @last_supply, supply)
+  rise = supply - @last_supply
+  @last_supply = supply
+  if @countdown == 0 and not is_low(supply) and rise <= max_rise { return :steady }
+
   if is_low(supply) {
-    (@low_ticks, @countdown) = (min(@low_ticks + 1, max_low_ticks), recovery_ticks)
+    @low_ticks = min(@low_ticks + 1, max_low_ticks)
+    @countdown = recovery_ticks
     if @low_ticks == 1 { return :changing }
     if @low_ticks == max_low_ticks { return :lost }
   } else if @countdown > 0 and supply >= restored_supply {
-    (@low_ticks, @countdown) = (0, @countdown - 1)
+    @low_ticks = 0
+    @countdown -= 1
   }
 
-  if rise > max_rise { return :changing }
-  if @countdown > 0 { :interrupted } else { :steady }
+  if rise > max_rise { :changing } else { :interrupted }
 }

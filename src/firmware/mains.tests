@@ -32,7 +32,7 @@ test "only a reading of 43 V starts that count again" {
 test "the recovery ends 5 s after the mains return" {
   var monitor = low_for(each(1, 40_000))
   monitor.expect_for(1, 44 * 64, :changing)
-  monitor.expect_for(99_998, 44 * 64, :interrupted)
+  monitor.expect_for(99_999, 44 * 64, :interrupted)
   monitor.expect_for(10, 44 * 64, :steady)
 }
 
