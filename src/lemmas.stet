@@ -187,6 +187,9 @@ spec fn Bench.may_become(self, later: Bench) -> Bool {
     and Int(then.phase) >= Int(now.phase)
     and (now.outcome is :completed or then.outcome is not :completed)
     and (now.outcome is not :fault(_) or then.outcome is :fault(_))
+    and (Int(now.phase) < Int(Phase.brake)
+      or @drive.is_driving_motor()
+      or not later.drive.is_driving_motor())
     and (now.phase is not :off or identical(later, self))
     and (@extremes.are_within_limits() or not later.extremes.are_within_limits())
 }
@@ -202,4 +205,29 @@ proof fn what_ticks_keep(bench: Bench, ticks: Int) {
   claim bench.may_become(bench.after(ticks))
 
   if ticks > 0 { what_ticks_keep(bench, ticks - 1) }
+}
+
+// The last `count` readings up to the tick `at` are low.
+proof fn low_readings_are_counted(first: Bench, last: Bench, at: Int, count: Int) {
+  require has_tick(first, last, at), 1 <= count <= min(at + 1, 45_000)
+  require every low in at - count + 1..=at { first.supply_at(low) < 42 * 64 }
+  claim first.after(at + 1).drive.mains.low_ticks >= count
+
+  find_tick(first, last, at)
+  if count > 1 { low_readings_are_counted(first, last, at - 1, count - 1) }
+}
+
+proof fn a_restored_supply_starts_the_count_again(
+  first: Bench,
+  last: Bench,
+  at: Int,
+  restored: Int,
+) {
+  require has_tick(first, last, at), 0 <= restored <= at, first.supply_at(restored) >= 43 * 64
+  claim first.after(at + 1).drive.mains.low_ticks <= at - restored
+
+  find_tick(first, last, at)
+  if at > restored {
+    a_restored_supply_starts_the_count_again(first, last, at - 1, restored)
+  }
 }

@@ -82,6 +82,48 @@ spec fn Bench.signals_a_seizure(self, at: Int) -> Bool {
   @after(at).drive.sequencer.phase is :brake and @after(at + 1).drive.bearing.is_seized
 }
 
+// The supply's reading in the tick `at` from here.
+spec fn Bench.supply_at(self, at: Int) -> Int { @after(at).machine.next_sample().supply }
+
+// The tick `at` is in the spin-up or the hold, and it's the last of 2.25 s of low readings.
+pub proof fn a_long_cut_ends_the_driving(first: Bench, last: Bench, at: Int) {
+  require has_tick(first, last, at), first.after(at).drive.sequencer.phase.is_driving()
+  require at >= 44_999, every low in at - 44_999..=at { first.supply_at(low) < 42 * 64 }
+  claim first.after(at + 1).drive.sequencer.phase is :brake | :off
+  claim last.drive.sequencer.outcome is not :completed
+
+  low_readings_are_counted(first, last, at, 45_000)
+  find_tick(first, last, at)
+  what_a_run_keeps(first.after(at + 1), last)
+}
+
+// The tick `at` gives the cycle up for a cut.
+spec fn Bench.gives_up(self, at: Int) -> Bool {
+  @after(at).drive.sequencer.outcome is not :fault(:power_lost)
+    and @after(at + 1).drive.sequencer.outcome is :fault(:power_lost)
+}
+
+// A supply that has read 43 V in the last 2.25 s is never given up on.
+pub proof fn a_short_cut_is_not_given_up_for(first: Bench, last: Bench, at: Int, restored: Int) {
+  require has_tick(first, last, at), 0 <= restored <= at, at - restored < 45_000
+  require first.supply_at(restored) >= 43 * 64
+  claim not first.gives_up(at)
+
+  a_restored_supply_starts_the_count_again(first, last, at, restored)
+  find_tick(first, last, at)
+}
+
+// `last` may be any later point of the run.
+pub proof fn a_cycle_that_is_given_up_is_never_driven_again(first: Bench, last: Bench, at: Int) {
+  require has_tick(first, last, at), first.gives_up(at)
+  claim not last.drive.is_driving_motor()
+  claim last.drive.sequencer.phase is :brake | :blind_brake | :settle | :off
+  claim last.drive.sequencer.outcome is :fault(_)
+
+  find_tick(first, last, at)
+  what_a_run_keeps(first.after(at + 1), last)
+}
+
 // A run is only reported to have kept the limits if each of its ticks did.
 pub proof fn no_broken_limit_is_missed(first: Bench, last: Bench, at: Int) {
   require has_tick(first, last, at), last.extremes.are_within_limits()

@@ -68,7 +68,10 @@ pub inline fn BalanceMonitor.update(edit self, error: AngleError, step: Speed, s
   if @pause_left > 0 {
     @pause_left -= 1
     if @pause_left >= fade_ticks { return }
-    mixed = blended(mixed, @first, @pause_left)
+    mixed = Vector {
+      x: blend(mixed.x, @first.x, @pause_left),
+      y: blend(mixed.y, @first.y, @pause_left),
+    }
   }
 
   @first = smoothed(@first, mixed, 12)
@@ -93,11 +96,10 @@ pub inline fn BalanceMonitor.pause(edit self) {
 type Fade = Int where 0 <= it <= fade_ticks
 
 // This is `held` with all of the fade left, and `input` with none of it.
-inline fn blended(input: Stage, held: Stage, left: Fade) -> Stage {
-  Vector {
-    x: input.x + (held.x - input.x) * left / fade_ticks,
-    y: input.y + (held.y - input.y) * left / fade_ticks,
-  }
+inline fn blend(input: Ripple, held: Ripple, left: Fade) -> Int {
+  claim min(input, held) <= result <= max(input, held)
+
+  input + (held - input) * left / fade_ticks
 }
 
 type Ripple = Int where -(1 << 30) <= it <= 1 << 30

@@ -8,7 +8,7 @@ import ./controller { Controller, Report }
 import ./inverter
 import ./mains { MainsMonitor }
 import ./observer { LockDetector }
-import ./sequencer { Fault, Plan, Sequencer, Signs }
+import ./sequencer { Fault, Phase, Plan, Sequencer, Signs }
 
 // The drive switches off at these levels, which are inside the machine's limits.
 const trip_amps = 10
@@ -78,6 +78,28 @@ pub fn Drive.tick(edit self, sample: Sample) -> Gates {
     @controller.current_loop.demand.y >= 0
   }
 
+  // While the supply reads under 42 V the motor isn't driven, and once the braking has taken the
+  // driving current away, it never comes back.
+  claim if @sequencer.phase.is_observed and sample.supply < 42 * 64 { not @is_driving_motor() }
+  claim if Int(old @sequencer.phase) >= Int(Phase.brake) and not (old self).is_driving_motor() {
+    not @is_driving_motor()
+  }
+
+  // 2.25 s of low readings end the driving, and nothing else is reported as `power_lost`.
+  claim if not (old self).is_off() {
+    @mains.low_ticks == mains.counted(old @mains.low_ticks, sample.supply)
+  }
+
+  claim if (old @sequencer.phase).is_driving() and @finds_power_lost(sample) {
+    @sequencer.phase is :brake | :off
+      and (@sequencer.outcome is :fault(_) or @sequencer.outcome is :unbalanced)
+  }
+
+  claim if @sequencer.outcome is :fault(:power_lost)
+      and old @sequencer.outcome is not :fault(:power_lost) {
+    @finds_power_lost(sample) and @sequencer.phase is :brake
+  }
+
   // This is why the controller can run ahead.
   claim comes_in_halves(old self, sample, self, result)
 
@@ -102,6 +124,14 @@ pub spec fn is_safe(sample: Sample) -> Bool {
     and (sample.b - 2048).abs() <= 1280
     and (sample.c - 2048).abs() <= 1280
     and 38 * 64 <= sample.supply <= 58 * 64
+}
+
+// Whether the current loop is asked for a forward torque.
+pub spec fn Drive.is_driving_motor(self) -> Bool { @controller.current_loop.demand.y > 0 }
+
+// Whether `sample`, which this drive has just taken, completes 2.25 s of low readings.
+spec fn Drive.finds_power_lost(self, sample: Sample) -> Bool {
+  sample.supply < 42 * 64 and @mains.low_ticks == 45_000
 }
 
 // Watches for trouble, and chooses the phase. As long as that stays the same, the controller

@@ -35,11 +35,22 @@ pub type MainsMonitor {
   countdown: Countdown = 0,              // to the end of the recovery
   last_supply: Count = board.max_count,
 }
+  claim if @low_ticks > 0 { @countdown > 0 }
+
+// The count of low readings after one more reading, in the numbers that README.md gives.
+pub spec fn counted(low_ticks: Int, supply: Count) -> Int {
+  if supply >= 43 * 64 { return 0 }
+
+  if supply < 42 * 64 { min(low_ticks + 1, 45_000) } else { low_ticks }
+}
 
 pub fn MainsMonitor.new() -> MainsMonitor { MainsMonitor {} }
 
 // Takes the supply's reading in each tick.
 pub inline fn MainsMonitor.update(edit self, supply: Count) -> Mains {
+  claim @low_ticks == counted(old @low_ticks, supply)
+  claim (result is :lost) == (supply < 42 * 64 and @low_ticks == 45_000)
+
   rise = supply - @last_supply
   @last_supply = supply
   if @countdown == 0 and not is_low(supply) and rise <= max_rise { return :steady }

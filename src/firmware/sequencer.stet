@@ -161,6 +161,17 @@ pub inline fn Sequencer.advance(edit self, signs: Signs) {
     old @phase is :brake and signs.is_seized
   }
 
+  // Losing the mains ends the driving, and nothing else is reported as that.
+  claim if (old @phase).is_driving() and signs.mains is :lost {
+    @phase is :brake | :off and (@outcome is :fault(_) or signs.is_unbalanced)
+  }
+
+  claim if signs.trip is none
+      and @outcome is :fault(:power_lost)
+      and old @outcome is not :fault(:power_lost) {
+    (old @phase).is_driving() and signs.mains is :lost and @phase is :brake
+  }
+
   // A fault only gives way to one that switches the drive off.
   claim if old @outcome is :fault(_) and @phase is not :off { @outcome == old @outcome }
 
