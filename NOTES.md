@@ -13,7 +13,8 @@
 3. While the observer is in charge, its angle is within 15 electrical degrees of the true one.
 4. A failed start ends in a reported fault with the drive off, and the drive never comes back on.
    It goes off at once, and doesn't wait for a coasting rotor, so a trace can end at 300 rpm.
-5. An unbalanced load is braked gently to a standstill, and a balanced one is left to finish.
+5. An unbalanced load is braked gently to a standstill, unless the supply gives out in a cut, and a
+   balanced one is left to finish.
 6. The firmware knows nothing of the machine but its phase currents and its supply voltage.
 7. A cycle of several minutes runs in seconds, and no tick allocates.
 8. Running ahead never changes a trace. It's what running tick by tick would give, on any number of
@@ -57,8 +58,9 @@
   the cut doesn't change its result. That includes the braking for an imbalance that's found early
   in a long cut.
 - A cut is never taken for an imbalance or a seizure, and hides neither. The imbalance detector may
-  need a second longer above 1,700 rpm. A drag of 200 mN m or more that begins before the braking
-  still ends in a fault.
+  need a second longer above 1,700 rpm. Within a gram of the threshold it's the noise that decides,
+  so there the delay can be longer. A drag of 200 mN m or more that begins before the braking still
+  ends in a fault.
 - At 1,500 rpm or less, or while running blind, a cut may end in `undervoltage`. One that never ends
   always does.
 - After `seized`, the braking carries on to rest as it was. A drag that begins after the `brake`

@@ -9,6 +9,7 @@ A five-minute cycle is six million ticks, and takes under half a second on two c
     out/centrifuge                              # to 12,000 rpm, three minutes there, and back
     out/centrifuge --drag 200                   # a jammed rotor: the start fails
     out/centrifuge --speed 2000 --hold 1s --every 10ms    # a close look at the start and the stop
+    out/centrifuge --cut 60s --brief            # the mains fail for good; print just the result
     out/centrifuge --help                       # load, temperature, supply, an open lead and more
 
 Here a tube leaks after a minute:
@@ -43,6 +44,49 @@ and the summary covers every tick.
 The exit code is 0 for a completed cycle, 1 for a fault, 2 for a bad option, 3 for an unbalanced
 load, 4 if a limit was broken, 74 if the trace couldn't be written, and 141 if its reader went away.
 
+## A power cut
+
+`--cut` makes the mains fail, and `--cut-for` brings them back. The trace gets a row at each of those
+times. Here the rotor keeps the firmware alive for two seconds, at 41 V, and then regains its speed:
+
+    $ out/centrifuge --cut 60s --cut-for 2s --hold 30s --every 30s
+       time/s  phase             rpm  estimate error/deg      id/A      iq/A  supply/V  wobble/%
+        0.000  park                0         -         -      0.00      0.00     48.00         -
+        1.237  align               0         -         -      7.00     -0.10     47.86         -
+        2.153  blind-start         0         -         -      6.99     -0.07     47.86         -
+        7.266  spin-up           590       590      0.07      6.98      0.54     47.86         0
+       30.000  spin-up          9952      9943     -0.04      0.01      8.00     46.99         4
+       36.353  hold            11990     11990      0.30     -0.01      2.40     47.68         2
+       60.000  hold            12000     12000      0.33     -0.01      1.87     47.75         1
+       62.000  hold            11788     11791      0.40      0.01     -0.07     40.98         0
+       66.353  brake           12003     12003      0.34     -0.01      1.83     47.76         2
+       90.000  brake            8255      8259      0.30      7.01     -1.77     53.94         2
+      120.000  brake            2618      2623      0.22      7.02     -3.47     47.92         8
+      130.769  blind-brake       395         -         -      7.01     -3.48     47.84         -
+      133.155  settle              6         -         -      7.50     -2.24     47.83         -
+      133.854  off                 0         -         -      0.00      0.00     47.99         -
+
+    result       completed
+    mains        off at 60.000 s, back at 62.000 s
+    drive off    at 133.854 s, after 2,677,081 ticks
+    current      at most 8.01 A (limit 12)
+    supply       40.97 to 54.80 V (limits 36 to 60)
+    angle error  at most 0.50 degrees (limit 15)
+    limits       kept
+
+The summary says `not back` if the drive went off first. For sweeps, `--brief` prints only its
+`result`, `mains` and `limits` lines.
+
+The firmware isn't told of a cut. While the supply reads under 42 V, it stops driving, and brakes just
+enough to feed itself. If it was braking already, it carries on as hard, and burns less in the
+windings.
+
+**It gives the cycle up once the supply has read under 42 V for 2.25 s** of spin-up or hold, without
+reaching 43 V in between. The capacitor can hide the first 0.55 s of a cut, so a cut of 2 s is ridden
+through, and one of 3 s is the fault `power_lost`. The rotor is then braked on its own energy, and to
+rest if the mains return. If they don't, the supply gives out somewhere below 1,500 rpm, and the fault
+is `undervoltage`.
+
 ## How it works
 
 | Phase | What the firmware does |
@@ -70,8 +114,8 @@ shared between two cores, in blocks of 1,024 ticks:
   (src/forecast.stet), and logs what happens.
 - The bench (src/lookahead.stet) follows a block behind, with the real machine and the firmware's
   supervision. It knows the rotor's angles in advance, so it works out their sines in vectors. If a
-  sample isn't the one that the scout guessed, or the phase changes, it does the block again tick by
-  tick.
+  sample isn't the one that the scout guessed, or the phase or the mains change, it does the block
+  again tick by tick.
 
 So the trace is the same, to the byte, as that of the plain loop. The first 22 cycles in
 test/traces.sh, which are 110 million ticks, take about 8 s and 1.5 MB on a busy shared machine. The
@@ -102,6 +146,13 @@ these rules hold of the cycle that the command runs, whatever the sensors read. 
   and doesn't spin up again. That the detector signals when it should is only tested.
 - If the bearing's monitor signals a seizure in the brake phase, the cycle ends in a fault, and no
   other cycle is reported as `seized`. That it signals just when it should is only tested.
+- While the observer is in charge and the supply reads under 42 V, the current loop is asked for no
+  driving (positive q) current.
+- If the supply has read under 42 V for 2.25 s on end, a spin-up or a hold ends in that tick, and the
+  cycle isn't reported as completed. No cycle is given up as `power_lost` within 2.25 s of a reading
+  of 43 V or more. How long a cut takes to show in those readings is only tested.
+- Once a cycle has been given up as `power_lost`, it's never asked for driving current again, and it
+  ends in a fault.
 - A cycle is over within 400 seconds more than its hold, in simulated time.
 - The firmware's state comes from its plan and its samples alone, and a sample comes from the
   machine's currents, its supply voltage and the noise alone.
@@ -125,7 +176,8 @@ and isn't proved. Every tick of every run checks it, and reports it as above.
 The proofs begin with a plan and a setup, and stop before anything is printed. These are tested:
 - The options become the right plan and setup.
 - The trace's rows are those of the plain loop, on one core or more, and so is the quick way of
-  writing them. Whole traces are compared with recorded ones, and with the sample above.
+  writing them. Whole traces are compared with recorded ones, and with the samples above.
+- A cut gets its rows and its line in the summary, and `--brief` prints the full trace's own lines.
 - The summary's numbers are the true extremes, and the angle's error is measured correctly.
 - Breaking each limit in a real cycle ends with `BROKEN` printed, and exit code 4.
 - Memory stays level through a 35-minute hold, and with a row for every tick. That's all that checks
@@ -146,3 +198,9 @@ conditions:
 - A drag of 200 mN m or more that acts for 1.5 s of the brake phase ends in a fault, and one of
   40 mN m or less is never reported as `seized`, whatever the imbalance. Between those, it depends on
   the load, the speed and the temperature.
+- The limits hold through a cut in any phase, and the supply only gives out at 1,500 rpm or less.
+- A cut of up to 2 s costs at most 100 rpm more than a free coast, and the hold then overshoots by
+  50 rpm at most. One of 3 s in spin-up or hold ends in `power_lost`, if the mains then return.
+- Down to 1,500 rpm, braking in a cut is within 2% of its usual rate.
+- A cut isn't taken for an imbalance or a seizure, and doesn't hide a jam. It delays the finding of an
+  imbalance of 7 g by a second at most.
