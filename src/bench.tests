@@ -510,13 +510,35 @@ test "after a cut late in the braking, the rotor is at rest or the supply has gi
   expect cycle.hardest_braking < 5.0
 }
 
-// A cut of any length from a tick to 4 s, at any time in a cycle to 2,500 rpm.
-type CutOnset = Int where 0 <= it <= 28 * ticks_per_second
-type CutLength = Int where 1 <= it <= 4 * ticks_per_second
-data Outage { off_tick: CutOnset, ticks: CutLength, is_for_good: Bool }
+// Generated numbers lean toward zero, so a cut's times are each counted from one of several marks.
+// It begins at any time in a cycle to 2,500 rpm, and lasts up to 5 s or for good.
+table Stage   | seconds: Int {
+  parking     | 0
+  starting    | 5
+  spinning_up | 10
+  holding     | 12
+  braking     | 17
+  stopping    | 22
+}
+
+table Length | seconds: Int? {
+  short      | 0
+  middling   | 1
+  long       | 2
+  longer     | 3
+  for_good   | none
+}
+
+type Delay = Int where 0 <= it <= 6 * ticks_per_second
+type Extra = Int where 1 <= it <= 2 * ticks_per_second
+data Outage { stage: Stage, delay: Delay, length: Length, extra: Extra }
 
 fn Outage.cut(self) -> Cut {
-  Cut { off_tick: @off_tick, back_tick: if @is_for_good { none } else { @off_tick + @ticks } }
+  off_tick = @stage.seconds * ticks_per_second + @delay
+  Cut {
+    off_tick,
+    back_tick: @length.seconds.map(seconds => off_tick + seconds * ticks_per_second + @extra),
+  }
 }
 
 test "with any cut the limits hold, and the outcome fits the cause" (
@@ -524,11 +546,12 @@ test "with any cut the limits hold, and the outcome fits the cause" (
   outage: Outage,
 ) {
   set_time_limit(120s)
-  cycle = spin(2500, Setup { ..given.setup(), cut: outage.cut() }, hold_seconds: 4)
+  cut = outage.cut()
+  cycle = spin(2500, Setup { ..given.setup(), cut }, hold_seconds: 4)
   if cycle.outcome is :unbalanced { expect given.is_unbalanced }
   if cycle.outcome is :completed { expect not given.is_unbalanced and given.drag < 200 }
   if cycle.outcome is :fault(:power_lost) {
-    expect outage.is_for_good or outage.ticks > 2 * ticks_per_second
+    expect cut.back_tick is some(tick) and tick - cut.off_tick > 2 * ticks_per_second
   }
 
   if given.drag <= 40 {
