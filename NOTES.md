@@ -1,9 +1,9 @@
 # Notes
 
 ## Open questions
-- Should a cut that's ridden through add to the two minutes that a spin-up may take? The ticket says
-  that speed lost in a cut isn't `too_slow`, and also that the phase's clock keeps running. For now
-  the clock wins, which only matters with a drag that's well above 40 mN m.
+- Should `--brake` also limit the current that feeds the drive in a cut before the braking? Early in a
+  spin-up that can be more than the setting, and it takes a moment to fade once the mains are back.
+  For now it doesn't, since the ticket says that everything before the braking is unchanged.
 
 ## Rules that must always hold
 1. The motor never carries more than 12 A, and the supply stays between 36 V and 60 V, even while
@@ -30,6 +30,10 @@
     drive off.
 14. Rules 1, 3 and 6 hold whenever the mains fail or return. The firmware isn't told of a cut.
 15. A cycle that was given up for a cut is never driven again, and always ends in a reported fault.
+16. A cycle without `--brake`, or with 100, is just what it would be if there were no such option, in
+    its output and in its speed.
+17. While the mains are on, a cycle that's going well is never asked to brake harder than its setting.
+18. A rotor that's known to be unbalanced is never kept spinning longer for the sake of a soft brake.
 
 ## Other rules
 - The imbalance threshold is about 4 g in an empty rotor and 6 g in a full one. The detector is deaf
@@ -37,7 +41,7 @@
   Below 1,700 rpm its threshold is doubled, so that a bearing that seizes isn't taken for an
   imbalance.
 - The detector listens for as long as the observer is in charge. An imbalance that it finds during
-  the braking is reported too, and the braking carries on as it was.
+  the braking is reported too, and the braking carries on at full strength.
 - The detector needs up to 1.5 s above 1,700 rpm for 8 g or more, and longer near the threshold. An
   imbalance that doesn't get that time isn't reported. Within a gram of the threshold, the sensors'
   noise can decide either way. So with `--speed 2000 --hold 0s`, a full rotor with 6 g is reported
@@ -45,7 +49,7 @@
 - A start may fail if the drag is above 40 mN m.
 - A rotor that takes over two minutes to reach its speed, stalls, or falls 200 rpm short during the
   hold is braked to rest, and reported as the fault `too_slow`. It's still `too_slow` if its bearing
-  has seized.
+  has seized. A cut adds nothing to those two minutes.
 - Above 1,500 rpm, a cut of up to 2 s in spin-up or hold is ridden through, in the same phase and
   with its clock running. The rotor loses at most 100 rpm more than a free coast would, and then
   overshoots its speed by 50 rpm at most.
@@ -63,8 +67,17 @@
   ends in a fault.
 - At 1,500 rpm or less, or while running blind, a cut may end in `undervoltage`. One that never ends
   always does.
-- After `seized`, the braking carries on to rest as it was. A drag that begins after the `brake`
-  phase isn't reported as `seized`.
+- `--brake` is a whole percentage from 20 to 100. It's the share of 3.5 A that the `brake` phase may
+  use, and the share of 170 rpm a second at which `blind-brake` slows the rotor. The current only
+  falls short of that share where the windings can't burn the energy.
+- With `--brake 20` and nothing else, `brake` takes 161 s and `blind-brake` 12 s, each to within 5%.
+  At any setting and load, a sound machine has time to come to rest.
+- The setting changes nothing before the braking. Once an imbalance or a fault has been found, the
+  rotor is braked at full strength, so a cycle whose braking begins for one prints the same at any
+  setting.
+- A soft brake stays soft in a cut: its usual rate is the one for its setting.
+- After `seized`, the braking carries on to rest, at full strength. A drag that begins after the
+  `brake` phase isn't reported as `seized`.
 - After any fault but `too_slow`, `power_lost` and `seized`, the drive switches off at once, and the
   trace ends even if the rotor is still coasting. That fault is the one reported, even if one of
   those three came first.
