@@ -2,6 +2,7 @@
 import math
 import ./board { ticks_per_second }
 import ./firmware/sequencer { Outcome, Phase }
+import ./firmware/strength { Strength }
 import ./machine { Cut, Lead }
 
 data Cycle {
@@ -20,8 +21,8 @@ data Cycle {
 const jam_ticks = 3 * ticks_per_second / 2
 
 // Runs a cycle to its end, and checks what has to hold of every cycle.
-fn spin(rpm: Int, setup: Setup, hold_seconds: Int = 1) -> Cycle {
-  var bench = Bench(Plan { rpm, hold_ticks: hold_seconds * ticks_per_second }, setup)
+fn spin(rpm: Int, setup: Setup, hold_seconds: Int = 1, brake: Strength = 100) -> Cycle {
+  var bench = Bench(Plan { rpm, hold_ticks: hold_seconds * ticks_per_second, brake }, setup)
   var cycle = Cycle {}
   while not bench.drive.is_off() {
     (began, phase) = (bench.machine.ticks, bench.drive.sequencer.phase)
@@ -559,6 +560,54 @@ test "with any cut the limits hold, and the outcome fits the cause" (
   }
 }
 
+// The true current against the rotation in the next second, in amps.
+fn Bench.mean_braking(edit self) -> F64 {
+  var total = 0.0
+  for _ in 0..ticks_per_second {
+    @tick()
+    total -= @machine.dq_amps().1
+  }
+
+  total / F64(ticks_per_second)
+}
+
+// The true braking current just after a hold at 12,000 rpm, and then from 2,000 rpm.
+fn braking_currents(brake: Strength) -> (F64, F64) {
+  var bench = Bench(Plan { rpm: 12_000, hold_ticks: 0, brake }, Setup { load_grams: 0 })
+  bench.run_to(30_000 * ms)
+  fast = bench.mean_braking()
+  while bench.machine.rpm() > 2000.0 {
+    expect bench.drive.sequencer.phase == :brake
+    bench.run(200)
+  }
+
+  (fast, bench.mean_braking())
+}
+
+// The observer's small error turns up to 0.1 A of the d current against the braking.
+test "a soft brake uses its share of 3.5 A, or all that the windings can burn if that's less" {
+  set_time_limit(120s)
+  brake = each(20, 33, 50)
+  (fast, slow) = braking_currents(brake)
+  (share, burnable) = (0.035 * F64(brake), braking_currents(100).0)
+  expect share - 0.1 < slow <= share
+  if share < burnable {
+    expect share - 0.1 < fast <= share
+  } else {
+    expect (fast - burnable).abs() < 0.01
+  }
+}
+
+test "an imbalance that's found during a soft braking is braked at full strength" {
+  set_time_limit(120s)
+  setup = Setup { imbalance_grams: 10, trouble_tick: 20_000 * ms }
+  var bench = Bench(Plan { rpm: 3000, hold_ticks: 0, brake: 20 }, setup)
+  bench.run_to(19_000 * ms)
+  expect bench.mean_braking() < 0.7
+  bench.run_to(21_000 * ms)
+  expect bench.drive.sequencer.outcome == :unbalanced and bench.mean_braking() > 3.4
+}
+
 // The plain version of `run_to_end`, with no scout.
 fn Bench.plain_readings(edit self, interval: Interval) -> List<Reading> {
   var readings = List<Reading>()
@@ -605,6 +654,18 @@ test "so it does if the trouble begins at the edge of a block" {
   set_time_limit(120s)
   setup = Setup { drag_millinewton_meters: 500, trouble_tick: 2 * block_ticks + each(-1, 0, 1) }
   expect_plain_results(Plan { rpm: 2000, hold_ticks: 0 }, setup, 100)
+}
+
+// These onsets move that change to different places in a block.
+test "or a soft brake goes to full strength" {
+  set_time_limit(120s)
+  trouble_tick = 16 * ticks_per_second + 300 * each(0..4)
+  setup = each(
+    Setup { imbalance_grams: 10, trouble_tick },
+    Setup { drag_millinewton_meters: 300, trouble_tick },
+  )
+
+  expect_plain_results(Plan { rpm: 3000, hold_ticks: 0, brake: 20 }, setup, 100)
 }
 
 // Blocks begin at multiples of their size until the first change of phase.

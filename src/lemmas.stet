@@ -21,13 +21,13 @@ spec fn Bench.as_of(self, block: Block, at: Int) -> Bench {
 spec fn Bench.can_follow(self, block: Block) -> Bool {
   not @drive.is_off()
     and block.has_noise(@machine.noise)
-    and block.has_log(@drive.controller, @drive.sequencer.phase, @drive.sequencer.plan.rpm)
+    and block.has_log(@drive.controller, @drive.sequencer.phase, @drive.sequencer.target())
 }
 
 spec fn Bench.has_the_start_of(self, other: Bench) -> Bool {
   @drive.controller == other.drive.controller
     and @machine.noise == other.machine.noise
-    and @drive.sequencer.phase == other.drive.sequencer.phase
+    and @drive.has_the_orders_of(other.drive)
     and @drive.sequencer.plan == other.drive.sequencer.plan
 }
 
@@ -91,7 +91,7 @@ proof fn following_is_ticking(before: Bench, after: Bench, block: Block, at: Tic
 
   require before.can_follow(block), block.controller is not none, before.machine.ticks < max_ticks
   require before.machine.read(block.offsets[at]) == entry.counts
-  require supervised.sequencer.phase == before.drive.sequencer.phase
+  require supervised.has_the_orders_of(before.drive)
   require identical(
     after,
     Bench { ..before, drive: supervised }.finished(
@@ -112,7 +112,7 @@ proof fn following_is_ticking(before: Bench, after: Bench, block: Block, at: Tic
     block.history[at],
     block.history[at + 1],
     before.drive.sequencer.phase,
-    before.drive.sequencer.plan.rpm,
+    before.drive.sequencer.target(),
   )
   drive.running_ahead_changes_nothing(before.drive, block.history[at], sample)
   ticked = supervised.with_controller(block.history[at + 1])

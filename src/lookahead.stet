@@ -2,8 +2,8 @@
 //
 // In a real tick everything waits for something else. So a scout goes first, and the bench then
 // follows its log, with the real machine and the firmware's supervision. Each sample has to be the
-// one that the scout guessed, and the phase has to stay the same. If not, the block is done again,
-// tick by tick.
+// one that the scout guessed, and the phase and the target have to stay the same. If not, the block
+// is done again, tick by tick.
 part of bench
 
 import parallel
@@ -74,7 +74,7 @@ fn Bench.follow_a_scout<T: Plain, E>(
     invariant filled.noise_after is some(next)
       and empty.has_noise(next)
       and empty.noise_after == noise
-    invariant ahead.phase == @drive.sequencer.phase and ahead.target == @drive.sequencer.plan.rpm
+    invariant ahead.phase == @drive.sequencer.phase and ahead.target == @drive.sequencer.target()
     invariant if filled.controller is some(last) { ahead.controller == last }
     invariant @machine.ticks >= old @machine.ticks
 
@@ -163,7 +163,7 @@ fn Bench.follow(edit self, block: Block, edit readings: Readings) -> Verdict {
     @drive.controller == block.controller
       and @machine.ticks == old @machine.ticks + block_ticks
       and @machine.noise == block.noise_after
-      and @drive.sequencer.phase == old @drive.sequencer.phase
+      and @drive.has_the_orders_of(old @drive)
       and @drive.sequencer.plan == old @drive.sequencer.plan
   }
 
@@ -275,9 +275,13 @@ inline fn Bench.follow_tick(
   report = entry.report(phase)
   if @drive.sequencer.phase != phase { return :wrong }
   sample = machine.to_sample(entry.counts)
+  target = @drive.sequencer.target()
   @drive.supervise(sample, report)
   prove @drive == (old @drive).supervised(sample, report)
   if @drive.sequencer.phase != phase { return :wrong }
+
+  // No other phase changes its target partway.
+  if phase is :brake and @drive.sequencer.target() != target { return :wrong }
 
   var cos = guess.cos, sin = guess.sin, verdict = Verdict.exact
   halfway = @machine.halfway()

@@ -1,6 +1,6 @@
 // Runs a copy of the firmware's controller against a forecast of the machine, and logs each tick.
-// It assumes that the phase won't change. Nothing that it says counts until the bench has checked
-// it.
+// It assumes that the phase and the target won't change. Nothing that it says counts until the
+// bench has checked it.
 import ./board { Duties, Sample }
 import ./firmware/angles { max_speed }
 import ./firmware/back_emf { max_axis_emf }
@@ -8,7 +8,7 @@ import ./firmware/controller { Controller, Report, Step }
 import ./firmware/drive { Drive }
 import ./firmware/inverter
 import ./firmware/observer { Sighting, max_error, max_estimate }
-import ./firmware/sequencer { Phase, Rpm }
+import ./firmware/sequencer { Phase, Target }
 import ./machine { Forecast, Machine, Noise, Offsets, Rates, Counts, to_sample }
 
 pub const block_ticks = 1024
@@ -82,7 +82,7 @@ pub spec fn Entry.is_step(
   before: Controller,
   after: Controller,
   phase: Phase,
-  target: Rpm,
+  target: Target,
 ) -> Bool {
   opaque
 
@@ -108,7 +108,7 @@ pub spec fn Block.has_noise(self, first: Noise) -> Bool {
 }
 
 // Whether a finished log is what the controller `first` makes of its samples, and nothing else.
-pub spec fn Block.has_log(self, first: Controller, phase: Phase, target: Rpm) -> Bool {
+pub spec fn Block.has_log(self, first: Controller, phase: Phase, target: Target) -> Bool {
   if @controller is some(last) {
     @history.size == block_ticks + 1
       and @history[0] == first
@@ -140,7 +140,7 @@ pub type Scout {
   forecast: Forecast,
   rates: Rates,
   pub readonly phase: Phase,
-  pub readonly target: Rpm,
+  pub readonly target: Target,
 }
 
 pub fn Scout.starting_from(drive: Drive, motor: Machine) -> Scout? {
@@ -150,7 +150,7 @@ pub fn Scout.starting_from(drive: Drive, motor: Machine) -> Scout? {
     forecast,
     rates,
     phase: drive.sequencer.phase,
-    target: drive.sequencer.plan.rpm,
+    target: drive.sequencer.target(),
   }
 }
 

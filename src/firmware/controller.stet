@@ -12,7 +12,7 @@ import ./fixed { one }
 import ./inverter { Current, Supply, Volts }
 import ./mains
 import ./observer { Observer, Sighting }
-import ./sequencer { Phase, Rpm, handover_speed }
+import ./sequencer { Phase, Target, handover_speed }
 import ./torque { SpeedLoop }
 import ./vectors { Vector }
 
@@ -73,7 +73,7 @@ pub fn Controller.begin_phase(edit self, phase: Phase) {
 }
 
 // The rest of the tick.
-pub inline fn Controller.act(edit self, phase: Phase, target: Rpm, sample: Sample) -> Duties {
+pub inline fn Controller.act(edit self, phase: Phase, target: Target, sample: Sample) -> Duties {
   require sample.supply >= inverter.min_supply
 
   supply = sample.supply
@@ -94,7 +94,12 @@ pub fn Controller.sensed(self, phase: Phase, sample: Sample) -> (Controller, Rep
   (after, report)
 }
 
-pub fn Controller.acted(self, phase: Phase, target: Rpm, sample: Sample) -> (Controller, Duties) {
+pub fn Controller.acted(
+  self,
+  phase: Phase,
+  target: Target,
+  sample: Sample,
+) -> (Controller, Duties) {
   require sample.supply >= inverter.min_supply
   claim if phase.is_observed { result.0.observer == @observer }
   claim never panics
@@ -108,7 +113,7 @@ pub fn Controller.acted(self, phase: Phase, target: Rpm, sample: Sample) -> (Con
 // All that a controller does in a tick that doesn't change the phase.
 pub data Step { after: Controller, report: Report, duties: Duties }
 
-pub fn Controller.step(self, phase: Phase, target: Rpm, sample: Sample) -> Step {
+pub fn Controller.step(self, phase: Phase, target: Target, sample: Sample) -> Step {
   require sample.supply >= inverter.min_supply
   claim never panics
   claim terminates
@@ -126,7 +131,7 @@ pub fn Controller.step(self, phase: Phase, target: Rpm, sample: Sample) -> Step 
 }
 
 // Sets the current to ask for, and moves the field if it's in use.
-inline fn Controller.steer(edit self, phase: Phase, target: Rpm, supply: Supply) {
+inline fn Controller.steer(edit self, phase: Phase, target: Target, supply: Supply) {
   match phase {
     :park | :settle => @hold_rotor(0)
     :align => @hold_rotor(turn / 4)
@@ -139,12 +144,13 @@ inline fn Controller.steer(edit self, phase: Phase, target: Rpm, supply: Supply)
       @current_loop.jump_to(Vector { y: -torque.feeding_amps(inverter.volts(supply)) })
     }
     :spin_up | :hold => {
-      amps = @speed_loop.regulate(target * rpm, @observer.speed)
+      amps = @speed_loop.regulate(target.rpm * rpm, @observer.speed)
       @current_loop.aim(Vector { y: amps })
     }
     :brake => {
-      @current_loop.aim(Vector { x: holding_amps, y: -torque.max_braking_amps })
-      @current_loop.limit_braking(torque.braking_allowance(inverter.volts(supply)))
+      amps = torque.braking_amps(target.brake)
+      @current_loop.aim(Vector { x: holding_amps, y: -amps })
+      @current_loop.limit_braking(min(amps, torque.braking_allowance(inverter.volts(supply))))
       if mains.is_low(supply) { @brake_without_mains(inverter.volts(supply)) }
     }
     // The current stays as braking left it, so the rotor already leads it by about the right angle.

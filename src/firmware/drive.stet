@@ -116,7 +116,7 @@ pub fn Drive.tick(edit self, sample: Sample) -> Gates {
 
   phase = @sequencer.phase
   if phase != before { @controller.begin_phase(phase) }
-  :switching(@controller.act(phase, @sequencer.plan.rpm, sample))
+  :switching(@controller.act(phase, @sequencer.target(), sample))
 }
 
 pub spec fn is_safe(sample: Sample) -> Bool {
@@ -134,9 +134,9 @@ spec fn Drive.finds_power_lost(self, sample: Sample) -> Bool {
   sample.supply < 42 * 64 and @mains.low_ticks == 45_000
 }
 
-// Watches for trouble, and chooses the phase. As long as that stays the same, the controller
-// doesn't depend on this. So a copy of it can run ahead, if its reports are brought here in their
-// order.
+// Watches for trouble, and chooses the phase and the target. As long as those stay the same, the
+// controller doesn't depend on this. So a copy of it can run ahead, if its reports are brought here
+// in their order.
 pub inline fn Drive.supervise(edit self, sample: Sample, report: Report) {
   (phase, rotor) = (@sequencer.phase, report.rotor)
   power = @mains.update(sample.supply)
@@ -187,13 +187,18 @@ pub spec fn Drive.with_controller(self, controller: Controller) -> Drive {
   Drive { ..self, controller }
 }
 
-// If the phase stays the same, a step of the controller and its supervision make up a whole tick.
+// Whether the controller has the same job in both.
+pub spec fn Drive.has_the_orders_of(self, other: Drive) -> Bool {
+  @sequencer.phase == other.sequencer.phase and @sequencer.target() == other.sequencer.target()
+}
+
+// If that job stays the same, a step of the controller and its supervision make up a whole tick.
 spec fn comes_in_halves(before: Drive, sample: Sample, after: Drive, gates: Gates) -> Bool {
   if before.is_off() or sample.supply < inverter.min_supply { return true }
 
-  step = before.controller.step(before.sequencer.phase, before.sequencer.plan.rpm, sample)
+  step = before.controller.step(before.sequencer.phase, before.sequencer.target(), sample)
   behind = before.supervised(sample, step.report)
-  behind.sequencer.phase != before.sequencer.phase
+  not behind.has_the_orders_of(before)
     or (after == behind.with_controller(step.after) and gates == :switching(step.duties))
 }
 
@@ -201,9 +206,9 @@ spec fn comes_in_halves(before: Drive, sample: Sample, after: Drive, gates: Gate
 pub proof fn running_ahead_changes_nothing(drive: Drive, ahead: Controller, sample: Sample) {
   require not drive.is_off(), sample.supply >= inverter.min_supply
 
-  spec step = ahead.step(drive.sequencer.phase, drive.sequencer.plan.rpm, sample)
+  spec step = ahead.step(drive.sequencer.phase, drive.sequencer.target(), sample)
   spec behind = drive.supervised(sample, step.report)
-  claim if behind.sequencer.phase == drive.sequencer.phase {
+  claim if behind.has_the_orders_of(drive) {
     drive.with_controller(ahead).ticked(sample)
       == (behind.with_controller(step.after), :switching(step.duties))
   }

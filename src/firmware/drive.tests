@@ -49,7 +49,7 @@ test "in each phase, a controller that runs ahead does what `tick` does" {
     sample = Sample { a: 1950 + step, b: 2150 - step, c: 2048, supply: 2600 + 5 * step }
     if drive.is_off() { return }
     phase = drive.sequencer.phase
-    ahead = drive.controller.step(phase, plan.rpm, sample)
+    ahead = drive.controller.step(phase, drive.sequencer.target(), sample)
     var behind = Drive { ..drive, controller: Controller() }
     behind.supervise(sample, ahead.report)
     behind.catch_up(ahead.after)

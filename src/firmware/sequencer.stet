@@ -5,13 +5,17 @@ import ../board
 import ./angles { Speed }
 import ./datasheet { rpm }
 import ./mains { Mains }
+import ./strength { Strength, full_strength }
 
 const second = board.ticks_per_second
 
 pub type Rpm = Int where 2000 <= it <= 12_000
 
 // What the operator asked for.
-pub data Plan { rpm: Rpm, hold_ticks: Size }
+pub data Plan { rpm: Rpm, hold_ticks: Size, brake: Strength = full_strength }
+
+// What the controller is to aim for, in the phases that drive and in those that brake.
+pub data Target { rpm: Rpm, brake: Strength }
 
 // The phases, in order. The first two hold the rotor at angles a quarter turn apart, since a field
 // has no pull on a magnet that faces exactly away from it.
@@ -116,6 +120,11 @@ pub fn Sequencer.new(plan: Plan) -> Sequencer {
   claim result.plan == plan and result.phase is :park and result.ticks == 0
 
   Sequencer { plan }
+}
+
+// The operator's setting is only for a cycle that's going well.
+pub inline fn Sequencer.target(self) -> Target {
+  Target { rpm: @plan.rpm, brake: if @outcome is :completed { @plan.brake } else { full_strength } }
 }
 
 // `abandon` brakes the rotor first, and `switch_off` leaves it to coast.

@@ -23,8 +23,8 @@ const good_cycle = [
   (at_rest, 500),
 ]
 
-fn reach(phase: Phase) -> Sequencer {
-  var sequencer = Sequencer(Plan { rpm: 3000, hold_ticks: 2 * second })
+fn reach(phase: Phase, brake: Strength = 100) -> Sequencer {
+  var sequencer = Sequencer(Plan { rpm: 3000, hold_ticks: 2 * second, brake })
   for (signs, ms) in good_cycle[..Int(phase)] { expect sequencer.wait(signs) == ms }
   expect sequencer.phase == phase
   sequencer
@@ -104,6 +104,23 @@ test "a long cut doesn't change the result of braking that has begun" {
   var sequencer = reach(:brake)
   sequencer.advance(powerless)
   expect sequencer.phase == :brake and sequencer.outcome == :completed
+}
+
+test "a soft brake gives way to the full one for good, once anything is found" {
+  (phase, signs) = each<(Phase, Signs)>(
+    (:hold, Signs { ..turning(3000), is_unbalanced: true }),
+    (:hold, turning(2799)),
+    (:hold, powerless),
+    (:brake, Signs { ..turning(3000), is_unbalanced: true }),
+    (:brake, seizing),
+  )
+
+  var sequencer = reach(phase, brake: 20)
+  expect sequencer.target() == Target { rpm: 3000, brake: 20 }
+  sequencer.advance(signs)
+  expect sequencer.phase == :brake and sequencer.target().brake == 100
+  expect sequencer.wait(turning(400)) == 0
+  expect sequencer.phase == :blind_brake and sequencer.target().brake == 100
 }
 
 test "a phase that goes wrong ends in time, with its own fault" {

@@ -7,6 +7,7 @@ import ./datasheet { rpm }
 import ./fixed { Fixed, limit, one, shift_down }
 import ./inverter { Volts }
 import ./mains
+import ./strength { Strength, full_strength }
 
 // The speed loop asks for an amp for each 20 rpm that's missing, and its integral adds as much
 // again every 2^15 ticks, or 1.6 seconds. Its bandwidth is about half a hertz.
@@ -45,6 +46,13 @@ pub fn SpeedLoop.regulate(edit self, target: Speed, speed: Speed) -> Fixed {
 pub const max_braking_amps = 7 * one / 2
 const full_braking_below = 53 * one
 const no_braking_above = 55 * one
+
+// The size of the largest braking current that a brake of this strength may use.
+pub inline fn braking_amps(strength: Strength) -> Fixed {
+  max_braking_amps * strength / full_strength
+}
+
+expect braking_amps(100) == max_braking_amps and braking_amps(20) == 7 * one / 10
 
 // The size of the largest braking current that the supply has room for.
 pub fn braking_allowance(supply: Volts) -> Fixed {
