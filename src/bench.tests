@@ -608,6 +608,32 @@ test "an imbalance that's found during a soft braking is braked at full strength
   expect bench.drive.sequencer.outcome == :unbalanced and bench.mean_braking() > 3.4
 }
 
+// Runs to the end of a phase, and returns how long it lasted.
+fn Bench.seconds_in(edit self, phase: Phase) -> F64 {
+  while @drive.sequencer.phase != phase {
+    expect not @drive.is_off()
+    @run(1 << 40)
+  }
+
+  began = @machine.ticks
+  @run(1 << 40)
+  F64(@machine.ticks - began) / F64(ticks_per_second)
+}
+
+test "at 20%, the braking takes 161 s and the blind braking 12 s, each to within 5%" {
+  set_time_limit(120s)
+  var bench = Bench(Plan { rpm: 12_000, hold_ticks: ticks_per_second, brake: 20 }, Setup {})
+  expect (bench.seconds_in(:brake) / 161.0 - 1.0).abs() <= 0.05
+  expect (bench.seconds_in(:blind_brake) / 12.0 - 1.0).abs() <= 0.05
+}
+
+test "the softest brake has time to stop a full rotor from full speed" {
+  set_time_limit(120s)
+  cycle = spin(12_000, Setup { load_grams: 300, winding_celsius: 0 }, brake: 20)
+  expect cycle.outcome == :completed and cycle.phases == Phase.all
+  expect cycle.final_rpm.abs() < 2.0 and cycle.hardest_braking < 0.8
+}
+
 // The plain version of `run_to_end`, with no scout.
 fn Bench.plain_readings(edit self, interval: Interval) -> List<Reading> {
   var readings = List<Reading>()

@@ -136,7 +136,7 @@ inline fn Controller.steer(edit self, phase: Phase, target: Target, supply: Supp
     :park | :settle => @hold_rotor(0)
     :align => @hold_rotor(turn / 4)
     :blind_start => {
-      @field.ramp_to(handover_speed)
+      @field.speed_up_to(handover_speed)
       if @field.speed < listening_speed { @observer.seed(@field.angle(), @field.speed) }
     }
     // The speed loop waits for the mains, so that it doesn't wind up.
@@ -155,7 +155,7 @@ inline fn Controller.steer(edit self, phase: Phase, target: Target, supply: Supp
     }
     // The current stays as braking left it, so the rotor already leads it by about the right angle.
     // At these speeds the windings burn far more than the rotor gives back.
-    :blind_brake => @field.ramp_to(0)
+    :blind_brake => @field.slow_down(target.brake)
     :off => {}
   }
 }

@@ -7,6 +7,7 @@ import ./angles { Angle, Speed, advance, radian, turn }
 import ./back_emf { Emf, EmfFilter }
 import ./datasheet { rpm }
 import ./fixed { approach, one }
+import ./strength { Strength, full_strength }
 
 // Changing speed at these rates takes under half of the field's pull, even with a full load.
 const speeding_up = 120 * rpm / ticks_per_second
@@ -25,6 +26,7 @@ const still_after = ticks_per_second / 4
 type Lean = Int where -turn / 4 <= it <= turn / 4
 type Offset = Int where -turn / 2 < it < turn / 2
 type StillTicks = Int where 0 <= it <= still_after
+type Hundredths = Int where 0 <= it < full_strength
 
 pub type Field {
   base: Angle,
@@ -33,6 +35,7 @@ pub type Field {
   pub readonly emf_d: EmfFilter = EmfFilter(),
   emf_q: EmfFilter = EmfFilter(),
   still_ticks: StillTicks = 0,
+  carry: Hundredths = 0,  // what was rounded off the last step of slowing down
 }
 
 pub fn Field.new(angle: Angle, speed: Speed) -> Field { Field { base: angle, speed } }
@@ -61,6 +64,13 @@ pub fn Field.hold(edit self, heading: Lean) {
   @offset = approach(@offset, heading + lean, lean_step)
 }
 
-pub fn Field.ramp_to(edit self, target: Speed) {
-  @speed = approach(@speed, target, if target > @speed { speeding_up } else { slowing_down })
+pub fn Field.speed_up_to(edit self, target: Speed) {
+  @speed = approach(@speed, target, speeding_up)
+}
+
+// A soft brake's step is as small as 12, so without the carry its rate could be 6% off.
+pub fn Field.slow_down(edit self, strength: Strength) {
+  step = slowing_down * strength + @carry
+  @speed = approach(@speed, 0, step / full_strength)
+  @carry = step % full_strength
 }

@@ -34,9 +34,17 @@ test "the rotor keeps well within reach of a field that speeds up" {
   var rotor = Pendulum { angle: 0.0 }, field = Field(0, 0)
   for _ in 0..110_000 {
     rotor.follow(edit field)
-    field.ramp_to(600 * rpm)
+    field.speed_up_to(600 * rpm)
     expect rotor.lag(field).abs() < tau / 7.0
   }
 
   expect field.speed == 600 * rpm and not field.is_rotor_still()
+}
+
+test "a field slows at its share of 170 rpm a second, to within 2%" {
+  strength = each(20..=100)
+  var field = Field(0, 400 * rpm)
+  for _ in 0..20_000 { field.slow_down(strength) }
+  (loss, share) = (400 * rpm - field.speed, 170 * rpm * strength / 100)
+  expect share - share / 50 <= loss <= share
 }

@@ -92,11 +92,13 @@ pub type Sequencer {
 
 fn time_allowed(phase: Phase, plan: Plan) -> Size {
   match phase {
-    :park | :align | :blind_brake | :settle => 5 * second
+    :park | :align | :settle => 5 * second
     :blind_start => 6 * second
     :spin_up => 120 * second
     :hold => plan.hold_ticks
     :brake => 240 * second
+    // The field takes under 2.5 s to stop at full strength, and this leaves 2.5 s to spare.
+    :blind_brake => 5 * second / 2 * full_strength / plan.brake + 5 * second / 2
     :off => 0
   }
 }
@@ -111,8 +113,8 @@ spec fn latest_entry(phase: Phase, plan: Plan) -> Int {
     :hold => 137 * second
     :brake => 138 * second + plan.hold_ticks
     :blind_brake => 379 * second + plan.hold_ticks
-    :settle => 385 * second + plan.hold_ticks
-    :off => 391 * second + plan.hold_ticks
+    :settle => 394 * second + 1 + plan.hold_ticks
+    :off => 399 * second + 2 + plan.hold_ticks
   }
 }
 

@@ -123,6 +123,13 @@ test "a soft brake gives way to the full one for good, once anything is found" {
   expect sequencer.phase == :blind_brake and sequencer.target().brake == 100
 }
 
+test "a soft brake has longer for its blind braking" {
+  (brake, ms) = each((20, 15_000), (50, 7500))
+  var sequencer = reach(:blind_brake, brake)
+  expect sequencer.wait(turning(400)) == ms
+  expect sequencer.phase == :off and sequencer.outcome == :fault(:no_braking)
+}
+
 test "a phase that goes wrong ends in time, with its own fault" {
   (phase, signs, ms, next, fault) = each<(Phase, Signs, Int, Phase, Fault)>(
     (:park, Signs {}, 5000, :off, :not_still),
