@@ -634,6 +634,36 @@ test "the softest brake has time to stop a full rotor from full speed" {
   expect cycle.final_rpm.abs() < 2.0 and cycle.hardest_braking < 0.8
 }
 
+// Under a soft brake, a jam slows a full rotor least at low speed. An imbalance that comes with it
+// may bring on the full brake partway. The braking begins at 12.9 s.
+test "a soft brake doesn't hide a jam" {
+  set_time_limit(120s)
+  brake = each(20, 40, 60)
+  setup = Setup {
+    load_grams: 300,
+    imbalance_grams: each(0, 50),
+    drag_millinewton_meters: 200,
+    trouble_tick: (12_800 + 1100 * each(0..6)) * ms,
+  }
+
+  cycle = spin(2000, setup, brake: brake)
+  expect cycle.dragged_ticks >= jam_ticks and cycle.outcome == :fault(:seized)
+}
+
+// A soft brake slows an empty rotor most at full speed, where a tube that bursts also adds its
+// largest jolt. These bursts cover a turn, and the bearing is checked before they're found.
+test "nor is a sound machine's soft braking taken for a seizure" {
+  set_time_limit(120s)
+  plan = Plan { rpm: 12_000, hold_ticks: 0, brake: each(20, 41) }
+  sound = Setup { load_grams: 0, drag_millinewton_meters: 40, winding_celsius: 100 }
+  var bench = Bench(plan, sound)
+  _ = bench.seconds_in(:hold)
+  trouble_tick = bench.machine.ticks + 900 * ms + 25 * each(0..4)
+  bench = Bench(plan, Setup { ..sound, imbalance_grams: 50, trouble_tick })
+  bench.run_to(trouble_tick + 2000 * ms)
+  expect bench.drive.sequencer.outcome == :unbalanced
+}
+
 // The plain version of `run_to_end`, with no scout.
 fn Bench.plain_readings(edit self, interval: Interval) -> List<Reading> {
   var readings = List<Reading>()
