@@ -664,6 +664,17 @@ test "nor is a sound machine's soft braking taken for a seizure" {
   expect bench.drive.sequencer.outcome == :unbalanced
 }
 
+// At these speeds, a soft brake gives back so little that most of the d current has to go.
+test "a soft brake keeps its own rate through a cut, down to 1,500 rpm" {
+  set_time_limit(120s)
+  plan = Plan { rpm: 4000, hold_ticks: 0, brake: each(20, 35) }
+  setup = Setup { load_grams: 0, winding_celsius: each(0, 100) }
+  usual = braking_times(plan, setup)
+  for at, ticks in braking_times(plan, Setup { ..setup, cut: Cut { off_tick: 15_000 * ms } }) {
+    expect (ticks - usual[at]).abs() <= usual[at] / 50
+  }
+}
+
 // The plain version of `run_to_end`, with no scout.
 fn Bench.plain_readings(edit self, interval: Interval) -> List<Reading> {
   var readings = List<Reading>()

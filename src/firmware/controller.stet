@@ -8,7 +8,7 @@ import ./back_emf { EmfMeter }
 import ./current_loop { CurrentLoop }
 import ./datasheet { rpm }
 import ./field { Field }
-import ./fixed { one }
+import ./fixed { Fixed, one }
 import ./inverter { Current, Supply, Volts }
 import ./mains
 import ./observer { Observer, Sighting }
@@ -151,7 +151,7 @@ inline fn Controller.steer(edit self, phase: Phase, target: Target, supply: Supp
       amps = torque.braking_amps(target.brake)
       @current_loop.aim(Vector { x: holding_amps, y: -amps })
       @current_loop.limit_braking(min(amps, torque.braking_allowance(inverter.volts(supply))))
-      if mains.is_low(supply) { @brake_without_mains(inverter.volts(supply)) }
+      if mains.is_low(supply) { @brake_without_mains(inverter.volts(supply), amps) }
     }
     // The current stays as braking left it, so the rotor already leads it by about the right angle.
     // At these speeds the windings burn far more than the rotor gives back.
@@ -160,8 +160,9 @@ inline fn Controller.steer(edit self, phase: Phase, target: Target, supply: Supp
   }
 }
 
-// The braking current carries on as it was, and the d current burns only what's left over.
-inline fn Controller.brake_without_mains(edit self, supply: Volts) {
+// The braking current carries on as it was, and the d current burns only what's left over. Even the
+// softest brake can feed the drive above 1,500 rpm, so it never takes more than `most_amps`.
+inline fn Controller.brake_without_mains(edit self, supply: Volts, most_amps: Fixed) {
   demand = @current_loop.demand
   can_feed = @observer.speed >= feeding_speed
   @current_loop.jump_to(Vector {
@@ -170,7 +171,7 @@ inline fn Controller.brake_without_mains(edit self, supply: Volts) {
     } else {
       demand.x
     },
-    y: min(demand.y, -torque.feeding_amps(supply)),
+    y: min(demand.y, -min(torque.feeding_amps(supply), most_amps)),
   })
 }
 
