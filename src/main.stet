@@ -4,6 +4,7 @@ import io
 import ./bench { Bench }
 import ./board
 import ./firmware/sequencer { Plan, Rpm }
+import ./firmware/strength { Strength }
 import ./machine { Cut, Lead, Setup }
 import ./trace { Detail }
 
@@ -24,6 +25,7 @@ type Degrees = Int where 0 <= it < 360
 data Options {
   speed: Rpm = 12_000,            // the speed to reach
   hold: Time = 3m,                // how long to stay at that speed
+  brake: Strength = 100,          // how hard to brake, unless an imbalance or a fault is found
   every: Interval = 5s,           // the time between rows of the trace
   brief: Bool,                    // print only the summary's result, mains and limits
   load: LoadGrams = 150,          // the mass in the tubes
@@ -42,6 +44,7 @@ data Options {
 Options is cli.Cli {
   speed as "--speed RPM",
   hold as "--hold TIME",
+  brake as "--brake PERCENT",
   every as "--every TIME",
   load as "--load GRAMS",
   imbalance as "--imbalance GRAMS",
@@ -55,7 +58,9 @@ Options is cli.Cli {
   angle as "--angle DEGREES"
 }
 
-fn Options.plan(self) -> Plan { Plan { rpm: @speed, hold_ticks: @hold / tick } }
+fn Options.plan(self) -> Plan {
+  Plan { rpm: @speed, hold_ticks: @hold / tick, brake: @brake }
+}
 
 fn Options.setup(self) -> Setup {
   Setup {

@@ -125,6 +125,31 @@ test "a brief trace is the full one's result, mains and limits lines" with scena
   })
 }
 
+test "a soft brake changes nothing before the braking, and then takes longer" with scenarios {
+  options = "--speed 2000 --hold 3s --cut 11s --cut-for 1s --every 1s"
+  with_tool(() => {
+    (usual, soft) = (run_command(options), run_command("{options} --brake 50"))
+    expect soft.exit_code == 0
+    expect soft.stdout.cut_text(" brake ").0 == usual.stdout.cut_text(" brake ").0
+
+    printed = rows(soft.stdout)
+    expect 4.7 < start_of("settle", printed) - start_of("blind-brake", printed) < 4.8
+    expect run_command("{options} --brake 100") == usual
+    expect run_command("--help").stdout.contains("--brake PERCENT")
+  })
+}
+
+test "a cycle that's braked for an imbalance or a fault prints the same at any setting"
+    with scenarios {
+  set_time_limit(120s)
+  trouble = each("--imbalance 10 --at 12s", "--drag 300 --at 12s", "--cut 12s --cut-for 3s")
+  with_tool(() => {
+    options = "--speed 2500 --hold 10s --every 100ms {trouble}"
+    usual = run_command(options)
+    expect usual.exit_code != 0 and run_command("{options} --brake 20") == usual
+  })
+}
+
 // No option is known to break a limit, so these machines are beyond what the options allow.
 test "each limit that's broken is reported, and exits with 4" with scenarios {
   (setup, line) = each<(Setup, Str)>(
@@ -162,6 +187,11 @@ test "a value that's out of range is refused" with scenarios {
     "--speed 1999",
     "--speed 12001",
     "--hold -1s",
+    "--brake 19",
+    "--brake 101",
+    "--brake 50.5",
+    "--brake 50%",
+    "--brake",
     "--at -1s",
     "--every 49us",
     "--load 301",

@@ -68,6 +68,15 @@ done << 'END'
 1 2065528851 --cut 40s --cut-for 10s --every 100ms
 0 4088618880 --cut 45s --cut-for 50s --hold 0s --every 100ms
 1 2559172086 --cut 15s --speed 4000 --every 1ms
+
+# A soft brake, and cycles that it mustn't change.
+0 1207543442 --brake 20 --load 300 --winding 0 --brief
+0 686987271  --brake 20 --cut 300s --cut-for 10s --brief
+0 1207543442 --brake 20 --cut 402s --brief
+3 336677204  --brake 20 --imbalance 10 --at 300s --brief
+0 3427917161 --brake 100 --hold 10s --every 100s
+3 429401251  --brake 20 --imbalance 10 --at 60s --every 100s
+1 3608370866 --brake 50 --cut 60s --cut-for 10s --every 100s
 END
 
 exit $status
