@@ -142,7 +142,7 @@ pub inline fn Drive.supervise(edit self, sample: Sample, report: Report) {
   power = @mains.update(sample.supply)
   if power is :changing { @balance.pause() }
   if phase.is_observed { @balance.update(rotor.error, rotor.step(), rotor.speed) }
-  if phase is :brake { @bearing.update(rotor.speed, @sequencer.target().brake) }
+  if phase is :brake { @bearing.update(rotor.speed, @sequencer.brake) }
 
   is_locked = @lock.update(rotor)
   signs = Signs {

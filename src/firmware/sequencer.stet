@@ -80,17 +80,20 @@ pub type Sequencer {
   pub readonly plan: Plan,
   pub readonly phase: Phase = :park,
   pub readonly outcome: Outcome = :completed,  // This is final once the phase is `off`.
+  pub readonly brake: Strength,
   pub readonly ticks: Int = 0,
   entered: Int = 0,  // the tick at which this phase began
 }
   claim 0 <= @entered <= @ticks and @entered <= latest_entry(@phase, @plan)
-  claim @ticks - @entered <= time_allowed(@phase, @plan)
+  claim @ticks - @entered <= time_allowed(@phase, @plan, @brake)
   // A start can't hang, and nor can a cycle.
   claim if @phase.is_starting() { @ticks <= 17 * second }
   claim @ticks <= @plan.hold_ticks + 400 * second
   claim if @phase.is_starting() or @phase.is_driving() { @outcome is :completed }
+  // The operator's setting is only for a cycle that's going well.
+  claim @brake == if @outcome is :completed { @plan.brake } else { 100 }
 
-fn time_allowed(phase: Phase, plan: Plan) -> Size {
+fn time_allowed(phase: Phase, plan: Plan, brake: Strength) -> Size {
   match phase {
     :park | :align | :settle => 5 * second
     :blind_start => 6 * second
@@ -98,7 +101,7 @@ fn time_allowed(phase: Phase, plan: Plan) -> Size {
     :hold => plan.hold_ticks
     :brake => 240 * second
     // The field takes under 2.5 s to stop at full strength, and this leaves 2.5 s to spare.
-    :blind_brake => 5 * second / 2 * full_strength / plan.brake + 5 * second / 2
+    :blind_brake => 5 * second / 2 * full_strength / brake + 5 * second / 2
     :off => 0
   }
 }
@@ -121,13 +124,10 @@ spec fn latest_entry(phase: Phase, plan: Plan) -> Int {
 pub fn Sequencer.new(plan: Plan) -> Sequencer {
   claim result.plan == plan and result.phase is :park and result.ticks == 0
 
-  Sequencer { plan }
+  Sequencer { plan, brake: plan.brake }
 }
 
-// The operator's setting is only for a cycle that's going well.
-pub inline fn Sequencer.target(self) -> Target {
-  Target { rpm: @plan.rpm, brake: if @outcome is :completed { @plan.brake } else { full_strength } }
-}
+pub inline fn Sequencer.target(self) -> Target { Target { rpm: @plan.rpm, brake: @brake } }
 
 // `abandon` brakes the rotor first, and `switch_off` leaves it to coast.
 type Decision = stay | enter(Phase) | abandon(Outcome) | switch_off(Fault)
@@ -192,12 +192,12 @@ pub inline fn Sequencer.advance(edit self, signs: Signs) {
 
   if @phase is :off { return }
 
-  // The rotor is being braked already, so only the outcome changes.
+  // The rotor is being braked already, so the phase stays as it is.
   if @phase is :brake and @outcome is not :fault(_) {
     if signs.is_seized {
-      @outcome = :fault(:seized)
+      (@outcome, @brake) = (:fault(:seized), full_strength)
     } else if signs.is_unbalanced {
-      @outcome = :unbalanced
+      (@outcome, @brake) = (:unbalanced, full_strength)
     }
   }
 
@@ -208,8 +208,8 @@ pub inline fn Sequencer.advance(edit self, signs: Signs) {
   match decision {
     :stay => {}
     :enter(phase) => @phase = phase
-    :abandon(outcome) => (@phase, @outcome) = (:brake, outcome)
-    :switch_off(fault) => (@phase, @outcome) = (:off, :fault(fault))
+    :abandon(outcome) => (@phase, @outcome, @brake) = (:brake, outcome, full_strength)
+    :switch_off(fault) => (@phase, @outcome, @brake) = (:off, :fault(fault), full_strength)
   }
 
   @entered = @ticks
@@ -222,7 +222,7 @@ inline fn Sequencer.decide(self, signs: Signs) -> Decision {
   if @phase.is_driving() and signs.mains is :lost { return :abandon(:fault(:power_lost)) }
   if @goal_reached(signs) is some(next) { return :enter(next) }
   if @is_falling_behind(signs) { return :abandon(:fault(:too_slow)) }
-  if @ticks - @entered >= time_allowed(@phase, @plan) { return when_time_is_up(@phase) }
+  if @ticks - @entered >= time_allowed(@phase, @plan, @brake) { return when_time_is_up(@phase) }
 
   :stay
 }
