@@ -231,3 +231,22 @@ proof fn a_restored_supply_starts_the_count_again(
     a_restored_supply_starts_the_count_again(first, last, at - 1, restored)
   }
 }
+
+proof fn a_tick_ignores_the_setting(bench: Bench, other: Bench) {
+  require bench.is_like(other), bench.machine.ticks < max_ticks
+  require not bench.drive.sequencer.is_braking_normally()
+  require not bench.ticked().drive.sequencer.is_braking_normally()
+  claim bench.ticked().is_like(other.ticked())
+
+  sample = bench.machine.next_sample()
+  drive.the_setting_only_softens(bench.drive, other.drive, sample)
+  (firmware, gates) = bench.drive.ticked(sample)
+  noise = bench.machine.noise.drawn().0
+  finishing_needs_only_the_phase(
+    bench.with_parts(firmware, noise),
+    other.drive.ticked(sample).0,
+    noise,
+    firmware.controller.observer.angle,
+    gates,
+  )
+}

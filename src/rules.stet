@@ -124,6 +124,54 @@ pub proof fn a_cycle_that_is_given_up_is_never_driven_again(first: Bench, last: 
   what_a_run_keeps(first.after(at + 1), last)
 }
 
+// `ticks` may be any point of the cycle.
+pub proof fn a_good_cycle_brakes_within_its_setting(plan: Plan, setup: Setup, ticks: Int) {
+  claim Bench(plan, setup).after(ticks).drive.brakes_within_its_setting()
+  claim Bench(plan, setup).after(ticks).drive.sequencer.plan == plan
+
+  if ticks > 0 {
+    a_good_cycle_brakes_within_its_setting(plan, setup, ticks - 1)
+  }
+}
+
+// Whether the two are the same, to the bit, but for the operator's setting of the brake.
+spec fn Bench.is_like(self, other: Bench) -> Bool {
+  @drive.is_like(other.drive) and identical(self, Bench { ..other, drive: @drive })
+}
+
+pub proof fn a_cycle_starts_alike_at_any_setting(plan: Plan, setup: Setup) {
+  claim Bench(plan, setup).is_like(Bench(Plan { ..plan, brake: 100 }, setup))
+}
+
+// The setting changes nothing before the braking, nor in braking that begins for bad news.
+pub proof fn only_normal_braking_is_softened(first: Bench, other: Bench, ticks: Int) {
+  require first.is_like(other), ticks >= 0
+  require every at in 0..=ticks { not first.after(at).drive.sequencer.is_braking_normally() }
+  claim first.after(ticks).is_like(other.after(ticks))
+
+  if ticks > 0 {
+    only_normal_braking_is_softened(first, other, ticks - 1)
+    before = first.after(ticks - 1)
+    if not before.drive.is_off() and before.machine.ticks < max_ticks {
+      a_tick_ignores_the_setting(before, other.after(ticks - 1))
+    }
+  }
+}
+
+// Once an imbalance or a fault has been found, the rotor does just what it would with the full
+// brake.
+pub proof fn bad_news_ends_the_soft_braking(first: Bench, full: Bench, ticks: Int) {
+  require first.drive.sequencer.outcome is not :completed, ticks >= 0
+  require first.is_like(full), full.drive.sequencer.plan.brake == 100
+  claim first.after(ticks).is_like(full.after(ticks))
+
+  prove every at in 0..=ticks { first.after(at).drive.sequencer.outcome is not :completed } by {
+    what_ticks_keep(first, at)
+  }
+
+  only_normal_braking_is_softened(first, full, ticks)
+}
+
 // A run is only reported to have kept the limits if each of its ticks did.
 pub proof fn no_broken_limit_is_missed(first: Bench, last: Bench, at: Int) {
   require has_tick(first, last, at), last.extremes.are_within_limits()

@@ -81,7 +81,8 @@ pub inline fn Controller.act(edit self, phase: Phase, target: Target, sample: Sa
   @commutate(phase, inverter.current(sample), supply)
 }
 
-// `sense` and `act` on a copy, so that claims can name their results. The command never runs them.
+// `sense`, `begin_phase` and `act` on a copy, so that claims can name their results. The command
+// never runs them.
 pub fn Controller.sensed(self, phase: Phase, sample: Sample) -> (Controller, Report) {
   claim result.1.rotor.angle == result.0.observer.angle
   claim result.1.rotor.speed == result.0.observer.speed
@@ -92,6 +93,15 @@ pub fn Controller.sensed(self, phase: Phase, sample: Sample) -> (Controller, Rep
   var after = self
   report = after.sense(phase, sample)
   (after, report)
+}
+
+pub fn Controller.begun(self, phase: Phase) -> Controller {
+  claim never panics
+  claim terminates
+
+  var after = self
+  after.begin_phase(phase)
+  after
 }
 
 pub fn Controller.acted(
@@ -108,6 +118,18 @@ pub fn Controller.acted(
   var after = self
   duties = after.act(phase, target, sample)
   (after, duties)
+}
+
+pub proof fn only_braking_uses_the_strength(
+  controller: Controller,
+  phase: Phase,
+  target: Target,
+  other: Target,
+  sample: Sample,
+) {
+  require sample.supply >= inverter.min_supply, target.rpm == other.rpm
+  require target.brake == other.brake or phase is not :brake | :blind_brake
+  claim controller.acted(phase, target, sample) == controller.acted(phase, other, sample)
 }
 
 // All that a controller does in a tick that doesn't change the phase.

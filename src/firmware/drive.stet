@@ -100,6 +100,12 @@ pub fn Drive.tick(edit self, sample: Sample) -> Gates {
     @finds_power_lost(sample) and @sequencer.phase is :brake
   }
 
+  // A cycle that's going well is never asked to brake harder than its setting, even in a cut.
+  claim if (old self).brakes_within_its_setting() { @brakes_within_its_setting() }
+
+  // This is why nothing but the supervision and the controller's target can bring in the setting.
+  claim if not (old self).is_off() { comes_in_steps(old self, sample, self, result) }
+
   // This is why the controller can run ahead.
   claim comes_in_halves(old self, sample, self, result)
 
@@ -128,6 +134,16 @@ pub spec fn is_safe(sample: Sample) -> Bool {
 
 // Whether the current loop is asked for a forward torque.
 pub spec fn Drive.is_driving_motor(self) -> Bool { @controller.current_loop.demand.y > 0 }
+
+// Once the braking has begun, the setting is the share of 3.5 A that the current loop may be asked
+// for.
+pub spec fn Drive.brakes_within_its_setting(self) -> Bool {
+  if @sequencer.phase is :brake | :blind_brake | :settle and @sequencer.outcome is :completed {
+    -@controller.current_loop.demand.y * 1000 <= 35 * @sequencer.plan.brake * 65_536
+  } else {
+    true
+  }
+}
 
 // Whether `sample`, which this drive has just taken, completes 2.25 s of low readings.
 spec fn Drive.finds_power_lost(self, sample: Sample) -> Bool {
@@ -166,6 +182,12 @@ pub fn Drive.catch_up(edit self, ahead: Controller) { @controller = ahead }
 // `tick` and `supervise` on a copy, so that claims can name their results.
 pub fn Drive.ticked(self, sample: Sample) -> (Drive, Gates) {
   claim comes_in_halves(self, sample, result.0, result.1)
+  claim if @is_off() {
+    result == (self, :off)
+  } else {
+    comes_in_steps(self, sample, result.0, result.1)
+  }
+
   claim never panics
   claim terminates
 
@@ -215,6 +237,64 @@ pub proof fn running_ahead_changes_nothing(drive: Drive, ahead: Controller, samp
 
   // The tick supervises with `ahead` in the drive, and `behind` without it.
   supervision_ignores_the_controller(drive, ahead, sample, step.report)
+}
+
+// The whole of a tick, whether or not the phase changes.
+spec fn comes_in_steps(before: Drive, sample: Sample, after: Drive, gates: Gates) -> Bool {
+  (sensed, report) = before.controller.sensed(before.sequencer.phase, sample)
+  behind = before.supervised(sample, report)
+  if behind.is_off() {
+    return after == behind.with_controller(sensed) and gates is :off
+  }
+
+  if sample.supply < inverter.min_supply { return false }
+
+  phase = behind.sequencer.phase
+  ready = if phase == before.sequencer.phase { sensed } else { sensed.begun(phase) }
+  (acted, duties) = ready.acted(phase, behind.sequencer.target(), sample)
+  after == behind.with_controller(acted) and gates == :switching(duties)
+}
+
+// Whether the two are the same but for the operator's setting of the brake.
+pub spec fn Drive.is_like(self, other: Drive) -> Bool {
+  @sequencer.is_like(other.sequencer) and self == Drive { ..other, sequencer: @sequencer }
+}
+
+// The setting makes no difference to a tick, unless the cycle is being braked and going well.
+pub proof fn the_setting_only_softens(drive: Drive, other: Drive, sample: Sample) {
+  spec next = drive.ticked(sample)
+
+  require drive.is_like(other)
+  require not drive.sequencer.is_braking_normally(), not next.0.sequencer.is_braking_normally()
+
+  claim next.0.is_like(other.ticked(sample).0) and next.1 == other.ticked(sample).1
+
+  (sensed, report) = drive.controller.sensed(drive.sequencer.phase, sample)
+  supervision_ignores_the_setting(drive, other, sample, report)
+  (behind, beside) = (drive.supervised(sample, report), other.supervised(sample, report))
+  prove not behind.sequencer.is_braking_normally()
+  prove behind.is_like(beside)
+  if not drive.is_off() and not behind.is_off() {
+    phase = behind.sequencer.phase
+    ready = if phase == drive.sequencer.phase { sensed } else { sensed.begun(phase) }
+    controller.only_braking_uses_the_strength(
+      ready,
+      phase,
+      behind.sequencer.target(),
+      beside.sequencer.target(),
+      sample,
+    )
+  }
+}
+
+proof fn supervision_ignores_the_setting(
+  drive: Drive,
+  other: Drive,
+  sample: Sample,
+  report: Report,
+) {
+  require drive.is_like(other), not drive.sequencer.is_braking_normally()
+  claim drive.supervised(sample, report).is_like(other.supervised(sample, report))
 }
 
 proof fn supervision_ignores_the_controller(

@@ -129,6 +129,18 @@ pub fn Sequencer.new(plan: Plan) -> Sequencer {
 
 pub inline fn Sequencer.target(self) -> Target { Target { rpm: @plan.rpm, brake: @brake } }
 
+// Whether the braking has begun, and neither an imbalance nor a fault has been found.
+pub spec fn Sequencer.is_braking_normally(self) -> Bool {
+  Int(@phase) >= Int(Phase.brake) and @outcome is :completed
+}
+
+// Whether the two are the same but for the operator's setting of the brake.
+pub spec fn Sequencer.is_like(self, other: Sequencer) -> Bool {
+  @plan == Plan { ..other.plan, brake: @plan.brake }
+    and (@phase, @outcome, @ticks, @entered)
+      == (other.phase, other.outcome, other.ticks, other.entered)
+}
+
 // `abandon` brakes the rotor first, and `switch_off` leaves it to coast.
 type Decision = stay | enter(Phase) | abandon(Outcome) | switch_off(Fault)
 
