@@ -70,13 +70,12 @@ fn Bench.follow_a_scout<T: Plain, E>(
   ahead.run(edit filled)
   loop {
     invariant (old self).leads_to(self)
-    invariant @can_follow(filled)
+    invariant @can_follow(filled)  // The block that's followed next starts where the bench is.
     invariant filled.noise_after is some(next)
       and empty.has_noise(next)
       and empty.noise_after == noise
     invariant ahead.phase == @drive.sequencer.phase and ahead.target == @drive.sequencer.target()
     invariant if filled.controller is some(last) { ahead.controller == last }
-    invariant @machine.ticks >= old @machine.ticks
 
     spec before = @machine.ticks
     records.clear()

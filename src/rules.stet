@@ -165,6 +165,7 @@ pub proof fn bad_news_ends_the_soft_braking(first: Bench, full: Bench, ticks: In
   require first.is_like(full), full.drive.sequencer.plan.brake == 100
   claim first.after(ticks).is_like(full.after(ticks))
 
+  // Bad news is never taken back.
   prove every at in 0..=ticks { first.after(at).drive.sequencer.outcome is not :completed } by {
     what_ticks_keep(first, at)
   }
