@@ -534,8 +534,8 @@ type Delay = Int where 0 <= it <= 6 * ticks_per_second
 type Extra = Int where 1 <= it <= 2 * ticks_per_second
 data Outage { stage: Stage, delay: Delay, length: Length, extra: Extra }
 
-fn Outage.cut(self) -> Cut {
-  off_tick = @stage.seconds * ticks_per_second + @delay
+fn Outage.cut(self, later_by: Int = 0) -> Cut {
+  off_tick = @stage.seconds * ticks_per_second + @delay + later_by
   Cut {
     off_tick,
     back_tick: @length.seconds.map(seconds => off_tick + seconds * ticks_per_second + @extra),
@@ -672,6 +672,33 @@ test "a soft brake keeps its own rate through a cut, down to 1,500 rpm" {
   usual = braking_times(plan, setup)
   for at, ticks in braking_times(plan, Setup { ..setup, cut: Cut { off_tick: 15_000 * ms } }) {
     expect (ticks - usual[at]).abs() <= usual[at] / 50
+  }
+}
+
+// The softest braking from 2,000 rpm lasts until about 55 s, so the trouble and the cut are put off
+// by up to 40 s.
+table Lateness | seconds: Int {
+  at_once      | 0
+  early        | 12
+  midway       | 25
+  late         | 40
+}
+
+test "with any brake the limits hold, and the outcome fits the cause" (
+  given: Conditions,
+  brake: Strength,
+  lateness: Lateness,
+  outage: Outage?,
+) {
+  set_time_limit(120s)
+  (early, delay) = (given.setup(), lateness.seconds * ticks_per_second)
+  cut = outage.map(drawn => drawn.cut(delay))
+  setup = Setup { ..early, trouble_tick: early.trouble_tick + delay, cut }
+  cycle = spin(2000, setup, hold_seconds: 0, brake: brake)
+  if cycle.outcome is :unbalanced { expect given.is_unbalanced }
+  if given.drag <= 40 and cut is none { expect cycle.outcome is :completed | :unbalanced }
+  if given.drag <= 40 {
+    expect cycle.outcome is :completed | :unbalanced | :fault(:power_lost | :undervoltage)
   }
 }
 

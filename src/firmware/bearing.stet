@@ -14,8 +14,8 @@ const interval = ticks_per_second / 2
 // with a drag of 40 mN m loses up to 213 rpm, and a full one with 200 mN m loses at least 249.
 const full_max_loss = 230 * rpm
 
-// Below 60%, the jammed rotor loses 0.8 rpm less for each percent, down to 214. The sound one loses
-// up to 187 there, and 159 at 20%.
+// With the brake at 60%, the jammed rotor loses at least 241 rpm, and 0.8 less for each percent
+// below that. The sound one loses up to 186 there, and 153 at 20%.
 inline fn max_loss(strength: Strength) -> Speed {
   full_max_loss - max(60 - strength, 0) * (4 * rpm / 5)
 }
