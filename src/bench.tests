@@ -675,6 +675,22 @@ test "a soft brake keeps its own rate through a cut, down to 1,500 rpm" {
   }
 }
 
+// At full speed, all of the d current takes more voltage than a sagging supply has. The cut comes
+// just after that current has risen to 7 A.
+test "a soft brake keeps to its share in a cut at full speed" {
+  set_time_limit(120s)
+  brake = each(20, 36)
+  (winding_celsius, burnable_amps) = each((0, 1.0), (100, 1.4))
+  setup = Setup { load_grams: 0, winding_celsius, cut: Cut { off_tick: 30_200 * ms } }
+  var bench = Bench(Plan { rpm: 12_000, hold_ticks: ticks_per_second / 2, brake }, setup)
+  bench.run_to(30_200 * ms)
+  expect bench.drive.sequencer.phase == :brake and bench.machine.rpm() > 11_900.0
+  while bench.machine.rpm() > 10_500.0 {
+    share = 0.035 * F64(brake)
+    expect min(share, burnable_amps) - 0.1 < bench.mean_braking() <= share
+  }
+}
+
 // The softest braking from 2,000 rpm lasts until about 55 s, so the trouble and the cut are put off
 // by up to 40 s.
 table Lateness | seconds: Int {

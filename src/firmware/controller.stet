@@ -13,6 +13,7 @@ import ./inverter { Current, Supply, Volts }
 import ./mains
 import ./observer { Observer, Sighting }
 import ./sequencer { Phase, Target, handover_speed }
+import ./strength { full_strength }
 import ./torque { SpeedLoop }
 import ./vectors { Vector }
 
@@ -29,6 +30,12 @@ const listening_speed = 300 * rpm
 // Below this speed a hot motor can't feed the drive, whatever it does. So the brake keeps its d
 // current even without the mains, to have it in place if they return.
 const feeding_speed = 1000 * rpm
+
+// Above this speed, all of the d current takes up to 43.5 V. The full brake keeps the supply well
+// above that, but a soft one lets it sag in a cut. The current loop would then run out of voltage,
+// and brake harder than it was asked to. So there it begins to burn less at 44 V, and not at 42 V.
+const voltage_hungry_speed = 11_000 * rpm
+const headroom = 2 * one
 
 // What the controller has made of a tick's sample. The last three only apply while it runs blind.
 pub data Report {
@@ -174,6 +181,9 @@ inline fn Controller.steer(edit self, phase: Phase, target: Target, supply: Supp
       @current_loop.aim(Vector { x: holding_amps, y: -amps })
       @current_loop.limit_braking(min(amps, torque.braking_allowance(inverter.volts(supply))))
       if mains.is_low(supply) { @brake_without_mains(inverter.volts(supply), amps) }
+      if target.brake < full_strength and @observer.speed >= voltage_hungry_speed {
+        @keep_headroom(inverter.volts(supply))
+      }
     }
     // The current stays as braking left it, so the rotor already leads it by about the right angle.
     // At these speeds the windings burn far more than the rotor gives back.
@@ -195,6 +205,12 @@ inline fn Controller.brake_without_mains(edit self, supply: Volts, most_amps: Fi
     },
     y: min(demand.y, -min(torque.feeding_amps(supply), most_amps)),
   })
+}
+
+inline fn Controller.keep_headroom(edit self, supply: Volts) {
+  demand = @current_loop.demand
+  most_amps = torque.burning_allowance(holding_amps, max(supply - headroom, 0))
+  if demand.x > most_amps { @current_loop.jump_to(Vector { x: most_amps, y: demand.y }) }
 }
 
 inline fn Controller.hold_rotor(edit self, heading: Int) {

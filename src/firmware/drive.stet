@@ -121,8 +121,13 @@ pub fn Drive.tick(edit self, sample: Sample) -> Gates {
   if @is_off() { return :off }
 
   phase = @sequencer.phase
+  spec sensed = @controller
   if phase != before { @controller.begin_phase(phase) }
-  :switching(@controller.act(phase, @sequencer.target(), sample))
+  spec ready = @controller
+  prove ready == if phase == before { sensed } else { sensed.begun(phase) }
+  duties = @controller.act(phase, @sequencer.target(), sample)
+  prove (@controller, duties) == ready.acted(phase, @sequencer.target(), sample)
+  :switching(duties)
 }
 
 pub spec fn is_safe(sample: Sample) -> Bool {
