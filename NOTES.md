@@ -1,9 +1,7 @@
 # Notes
 
 ## Open questions
-- Should `--brake` also limit the current that feeds the drive in a cut before the braking? Early in a
-  spin-up that can be more than the setting, and it takes a moment to fade once the mains are back.
-  For now it doesn't, since the ticket says that everything before the braking is unchanged.
+None.
 
 ## Rules that must always hold
 1. The motor never carries more than 12 A, and the supply stays between 36 V and 60 V, even while
@@ -75,7 +73,9 @@
 - The setting changes nothing before the braking. Once an imbalance or a fault has been found, the
   rotor is braked at full strength, so a cycle whose braking begins for one prints the same at any
   setting.
-- A soft brake stays soft in a cut: its usual rate is the one for its setting.
+- A soft brake stays soft in a cut: its usual rate is the one for its setting. The setting doesn't
+  limit the current that feeds the drive in a cut before the braking, which is about 1.1 A at 850 rpm.
+  That stops within half a millisecond of the mains' return.
 - After `seized`, the braking carries on to rest, at full strength. A drag that begins after the
   `brake` phase isn't reported as `seized`.
 - After any fault but `too_slow`, `power_lost` and `seized`, the drive switches off at once, and the

@@ -10,6 +10,7 @@ A five-minute cycle is six million ticks, and takes under half a second on two c
     out/centrifuge --drag 200                   # a jammed rotor: the start fails
     out/centrifuge --speed 2000 --hold 1s --every 10ms    # a close look at the start and the stop
     out/centrifuge --cut 60s --brief            # the mains fail for good; print just the result
+    out/centrifuge --brake 50                   # brake half as hard
     out/centrifuge --help                       # load, temperature, supply, an open lead and more
 
 Here a tube leaks after a minute:
@@ -87,6 +88,37 @@ through, and one of 3 s is the fault `power_lost`. The rotor is then braked on i
 rest if the mains return. If they don't, the supply gives out somewhere below 1,500 rpm, and the fault
 is `undervoltage`.
 
+## A soft brake
+
+A density gradient mixes again if the rotor slows sharply. `--brake` turns the brake down, to a whole
+percentage from 20 to 100. That's the share of 3.5 A that the `brake` phase may use, and the share of
+170 rpm a second at which `blind-brake` slows the rotor:
+
+    $ out/centrifuge --brake 20 --hold 10s --every 60s
+       time/s  phase             rpm  estimate error/deg      id/A      iq/A  supply/V  wobble/%
+        0.000  park                0         -         -      0.00      0.00     48.00         -
+        1.237  align               0         -         -      7.00     -0.10     47.86         -
+        2.153  blind-start         0         -         -      6.99     -0.07     47.86         -
+        7.266  spin-up           590       590      0.07      6.98      0.54     47.86         0
+       36.353  hold            11990     11990      0.30     -0.01      2.40     47.68         2
+       46.353  brake           12000     12000      0.33     -0.01      1.87     47.75         1
+       60.000  brake           10263     10266      0.34      7.01     -0.66     47.93         2
+      120.000  brake            5131      5133      0.14      7.01     -0.68     47.89         2
+      180.000  brake            1750      1751      0.09      7.00     -0.69     47.87         3
+      207.416  blind-brake       399         -         -      7.00     -0.69     47.86         -
+      219.346  settle             -1         -         -      7.03     -0.29     47.86         -
+      219.846  off                 0         -         -      0.00      0.00     47.99         -
+
+    result       completed
+    drive off    at 219.846 s, after 4,396,919 ticks
+    current      at most 8.01 A (limit 12)
+    supply       46.83 to 54.75 V (limits 36 to 60)
+    angle error  at most 0.47 degrees (limit 15)
+    limits       kept
+
+The setting is for a cycle that's going well. Once an imbalance or a fault has been found, the rotor is
+braked at full strength. A power cut doesn't make the braking any harder.
+
 ## How it works
 
 | Phase | What the firmware does |
@@ -94,11 +126,12 @@ is `undervoltage`.
 | park, align | Holds the rotor at two angles, damps its swing, and measures the winding's resistance |
 | blind-start | Drags it up to 600 rpm, and hands over once the back-EMF observer has locked on |
 | spin-up, hold | Regulates the speed, and watches for a wobble once in each turn |
-| brake | Brakes with up to 3.5 A, and no faster than the windings can burn the energy. It still watches for a wobble, and for a seized bearing |
+| brake | Brakes with up to 3.5 A, or the share that `--brake` gives, and no faster than the windings can burn the energy. It still watches for a wobble, and for a seized bearing |
 | blind-brake, settle | Drags the rotor down from 400 rpm, and holds it until it's still |
 
 In each half second of the brake phase, the observer's speed may fall by up to 230 rpm. If it falls by
-more, the cycle is reported as the fault `seized`, and the braking carries on to rest.
+more, the cycle is reported as the fault `seized`, and the braking carries on to rest. With the brake
+under 60%, that limit is 0.8 rpm lower for each percent, so that a jam still shows.
 
 The firmware is in src/firmware/, and drive.stet is the place to start. It runs at 20 kHz, with amps
 and volts in Q16.16. src/machine.stet models a motor with two pole pairs that differs a little from
@@ -114,8 +147,8 @@ shared between two cores, in blocks of 1,024 ticks:
   (src/forecast.stet), and logs what happens.
 - The bench (src/lookahead.stet) follows a block behind, with the real machine and the firmware's
   supervision. It knows the rotor's angles in advance, so it works out their sines in vectors. If a
-  sample isn't the one that the scout guessed, or the phase or the mains change, it does the block
-  again tick by tick.
+  sample isn't the one that the scout guessed, or the phase, the brake's strength or the mains
+  change, it does the block again tick by tick.
 
 So the trace is the same, to the byte, as that of the plain loop. The first 22 cycles in
 test/traces.sh, which are 110 million ticks, take about 8 s and 1.5 MB on a busy shared machine. The
@@ -153,7 +186,13 @@ these rules hold of the cycle that the command runs, whatever the sensors read. 
   of 43 V or more. How long a cut takes to show in those readings is only tested.
 - Once a cycle has been given up as `power_lost`, it's never asked for driving current again, and it
   ends in a fault.
-- A cycle is over within 400 seconds more than its hold, in simulated time.
+- From the start of the braking, and until an imbalance or a fault is found, the current loop is never
+  asked for more braking current than the setting's share of 3.5 A, even in a cut. That it's asked for
+  that much, and the rate of the blind braking, are only tested.
+- The setting changes nothing before the braking, and nothing in a cycle whose braking begins for an
+  imbalance or a fault. If one is found later, then from the next tick the firmware and the machine do
+  just what they would from that point with a setting of 100.
+- A cycle is over within 400 seconds more than its hold, in simulated time, at any setting.
 - The firmware's state comes from its plan and its samples alone, and a sample comes from the
   machine's currents, its supply voltage and the noise alone.
 
@@ -204,3 +243,8 @@ conditions:
 - Down to 1,500 rpm, braking in a cut is within 2% of its usual rate.
 - A cut isn't taken for an imbalance or a seizure, and doesn't hide a jam. It delays the finding of an
   imbalance of 7 g by a second at most.
+- At every setting, a sound machine comes to rest, with the true current of its `brake` phase within
+  its share, and its blind braking within 2% of its share of 170 rpm a second. At high speed a soft
+  brake is no weaker than the windings need.
+- A soft brake doesn't hide a jam, or make a sound machine look seized, and it keeps its own rate in a
+  cut, down to 1,500 rpm.

@@ -18,3 +18,4 @@ expect_sample() {
 
 expect_sample 3 --imbalance
 expect_sample 0 --cut
+expect_sample 0 --brake
