@@ -166,9 +166,7 @@ pub proof fn bad_news_ends_the_soft_braking(first: Bench, full: Bench, ticks: In
   claim first.after(ticks).is_like(full.after(ticks))
 
   // Bad news is never taken back.
-  prove every at in 0..=ticks { first.after(at).drive.sequencer.outcome is not :completed } by {
-    what_ticks_keep(first, at)
-  }
+  prove every at in 0..=ticks { first.after(at).drive.sequencer.outcome is not :completed }
 
   only_normal_braking_is_softened(first, full, ticks)
 }
