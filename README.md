@@ -163,44 +163,52 @@ the build's profile, src/main.counts, again:
 
 ## What's proved
 
-**Running ahead ends where plain ticks do.** After a cycle, the firmware, the machine and the recorded
-extremes are, to the bit, what calling `Drive.tick` on each of the machine's samples would leave. That
-holds whatever the forecast guesses. So the summary and the exit code are those of the plain loop, and
-these rules hold of the cycle that the command runs, whatever the sensors read. The claims are on
-`run_cycle` in src/main.stet, in src/rules.stet, and on `Drive.tick`.
-- The firmware's arithmetic never overflows, and a tick always ends.
-- Its current loop is never asked for more than 8 A. In the brake phase, it's asked for no braking
-  current while the supply reads 55 V or more.
-- A reading above 10 A or 58 V, or below 38 V, switches the drive off in that tick, with a fault.
-- Within 17 seconds, a start has either handed over or ended in a fault with the drive off. Once the
-  drive is off, it stays off.
-- If the detector signals an imbalance, even during the brake phase, the cycle isn't reported as
-  completed. A drive that was spinning up or holding begins to brake or switches off in that tick,
-  and doesn't spin up again. That the detector signals when it should is only tested.
-- If the bearing's monitor signals a seizure in the brake phase, the cycle ends in a fault, and no
-  other cycle is reported as `seized`. That it signals just when it should is only tested.
-- While the observer is in charge and the supply reads under 42 V, the current loop is asked for no
-  driving (positive q) current.
+**Running ahead changes no result.** After a cycle, the firmware, the machine and the recorded
+extremes are, to the bit, what the plain loop would leave, whatever the forecast guesses.
+
+**The firmware keeps these rules, whatever its sensors read.** The claims are in src/rules.stet, on
+`Drive.tick`, and on `run_cycle` in src/main.stet.
+- Its arithmetic never overflows, and a tick always ends.
+- It knows nothing but its plan and its samples. A sample depends only on the machine's currents, its
+  supply voltage and the noise.
+- It never asks for more than 8 A. In the `brake` phase, it asks for no braking current while the
+  supply reads 55 V or more.
+- A reading above 10 A or 58 V, or below 38 V, switches the drive off in that tick, with a fault. Once
+  the drive is off, it stays off.
+- Within 17 seconds, a start has either handed over or ended in a fault with the drive off.
+- A cycle lasts at most 400 seconds more than its hold, in simulated time, at any setting of the brake.
+- If the detector signals an imbalance, even in the `brake` phase, the cycle isn't reported as
+  completed. A spin-up or a hold ends in that tick, and never begins again.
+- If the bearing's monitor signals a seizure in the `brake` phase, the cycle ends in a fault. No other
+  cycle is reported as `seized`.
+- While the observer is in charge and the supply reads under 42 V, it asks for no driving current.
 - If the supply has read under 42 V for 2.25 s on end, a spin-up or a hold ends in that tick, and the
   cycle isn't reported as completed. No cycle is given up as `power_lost` within 2.25 s of a reading
-  of 43 V or more. How long a cut takes to show in those readings is only tested.
-- Once a cycle has been given up as `power_lost`, it's never asked for driving current again, and it
-  ends in a fault.
-- From the start of the braking, and until an imbalance or a fault is found, the current loop is never
-  asked for more braking current than the setting's share of 3.5 A, even in a cut. That it's asked for
-  that much, and the rate of the blind braking, are only tested.
-- The setting changes nothing before the braking, and nothing in a cycle whose braking begins for an
-  imbalance or a fault. If one is found later, then from the next tick the firmware and the machine do
-  just what they would from that point with a setting of 100.
-- A cycle is over within 400 seconds more than its hold, in simulated time, at any setting.
-- The firmware's state comes from its plan and its samples alone, and a sample comes from the
-  machine's currents, its supply voltage and the noise alone.
+  of 43 V or more.
+- Once a cycle has been given up as `power_lost`, it never asks for driving current again, and the
+  cycle ends in a fault.
+- From the start of the braking until an imbalance or a fault is found, it never asks for more braking
+  current than the `--brake` share of 3.5 A, even in a cut.
+- `--brake` changes nothing before the braking, and nothing in a cycle whose braking begins for an
+  imbalance or a fault. If one is found later, then from the next tick the cycle goes on just as it
+  would with a setting of 100.
 
-**A broken limit is reported.** If the true current is above 12 A after any tick, or the supply is
-outside 36 to 60 V, or the observer is in charge with a measured error above 15 degrees, the extremes
-count as broken. The summary then ends in `BROKEN`, and the exit code for the cycle is 4. With the
-extremes inside the limits, it ends in `kept`, and the code is that of the firmware's outcome. If the
-trace couldn't be written, the code is 74 instead.
+Those rules leave four things to the tests:
+- **Noticing trouble.** That the detector and the monitor signal just when they should, and how long a
+  cut takes to show in the readings, are only tested.
+- **Reaching the speed and keeping it.** No proof says that a `completed` cycle did. The fault
+  `too_slow` is only tested, and REVIEWS.md has a case that it misses.
+- **Braking hard enough.** The rules only put upper limits on the current. That the rotor is slowed at
+  the right rate, and comes to rest, is only tested.
+- **What the rotor feels.** Driving and braking current mean the q current that the firmware asks for.
+  In `blind-brake` and `settle`, it's the 7 A of d current that pulls the rotor along. There the true
+  `iq` can be forward, or brake harder than the `--brake` share.
+
+**A broken limit is reported.** A limit is broken if, after any tick, the true current is above 12 A,
+the supply is outside 36 to 60 V, or the observer is in charge with a measured error above 15 degrees.
+The summary then ends in `BROKEN`, and the exit code is 4. If the recorded extremes are inside the
+limits, it ends in `kept`, and the code is 0, 1 or 3, by the firmware's outcome. The proof always allows
+the code 74 in place of these. That it's given just when the trace couldn't be written isn't proved.
 
 **No tick allocates.** That covers a plain tick and its loop, the scout's loop, and all of following a
 block. It doesn't cover writing rows, or handing a block from one core to the other.
