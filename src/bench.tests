@@ -404,6 +404,24 @@ test "a cut of 3 s ends the cycle, and the rotor is braked to rest if the mains 
   expect cycle.final_rpm.abs() < 2.0 and cycle.hardest_braking < 5.0
 }
 
+// The drag takes all that the motor has, and full power pulls a supply of 44 V under 43 V.
+test "a hold that stays slow is `too_slow` 5 s after the mains return" {
+  set_time_limit(120s)
+  setup = Setup {
+    load_grams: 300,
+    drag_millinewton_meters: 145,
+    trouble_tick: 60_000 * ms,
+    supply_volts: each(44, 45, 52),
+    cut: cut_at(60_000, 1000),
+  }
+
+  var bench = Bench(Plan { rpm: 12_000, hold_ticks: 180 * ticks_per_second }, setup)
+  bench.run_to(66_000 * ms)
+  expect bench.drive.sequencer.phase == :hold and bench.machine.rpm() < 11_800.0
+  bench.run_to(66_000 * ms + ms / 2)
+  expect bench.drive.sequencer.outcome == :fault(:too_slow)
+}
+
 // The hold ends at 13.806 s, and both cuts still excuse its speed then.
 test "a cut doesn't hide a jam, however near the end of the hold it begins" {
   set_time_limit(120s)

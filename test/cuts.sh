@@ -32,6 +32,16 @@ expect_brief 1 "$too_slow" 'off at 60.000 s, back at 61.000 s' \
   --drag 300 --at 60.5s --cut 60s --cut-for 1s
 expect_brief 1 "$undervoltage" 'off at 4.000 s, not back' --cut 4s --cut-for 1s
 
+# On the weakest supply, a cut excuses a hold for long enough to recover, and no longer.
+set -- --supply 44 --load 300 --at 60s --cut 60s
+expect_brief 1 "$too_slow" 'off at 60.000 s, back at 61.000 s' "$@" --drag 145 --cut-for 1s
+expect_brief 1 "$too_slow" 'off at 60.000 s, back at 61.000 s' "$@" --drag 150 --cut-for 1s
+expect_brief 1 "$too_slow" 'off at 60.000 s, back at 60.010 s' \
+  "$@" --drag 155 --cut-for 10ms --brake 20
+set -- --supply 44 --load 0 --winding 100 --drag 40 --hold 40s --cut 60s
+expect_brief 0 completed 'off at 60.000 s, back at 62.000 s' "$@" --cut-for 2s
+expect_brief 1 "$power_lost" 'off at 60.000 s, back at 63.000 s' "$@" --cut-for 3s
+
 # Cuts the power for 2 s from second $1, and compares the speed that's lost with a free coast's, by
 # the machine's equations. The hold then has to end at its speed, and never be 50 rpm above it.
 expect_ride() {
