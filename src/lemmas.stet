@@ -232,6 +232,18 @@ proof fn a_restored_supply_starts_the_count_again(
   }
 }
 
+// None of the last `count` readings up to the tick `at` is low.
+proof fn good_readings_use_up_the_recovery(first: Bench, last: Bench, at: Int, count: Int) {
+  require has_tick(first, last, at), 1 <= count <= min(at + 1, 100_000)
+  require every good in at - count + 1..=at { first.supply_at(good) >= 42 * 64 }
+  claim first.after(at + 1).drive.mains.countdown <= 100_000 - count
+
+  find_tick(first, last, at)
+  if count > 1 {
+    good_readings_use_up_the_recovery(first, last, at - 1, count - 1)
+  }
+}
+
 proof fn a_tick_ignores_the_setting(bench: Bench, other: Bench) {
   require bench.is_like(other), bench.machine.ticks < max_ticks
   require not bench.drive.sequencer.is_braking_normally()

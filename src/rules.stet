@@ -124,6 +124,23 @@ pub proof fn a_cycle_that_is_given_up_is_never_driven_again(first: Bench, last: 
   what_a_run_keeps(first.after(at + 1), last)
 }
 
+// No reading has been under 42 V for 5 s, and this one isn't the leap of the mains' return.
+pub proof fn a_slow_hold_ends(first: Bench, last: Bench, at: Int) {
+  spec next = first.after(at + 1).drive
+
+  require has_tick(first, last, at), first.after(at).drive.sequencer.phase is :hold
+  require next.is_short_by(200)
+  require at >= 100_000, every good in at - 100_000..=at { first.supply_at(good) >= 42 * 64 }
+  require first.supply_at(at) - first.supply_at(at - 1) <= 16
+
+  claim next.has_abandoned_the_cycle() and last.drive.sequencer.outcome is not :completed
+
+  good_readings_use_up_the_recovery(first, last, at - 1, 100_000)
+  find_tick(first, last, at - 1)
+  find_tick(first, last, at)
+  what_a_run_keeps(first.after(at + 1), last)
+}
+
 // `ticks` may be any point of the cycle.
 pub proof fn a_good_cycle_brakes_within_its_setting(plan: Plan, setup: Setup, ticks: Int) {
   claim Bench(plan, setup).after(ticks).drive.brakes_within_its_setting()

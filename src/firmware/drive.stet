@@ -5,6 +5,7 @@ import ../board { Count, Gates, Sample }
 import ./balance { BalanceMonitor }
 import ./bearing { BearingMonitor }
 import ./controller { Controller, Report }
+import ./datasheet
 import ./inverter
 import ./mains { MainsMonitor }
 import ./observer { LockDetector }
@@ -100,6 +101,18 @@ pub fn Drive.tick(edit self, sample: Sample) -> Gates {
     @finds_power_lost(sample) and @sequencer.phase is :brake
   }
 
+  // Only a cut, and the 5 s after it, excuse a hold that's 200 rpm short.
+  claim if not (old self).is_off() {
+    @mains.countdown == mains.counted_down(old @mains.countdown, sample.supply)
+      and @mains.last_supply == sample.supply
+  }
+
+  claim if old @sequencer.phase is :hold
+      and @is_short_by(200)
+      and not (old @mains).is_disturbed(sample.supply) {
+    @has_abandoned_the_cycle()
+  }
+
   // A cycle that's going well is never asked to brake harder than its setting, even in a cut.
   claim if (old self).brakes_within_its_setting() { @brakes_within_its_setting() }
 
@@ -148,6 +161,15 @@ pub spec fn Drive.brakes_within_its_setting(self) -> Bool {
   } else {
     true
   }
+}
+
+// Whether the observer's estimate is more than `missing` rpm under the plan's speed.
+pub spec fn Drive.is_short_by(self, missing: Int) -> Bool {
+  @controller.observer.speed < (@sequencer.plan.rpm - missing) * datasheet.rpm
+}
+
+pub spec fn Drive.has_abandoned_the_cycle(self) -> Bool {
+  @sequencer.phase is :brake | :off and @sequencer.outcome is not :completed
 }
 
 // Whether `sample`, which this drive has just taken, completes 2.25 s of low readings.

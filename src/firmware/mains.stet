@@ -31,9 +31,9 @@ type LowTicks = Int where 0 <= it <= max_low_ticks
 type Countdown = Int where 0 <= it <= recovery_ticks
 
 pub type MainsMonitor {
-  pub readonly low_ticks: LowTicks = 0,  // since the supply was last restored
-  countdown: Countdown = 0,              // to the end of the recovery
-  last_supply: Count = board.max_count,
+  pub readonly low_ticks: LowTicks = 0,   // since the supply was last restored
+  pub readonly countdown: Countdown = 0,  // to the end of the recovery
+  pub readonly last_supply: Count = board.max_count,
 }
   claim if @low_ticks > 0 { @countdown > 0 }
 
@@ -44,12 +44,24 @@ pub spec fn counted(low_ticks: Int, supply: Count) -> Int {
   if supply < 42 * 64 { min(low_ticks + 1, 45_000) } else { low_ticks }
 }
 
+// The same for what's left of the 5 s after a low reading.
+pub spec fn counted_down(countdown: Int, supply: Count) -> Int {
+  if supply < 42 * 64 { 100_000 } else { max(countdown - 1, 0) }
+}
+
+// Whether the next reading, `supply`, is part of a cut or of the recovery from one.
+pub spec fn MainsMonitor.is_disturbed(self, supply: Count) -> Bool {
+  supply < 42 * 64 or @countdown > 0 or supply - @last_supply > 16
+}
+
 pub fn MainsMonitor.new() -> MainsMonitor { MainsMonitor {} }
 
 // Takes the supply's reading in each tick.
 pub inline fn MainsMonitor.update(edit self, supply: Count) -> Mains {
   claim @low_ticks == counted(old @low_ticks, supply)
   claim (result is :lost) == (supply < 42 * 64 and @low_ticks == 45_000)
+  claim @countdown == counted_down(old @countdown, supply) and @last_supply == supply
+  claim (result is not :steady) == (old self).is_disturbed(supply)
 
   rise = supply - @last_supply
   @last_supply = supply
