@@ -32,6 +32,8 @@ None.
     its output and in its speed.
 17. While the mains are on, a cycle that's going well is never asked to brake harder than its setting.
 18. A rotor that's known to be unbalanced is never kept spinning longer for the sake of a soft brake.
+19. No hold goes on while it's over 200 rpm short, except during a cut and the 5 s after the mains
+    return.
 
 ## Other rules
 - The imbalance threshold is about 4 g in an empty rotor and 6 g in a full one. The detector is deaf

@@ -185,6 +185,9 @@ extremes are, to the bit, what the plain loop would leave, whatever the forecast
 - If the supply has read under 42 V for 2.25 s on end, a spin-up or a hold ends in that tick, and the
   cycle isn't reported as completed. No cycle is given up as `power_lost` within 2.25 s of a reading
   of 43 V or more.
+- If the observer's estimate is more than 200 rpm short, and no reading has been under 42 V for 5 s, a
+  hold ends in that tick, and the cycle isn't reported as completed. The one exception is a tick whose
+  reading has leapt by more than a quarter of a volt, as it does when the mains return.
 - Once a cycle has been given up as `power_lost`, it never asks for driving current again, and the
   cycle ends in a fault.
 - From the start of the braking until an imbalance or a fault is found, it never asks for more braking
@@ -196,8 +199,8 @@ extremes are, to the bit, what the plain loop would leave, whatever the forecast
 Those rules leave four things to the tests:
 - **Noticing trouble.** That the detector and the monitor signal just when they should, and how long a
   cut takes to show in the readings, are only tested.
-- **Reaching the speed and keeping it.** No proof says that a `completed` cycle did. The fault
-  `too_slow` is only tested, and REVIEWS.md has a case that it misses.
+- **Reaching the speed and keeping it.** The rules for a slow hold go by the observer's estimate. That
+  the estimate is right, and that a slow spin-up is `too_slow`, are only tested.
 - **Braking hard enough.** The rules only put upper limits on the current. That the rotor is slowed at
   the right rate, and comes to rest, is only tested.
 - **What the rotor feels.** Driving and braking current mean the q current that the firmware asks for.

@@ -16,7 +16,8 @@ const max_rise = counts_per_volt / 4
 // and one of 3 s always does.
 const max_low_ticks = 9 * ticks_per_second / 4
 
-// The rotor has this long to regain its speed.
+// The rotor has this long to regain its speed. It counts from the last low reading, since a motor
+// at full power can hold the supply under `restored_supply` for good.
 const recovery_ticks = 5 * ticks_per_second
 
 pub inline fn is_low(supply: Count) -> Bool { supply < low_volts * counts_per_volt }
@@ -35,7 +36,6 @@ pub type MainsMonitor {
   pub readonly countdown: Countdown = 0,  // to the end of the recovery
   pub readonly last_supply: Count = board.max_count,
 }
-  claim if @low_ticks > 0 { @countdown > 0 }
 
 // The count of low readings after one more reading, in the numbers that README.md gives.
 pub spec fn counted(low_ticks: Int, supply: Count) -> Int {
@@ -65,15 +65,17 @@ pub inline fn MainsMonitor.update(edit self, supply: Count) -> Mains {
 
   rise = supply - @last_supply
   @last_supply = supply
-  if @countdown == 0 and not is_low(supply) and rise <= max_rise { return :steady }
-
   if is_low(supply) {
     @low_ticks = min(@low_ticks + 1, max_low_ticks)
     @countdown = recovery_ticks
     if @low_ticks == 1 { return :changing }
     if @low_ticks == max_low_ticks { return :lost }
-  } else if @countdown > 0 and supply >= restored_supply {
-    @low_ticks = 0
+  } else {
+    if supply >= restored_supply { @low_ticks = 0 }
+    if @countdown == 0 {
+      return if rise > max_rise { :changing } else { :steady }
+    }
+
     @countdown -= 1
   }
 

@@ -29,11 +29,12 @@ test "only a reading of 43 V starts that count again" {
   monitor.expect_for(1, just_low, answer)
 }
 
-test "the recovery ends 5 s after the mains return" {
+test "the recovery ends 5 s after the mains return, however the motor then loads them" {
   var monitor = low_for(each(1, 40_000))
+  loaded = each(44, 42) * 64
   monitor.expect_for(1, 44 * 64, :changing)
-  monitor.expect_for(99_999, 44 * 64, :interrupted)
-  monitor.expect_for(10, 44 * 64, :steady)
+  monitor.expect_for(99_999, loaded, :interrupted)
+  monitor.expect_for(10, loaded, :steady)
 }
 
 test "a leap of more than a quarter of a volt is their return, even if the cut never read low" {
