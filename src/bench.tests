@@ -645,6 +645,35 @@ test "at 20%, the braking takes 161 s and the blind braking 12 s, each to within
   expect (bench.seconds_in(:blind_brake) / 12.0 - 1.0).abs() <= 0.05
 }
 
+// The true speed in each millisecond of the blind braking, after its first second.
+fn Bench.blind_speeds(edit self) -> List<F64> {
+  _ = @seconds_in(:brake)
+  @run(ticks_per_second)
+  var speeds = List<F64>()
+  while @drive.sequencer.phase is :blind_brake {
+    speeds.push(@machine.rpm())
+    @run(ms)
+  }
+
+  speeds
+}
+
+// The speed has to fall all the time, and at its share of 170 rpm a second over every 0.2 s.
+fn expect_even_blind_braking(brake: Strength, setup: Setup) {
+  var bench = Bench(Plan { rpm: 2000, hold_ticks: 0, brake }, setup)
+  speeds = bench.blind_speeds()
+  expect bench.drive.sequencer.outcome == :completed and speeds.size > 1000
+  for at in 200..speeds.size {
+    expect ((speeds[at - 200] - speeds[at]) / 0.2 - 1.7 * F64(brake)).abs() <= 15.0
+  }
+
+  for at in 1..speeds.size { expect speeds[at] <= speeds[at - 1] }
+}
+
+test "a soft blind braking doesn't lurch against a drag" {
+  expect_even_blind_braking(20, Setup { drag_millinewton_meters: 40 })
+}
+
 test "the softest brake has time to stop a full rotor from full speed" {
   set_time_limit(120s)
   cycle = spin(12_000, Setup { load_grams: 300, winding_celsius: 0 }, brake: 20)

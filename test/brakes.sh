@@ -36,6 +36,8 @@ for brake in $(seq 20 100); do
   expect_soft "$brake" --speed 2000 --hold 0s
 done
 
+expect_soft 20 --load 0 --drag 40 --speed 2000 --hold 0s
+
 for load in 0 300; do
   for winding in 0 100; do
     for supply in 44 52; do
