@@ -674,6 +674,34 @@ test "a soft blind braking doesn't lurch against a drag" {
   expect_even_blind_braking(20, Setup { drag_millinewton_meters: 40 })
 }
 
+// The load and the drag decide how far the rotor's rate is from the field's as it takes over.
+test "nor at any corner of a sound machine's conditions" {
+  set_time_limit(120s)
+  setup = Setup {
+    load_grams: each(0, 300),
+    drag_millinewton_meters: each(0, 40),
+    winding_celsius: each(0, 100),
+    supply_volts: each(44, 52),
+  }
+
+  expect_even_blind_braking(each(20, 55, 99), setup)
+}
+
+type Softness = Int where 20 <= it <= 99
+type SoundDrag = Int where 0 <= it <= 40
+type SlightImbalance = Int where 0 <= it <= 2
+
+test "nor in any sound machine, at any soft setting" (
+  given: Conditions,
+  brake: Softness,
+  drag: SoundDrag,
+  grams: SlightImbalance,
+) {
+  set_time_limit(120s)
+  setup = Setup { ..given.setup(), drag_millinewton_meters: drag, imbalance_grams: grams }
+  expect_even_blind_braking(brake, setup)
+}
+
 test "the softest brake has time to stop a full rotor from full speed" {
   set_time_limit(120s)
   cycle = spin(12_000, Setup { load_grams: 300, winding_celsius: 0 }, brake: 20)
