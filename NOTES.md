@@ -34,6 +34,8 @@ None.
 18. A rotor that's known to be unbalanced is never kept spinning longer for the sake of a soft brake.
 19. No hold goes on while it's over 200 rpm short, except during a cut and the 5 s after the mains
     return.
+20. After its first second, a soft blind braking never speeds up a sound machine, unless a cut or a
+    new drag disturbs it.
 
 ## Other rules
 - The imbalance threshold is about 4 g in an empty rotor and 6 g in a full one. The detector is deaf
@@ -70,6 +72,10 @@ None.
 - `--brake` is a whole percentage from 20 to 100. It's the share of 3.5 A that the `brake` phase may
   use, and the share of 170 rpm a second at which `blind-brake` slows the rotor. The current only
   falls short of that share where the windings can't burn the energy.
+- At any setting under 100, from one second into `blind-brake` until it ends, the true speed falls at
+  that rate to within 15 rpm a second, over every 0.2 s. That's for a cycle that's going well and has
+  no cut, with a drag of up to 40 mN m that began before the braking. At full strength, the rate only
+  holds on average.
 - With `--brake 20` and nothing else, `brake` takes 161 s and `blind-brake` 12 s, each to within 5%.
   At any setting and load, a sound machine has time to come to rest.
 - The setting changes nothing before the braking. Once an imbalance or a fault has been found, the

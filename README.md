@@ -106,7 +106,7 @@ percentage from 20 to 100. That's the share of 3.5 A that the `brake` phase may 
       120.000  brake            5131      5133      0.14      7.01     -0.68     47.89         2
       180.000  brake            1750      1751      0.09      7.00     -0.69     47.87         3
       207.416  blind-brake       399         -         -      7.00     -0.69     47.86         -
-      219.346  settle             -1         -         -      7.03     -0.29     47.86         -
+      219.346  settle              0         -         -      7.02     -0.43     47.86         -
       219.846  off                 0         -         -      0.00      0.00     47.99         -
 
     result       completed
@@ -127,7 +127,7 @@ braked at full strength. A power cut doesn't make the braking any harder.
 | blind-start | Drags it up to 600 rpm, and hands over once the back-EMF observer has locked on |
 | spin-up, hold | Regulates the speed, and watches for a wobble once in each turn |
 | brake | Brakes with up to 3.5 A, or the share that `--brake` gives, and no faster than the windings can burn the energy. It still watches for a wobble, and for a seized bearing |
-| blind-brake, settle | Drags the rotor down from 400 rpm, and holds it until it's still |
+| blind-brake, settle | Drags the rotor down from 400 rpm, and holds it until it's still. A soft brake damps the rotor's swing on the way down |
 
 In each half second of the brake phase, the observer's speed may fall by up to 230 rpm. If it falls by
 more, the cycle is reported as the fault `seized`, and the braking carries on to rest. With the brake
@@ -257,5 +257,7 @@ conditions:
 - At every setting, a sound machine comes to rest, with the true current of its `brake` phase within
   its share, and its blind braking within 2% of its share of 170 rpm a second. At high speed a soft
   brake is no weaker than the windings need.
+- After its first second, a soft blind braking never speeds up a sound machine, and its true rate is
+  within 15 rpm a second of its share over every 0.2 s. That's without a cut or a new drag.
 - A soft brake doesn't hide a jam, or make a sound machine look seized, and it keeps its own rate in a
   cut, down to 1,500 rpm.

@@ -187,7 +187,13 @@ inline fn Controller.steer(edit self, phase: Phase, target: Target, supply: Supp
     }
     // The current stays as braking left it, so the rotor already leads it by about the right angle.
     // At these speeds the windings burn far more than the rotor gives back.
-    :blind_brake => @field.slow_down(target.brake)
+    :blind_brake => {
+      @field.slow_down(target.brake)
+
+      // The rotor arrives slowing at a rate of its own, which sets it swinging by more than a soft
+      // brake's whole rate. The observer still sees the back-EMF's size, even as its angle drifts.
+      if target.brake < full_strength { @field.damp(@observer.emf_q.value()) }
+    }
     :off => {}
   }
 }

@@ -4,17 +4,17 @@ must not panic
 
 import ../board { ticks_per_second }
 import ./angles { Angle, Speed, advance, radian, turn }
-import ./back_emf { Emf, EmfFilter }
+import ./back_emf { AxisEmf, Emf, EmfFilter }
 import ./datasheet { rpm }
-import ./fixed { approach, one }
+import ./fixed { Fixed, approach, one }
 import ./strength { Strength, full_strength }
 
 // Changing speed at these rates takes under half of the field's pull, even with a full load.
 const speeding_up = 120 * rpm / ticks_per_second
 const slowing_down = 170 * rpm / ticks_per_second
 
-// The rotor has almost no friction, and would swing on that spring for minutes. So a field that's
-// holding it leans against its motion, by 16 radians for each volt of back-EMF.
+// The rotor has almost no friction, and would swing on that spring for minutes. So the field can
+// lean against the swing, by 16 radians for each volt of back-EMF.
 const lean_per_emf = 16 * radian / one
 const max_lean = turn / 6
 const lean_step = 20 * radian / ticks_per_second
@@ -59,8 +59,17 @@ pub fn Field.update(edit self, emf: Emf) {
 }
 
 // Brings the rotor to rest at `heading`, which counts from where the field stopped.
-pub fn Field.hold(edit self, heading: Lean) {
-  lean = (-@emf_q.value() * lean_per_emf).clamp(-max_lean, max_lean)
+pub fn Field.hold(edit self, heading: Lean) { @lean_against(@emf_q.value(), heading) }
+
+// Keeps the rotor from swinging about a field that turns. `rotor_emf` has to be measured in the
+// rotor's own frame, since at speed the field's view of it changes with the lean.
+pub fn Field.damp(edit self, rotor_emf: AxisEmf) {
+  @lean_against(rotor_emf - datasheet.back_emf(@speed), 0)
+}
+
+// `slip` is the back-EMF of the rotor's speed over the field's.
+fn Field.lean_against(edit self, slip: Fixed, heading: Lean) {
+  lean = (-slip * lean_per_emf).clamp(-max_lean, max_lean)
   @offset = approach(@offset, heading + lean, lean_step)
 }
 

@@ -25,7 +25,7 @@ pub type Observer {
   pub readonly angle: Angle = 0,
   pub readonly speed: Estimate = 0,
   step: Speed = 0,  // the speed plus the correction that the next tick applies
-  emf_q: EmfFilter = EmfFilter(),
+  pub readonly emf_q: EmfFilter = EmfFilter(),
 }
 
 // What the observer has made of a tick.
