@@ -422,6 +422,17 @@ test "a hold that stays slow is `too_slow` 5 s after the mains return" {
   expect bench.drive.sequencer.outcome == :fault(:too_slow)
 }
 
+// The jam takes about 1,000 rpm a second, and the observer's estimate lags a little.
+test "a jammed bearing is braked once it's 1,000 rpm short, in a cut or just after one" {
+  set_time_limit(120s)
+  cut = cut_at(60_000, each(10, 3000))
+  setup = Setup { drag_millinewton_meters: 500, trouble_tick: 60_000 * ms, cut }
+  var bench = Bench(Plan { rpm: 12_000, hold_ticks: 180 * ticks_per_second }, setup)
+  _ = bench.seconds_in(:hold)
+  expect bench.drive.sequencer.outcome == :fault(:too_slow)
+  expect 10_950.0 < bench.machine.rpm() < 11_000.0
+}
+
 // The hold ends at 13.806 s, and both cuts still excuse its speed then.
 test "a cut doesn't hide a jam, however near the end of the hold it begins" {
   set_time_limit(120s)

@@ -30,6 +30,8 @@ expect_brief 3 "$unbalanced" 'off at 60.000 s, back at 62.000 s' \
   --imbalance 10 --at 60.2s --cut 60s --cut-for 2s
 expect_brief 1 "$too_slow" 'off at 60.000 s, back at 61.000 s' \
   --drag 300 --at 60.5s --cut 60s --cut-for 1s
+expect_brief 1 "$too_slow" 'off at 60.000 s, back at 63.000 s' \
+  --drag 500 --at 60s --cut 60s --cut-for 3s
 expect_brief 1 "$undervoltage" 'off at 4.000 s, not back' --cut 4s --cut-for 1s
 
 # On the weakest supply, a cut excuses a hold for long enough to recover, and no longer.
