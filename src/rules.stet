@@ -141,6 +141,18 @@ pub proof fn a_slow_hold_ends(first: Bench, last: Bench, at: Int) {
   what_a_run_keeps(first.after(at + 1), last)
 }
 
+pub proof fn no_cut_excuses_a_very_slow_hold(first: Bench, last: Bench, at: Int) {
+  spec next = first.after(at + 1).drive
+
+  require has_tick(first, last, at), first.after(at).drive.sequencer.phase is :hold
+  require next.is_far_too_slow()
+
+  claim next.has_abandoned_the_cycle() and last.drive.sequencer.outcome is not :completed
+
+  find_tick(first, last, at)
+  what_a_run_keeps(first.after(at + 1), last)
+}
+
 // `ticks` may be any point of the cycle.
 pub proof fn a_good_cycle_brakes_within_its_setting(plan: Plan, setup: Setup, ticks: Int) {
   claim Bench(plan, setup).after(ticks).drive.brakes_within_its_setting()

@@ -113,6 +113,9 @@ pub fn Drive.tick(edit self, sample: Sample) -> Gates {
     @has_abandoned_the_cycle()
   }
 
+  // Nothing excuses one that's 1,000 rpm short, or down to 1,500 rpm.
+  claim if old @sequencer.phase is :hold and @is_far_too_slow() { @has_abandoned_the_cycle() }
+
   // A cycle that's going well is never asked to brake harder than its setting, even in a cut.
   claim if (old self).brakes_within_its_setting() { @brakes_within_its_setting() }
 
@@ -166,6 +169,10 @@ pub spec fn Drive.brakes_within_its_setting(self) -> Bool {
 // Whether the observer's estimate is more than `missing` rpm under the plan's speed.
 pub spec fn Drive.is_short_by(self, missing: Int) -> Bool {
   @controller.observer.speed < (@sequencer.plan.rpm - missing) * datasheet.rpm
+}
+
+pub spec fn Drive.is_far_too_slow(self) -> Bool {
+  @is_short_by(1000) or @controller.observer.speed <= 1500 * datasheet.rpm
 }
 
 pub spec fn Drive.has_abandoned_the_cycle(self) -> Bool {

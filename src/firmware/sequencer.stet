@@ -195,6 +195,17 @@ pub inline fn Sequencer.advance(edit self, signs: Signs) {
     (old @phase).is_driving() and signs.mains is :lost and @phase is :brake
   }
 
+  // Unless there's worse news, a hold is `too_slow` just when it's further short than it may be.
+  claim if old @phase is :hold
+      and signs.trip is none
+      and signs.is_locked
+      and not signs.is_unbalanced
+      and signs.mains is not :lost {
+    allowed = if signs.mains is :steady { 200 } else { 1000 }
+    (@outcome is :fault(:too_slow))
+      == (signs.speed < (@plan.rpm - allowed) * rpm or signs.speed <= 1500 * rpm)
+  }
+
   // A fault only gives way to one that switches the drive off.
   claim if old @outcome is :fault(_) and @phase is not :off { @outcome == old @outcome }
 
