@@ -55,11 +55,12 @@ None.
 - Above 1,500 rpm, a cut of up to 2 s in spin-up or hold is ridden through, in the same phase and
   with its clock running. The rotor loses at most 100 rpm more than a free coast would, and then
   overshoots its speed by 50 rpm at most.
-- From such a cut until 5 s after the mains return, a hold that's 200 rpm short isn't `too_slow`,
-  unless the rotor is down to 1,500 rpm.
+- From such a cut until 5 s after the mains return, a hold that's 200 rpm short isn't `too_slow`.
+  One that's over 1,000 rpm short, or down to 1,500 rpm, still is at once. All of these go by the
+  observer's estimate.
 - A cut that lasts 3 s of spin-up or hold is the fault `power_lost`. The rotor is braked on its own
-  energy, and to rest if the mains return. Of `power_lost` and `too_slow` the first stands, and a
-  seizure replaces neither.
+  energy, and to rest if the mains return. Of `power_lost` and `too_slow` the first stands, so a jam
+  in a long cut may be `too_slow`. A seizure replaces neither.
 - Above 1,500 rpm, braking carries on through a cut of any length, within 10% of its usual rate, and
   the cut doesn't change its result. That includes the braking for an imbalance that's found early
   in a long cut.

@@ -88,6 +88,10 @@ through, and one of 3 s is the fault `power_lost`. The rotor is then braked on i
 rest if the mains return. If they don't, the supply gives out somewhere below 1,500 rpm, and the fault
 is `undervoltage`.
 
+A hold that's more than 200 rpm short is the fault `too_slow`, but a cut excuses that until 5 s after
+the mains return. **It never excuses a hold that's more than 1,000 rpm short,** by the observer's
+estimate, or one that's down to 1,500 rpm. Those are `too_slow` at once, even during the cut.
+
 ## A soft brake
 
 A density gradient mixes again if the rotor slows sharply. `--brake` turns the brake down, to a whole
@@ -188,6 +192,8 @@ extremes are, to the bit, what the plain loop would leave, whatever the forecast
 - If the observer's estimate is more than 200 rpm short, and no reading has been under 42 V for 5 s, a
   hold ends in that tick, and the cycle isn't reported as completed. The one exception is a tick whose
   reading has leapt by more than a quarter of a volt, as it does when the mains return.
+- If the estimate is more than 1,000 rpm short, or down to 1,500 rpm, the same happens with no
+  exception, even in a cut.
 - Once a cycle has been given up as `power_lost`, it never asks for driving current again, and the
   cycle ends in a fault.
 - From the start of the braking until an imbalance or a fault is found, it never asks for more braking

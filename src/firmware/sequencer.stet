@@ -55,6 +55,11 @@ pub type Outcome = completed | unbalanced | fault(Fault)
 pub const handover_speed = 600 * rpm
 const faint_speed = 400 * rpm
 
+// A hold may be this far short of its speed. In a cut and just after it, it may be further short,
+// since a sound rotor loses up to 650 rpm in one that's ridden through.
+const max_shortfall = 200 * rpm
+const max_excused_shortfall = 1000 * rpm
+
 // No cut takes a sound rotor down to this speed from a hold. A jammed one that's braked from above
 // it still has time to be found `seized`.
 const least_excused_speed = 1500 * rpm
@@ -267,10 +272,11 @@ inline fn Sequencer.goal_reached(self, signs: Signs) -> Phase? {
 }
 
 fn Sequencer.is_falling_behind(self, signs: Signs) -> Bool {
+  shortfall = @plan.rpm * rpm - signs.speed
   match @phase {
     :spin_up => signs.speed <= faint_speed
-    :hold if signs.mains is :steady => signs.speed < (@plan.rpm - 200) * rpm
-    :hold => signs.speed <= least_excused_speed
+    :hold if signs.mains is :steady => shortfall > max_shortfall
+    :hold => shortfall > max_excused_shortfall or signs.speed <= least_excused_speed
     else => false
   }
 }

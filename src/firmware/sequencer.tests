@@ -23,8 +23,8 @@ const good_cycle = [
   (at_rest, 500),
 ]
 
-fn reach(phase: Phase, brake: Strength = 100) -> Sequencer {
-  var sequencer = Sequencer(Plan { rpm: 3000, hold_ticks: 2 * second, brake })
+fn reach(phase: Phase, brake: Strength = 100, speed: Rpm = 3000) -> Sequencer {
+  var sequencer = Sequencer(Plan { rpm: speed, hold_ticks: 2 * second, brake })
   for (signs, ms) in good_cycle[..Int(phase)] { expect sequencer.wait(signs) == ms }
   expect sequencer.phase == phase
   sequencer
@@ -80,9 +80,17 @@ test "a fault that switches the drive off replaces a seizure" {
 }
 
 test "a cut that's ridden through excuses a slow hold, and doesn't stop its clock" {
-  var sequencer = reach(:hold)
-  expect sequencer.wait(Signs { ..turning(1501), mains: :interrupted }) == 2000
+  (speed, slowest) = each((3000, 2000), (2000, 1501))
+  var sequencer = reach(:hold, speed: speed)
+  expect sequencer.wait(Signs { ..turning(slowest), mains: :interrupted }) == 2000
   expect sequencer.phase == :brake and sequencer.outcome == :completed
+}
+
+test "but not one that's over 1,000 rpm short, or down to 1,500 rpm" {
+  (speed, too_slow) = each((3000, 1999), (2000, 1500))
+  var sequencer = reach(:hold, speed: speed)
+  sequencer.advance(Signs { ..turning(too_slow), mains: each(Mains.changing, :interrupted) })
+  expect sequencer.phase == :brake and sequencer.outcome == :fault(:too_slow)
 }
 
 const powerless = Signs { ..turning(2900), mains: :lost }
