@@ -381,6 +381,30 @@ test "in a cut the rotor feeds the drive, and loses at most 100 rpm more than a 
   expect 0.0 < coasting.rpm() - bench.machine.rpm() <= 100.0
 }
 
+// Runs on from the mains' return. Returns the true braking current then, and the most that there is
+// from half a millisecond later until 100 ms, in amps.
+fn Bench.braking_around_the_return(edit self) -> (F64, F64) {
+  feeding = -@machine.dq_amps().1
+  @run(ms / 2)
+  var most = 0.0
+  for _ in 0..100 * ms {
+    most = max(most, -@machine.dq_amps().1)
+    @tick()
+  }
+
+  (feeding, most)
+}
+
+test "the current that fed the drive stops within half a millisecond of the mains' return" {
+  (off_ms, phase) = each((8300, Phase.spin_up), (15_000, Phase.hold))
+  plan = Plan { rpm: 2000, hold_ticks: 10 * ticks_per_second, brake: 20 }
+  var bench = Bench(plan, Setup { supply_volts: 52, cut: cut_at(off_ms, 500) })
+  bench.run_to((off_ms + 500) * ms)
+  (feeding, left) = bench.braking_around_the_return()
+  expect bench.drive.sequencer.phase == phase and feeding > 0.3
+  expect left < 0.05
+}
+
 // The drag of 40 mN m takes an empty rotor more than 300 rpm short.
 test "a hold regains its speed after a cut, and overshoots by 50 rpm at most" {
   set_time_limit(120s)
