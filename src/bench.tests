@@ -405,6 +405,24 @@ test "the current that fed the drive stops within half a millisecond of the main
   expect left < 0.05
 }
 
+// This rotor is too slow to feed the drive, so the current grows to 3.5 A, and then the supply
+// gives out. The weakest mains take longest to lift it from there.
+test "at every supply and however large that current is, under a tenth of it is left by then" {
+  set_time_limit(120s)
+  plan = Plan { rpm: 2000, hold_ticks: 0 }
+  cut = Cut { off_tick: 7600 * ms }
+  setup = Setup { supply_volts: each(44..=52), winding_celsius: each(0, 100), cut }
+  var bench = Bench(plan, setup)
+  bench.run_to(10_000 * ms)
+  expect bench.drive.sequencer.outcome == :fault(:undervoltage)
+
+  back_tick = bench.machine.ticks - each(1, 10, 30) * ms
+  bench = Bench(plan, Setup { ..setup, cut: Cut { ..cut, back_tick } })
+  bench.run_to(back_tick)
+  (feeding, left) = bench.braking_around_the_return()
+  expect bench.drive.sequencer.phase == :spin_up and left < feeding / 10.0
+}
+
 // The drag of 40 mN m takes an empty rotor more than 300 rpm short.
 test "a hold regains its speed after a cut, and overshoots by 50 rpm at most" {
   set_time_limit(120s)

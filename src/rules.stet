@@ -124,6 +124,31 @@ pub proof fn a_cycle_that_is_given_up_is_never_driven_again(first: Bench, last: 
   what_a_run_keeps(first.after(at + 1), last)
 }
 
+// The tick `low` reads under 42 V. It and the later tick `at` are in the spin-up or the hold.
+pub proof fn the_braking_ends_with_the_cut(first: Bench, last: Bench, low: Int, at: Int) {
+  require has_tick(first, last, at), 0 <= low < at, first.supply_at(low) < 42 * 64
+  require first.after(low + 1).drive.sequencer.phase.is_driving()
+  require first.after(at + 1).drive.sequencer.phase.is_driving()
+  require drive.needs_no_feeding(first.supply_at(at - 1), first.supply_at(at))
+
+  claim not first.after(at + 1).drive.is_braking_motor()
+
+  find_tick(first, last, at - 1)
+  find_tick(first, last, at)
+
+  // So are the ticks between them, since no phase comes twice.
+  ticks_add_up(first, low + 1, at - low - 1)
+  what_ticks_keep(first.after(low + 1), at - low - 1)
+  if first.supply_at(at - 1) >= 42 * 64 { the_braking_ends_with_the_cut(first, last, low, at - 1) }
+
+  (earlier, before) = (first.after(at - 1), first.after(at))
+  drive.the_feeding_stops(
+    earlier.drive,
+    earlier.machine.next_sample(),
+    before.machine.next_sample(),
+  )
+}
+
 // No reading has been under 42 V for 5 s, and this one isn't the leap of the mains' return.
 pub proof fn a_slow_hold_ends(first: Bench, last: Bench, at: Int) {
   spec next = first.after(at + 1).drive

@@ -156,6 +156,8 @@ pub spec fn is_safe(sample: Sample) -> Bool {
 // Whether the current loop is asked for a forward torque.
 pub spec fn Drive.is_driving_motor(self) -> Bool { @controller.current_loop.demand.y > 0 }
 
+pub spec fn Drive.is_braking_motor(self) -> Bool { @controller.current_loop.demand.y < 0 }
+
 // Once the braking has begun, the setting is the share of 3.5 A that the current loop may be asked
 // for.
 pub spec fn Drive.brakes_within_its_setting(self) -> Bool {
@@ -287,6 +289,23 @@ spec fn comes_in_steps(before: Drive, sample: Sample, after: Drive, gates: Gates
   ready = if phase == before.sequencer.phase { sensed } else { sensed.begun(phase) }
   (acted, duties) = ready.acted(phase, behind.sequencer.target(), sample)
   after == behind.with_controller(acted) and gates == :switching(duties)
+}
+
+// Whether the reading `supply`, after the reading `earlier`, leaves no need to feed the drive.
+pub spec fn needs_no_feeding(earlier: Count, supply: Count) -> Bool {
+  supply >= 41 * 64 or supply - earlier > 16
+}
+
+// In two ticks of a spin-up or a hold, the braking that feeds the drive stops, and stays stopped.
+pub proof fn the_feeding_stops(drive: Drive, earlier: Sample, sample: Sample) {
+  spec before = drive.ticked(earlier).0
+  spec next = before.ticked(sample).0
+
+  require before.sequencer.phase.is_driving(), next.sequencer.phase.is_driving()
+  require earlier.supply < 42 * 64 or not before.is_braking_motor()
+  require needs_no_feeding(earlier.supply, sample.supply)
+
+  claim not next.is_braking_motor()
 }
 
 // Whether the two are the same but for the operator's setting of the brake.
