@@ -84,7 +84,8 @@ None.
   setting.
 - A soft brake stays soft in a cut: its usual rate is the one for its setting. The setting doesn't
   limit the current that feeds the drive in a cut before the braking, which is about 1.1 A at 850 rpm.
-  That stops within half a millisecond of the mains' return.
+  That stops within half a millisecond of the mains' return, at every supply: none of it is asked for
+  by then, and under a tenth of the true current is left.
 - After `seized`, the braking carries on to rest, at full strength. A drag that begins after the
   `brake` phase isn't reported as `seized`.
 - After any fault but `too_slow`, `power_lost` and `seized`, the drive switches off at once, and the

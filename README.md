@@ -186,6 +186,8 @@ extremes are, to the bit, what the plain loop would leave, whatever the forecast
 - If the bearing's monitor signals a seizure in the `brake` phase, the cycle ends in a fault. No other
   cycle is reported as `seized`.
 - While the observer is in charge and the supply reads under 42 V, it asks for no driving current.
+- After a reading under 42 V in a spin-up or a hold, it asks for no braking current in those phases
+  whenever the supply reads 41 V or more, or has just leapt by more than a quarter of a volt.
 - If the supply has read under 42 V for 2.25 s on end, a spin-up or a hold ends in that tick, and the
   cycle isn't reported as completed. No cycle is given up as `power_lost` within 2.25 s of a reading
   of 43 V or more.
@@ -257,6 +259,8 @@ conditions:
 - The limits hold through a cut in any phase, and the supply only gives out at 1,500 rpm or less.
 - A cut of up to 2 s costs at most 100 rpm more than a free coast, and the hold then overshoots by
   50 rpm at most. One of 3 s in spin-up or hold ends in `power_lost`, if the mains then return.
+- Half a millisecond after the mains return in a spin-up or a hold, under a tenth of the true current
+  that fed the drive is left.
 - Down to 1,500 rpm, braking in a cut is within 2% of its usual rate.
 - A cut isn't taken for an imbalance or a seizure, and doesn't hide a jam. It delays the finding of an
   imbalance of 7 g by a second at most.

@@ -2,7 +2,7 @@
 // what it sees to the half that chooses the phase.
 must not panic
 
-import ../board { Duties, Sample }
+import ../board { Count, Duties, Sample }
 import ./angles { Angle, Speed, advance, turn }
 import ./back_emf { EmfMeter }
 import ./current_loop { CurrentLoop }
@@ -51,6 +51,7 @@ pub type Controller {
   field: Field = Field(0, 0),
   meter: EmfMeter = EmfMeter(),
   speed_loop: SpeedLoop = SpeedLoop(),
+  low_supply: Count? = none,  // the last tick's reading, if it was feeding the drive
 }
 
 pub fn Controller.new() -> Controller { Controller {} }
@@ -169,10 +170,9 @@ inline fn Controller.steer(edit self, phase: Phase, target: Target, supply: Supp
       if @field.speed < listening_speed { @observer.seed(@field.angle(), @field.speed) }
     }
     // The speed loop waits for the mains, so that it doesn't wind up.
-    :spin_up | :hold if mains.is_low(supply) => {
-      @current_loop.jump_to(Vector { y: -torque.feeding_amps(inverter.volts(supply)) })
-    }
+    :spin_up | :hold if mains.is_low(supply) => @feed_drive(supply)
     :spin_up | :hold => {
+      if @low_supply is not none { @stop_feeding() }
       amps = @speed_loop.regulate(target.rpm * rpm, @observer.speed)
       @current_loop.aim(Vector { y: amps })
     }
@@ -196,6 +196,21 @@ inline fn Controller.steer(edit self, phase: Phase, target: Target, supply: Supp
     }
     :off => {}
   }
+}
+
+// Brakes just enough to keep the supply up. Weak mains take a few ticks to lift it when they
+// return, so it's their leap that ends the braking.
+inline fn Controller.feed_drive(edit self, supply: Supply) {
+  is_back = @low_supply is some(earlier) and mains.is_leap(earlier, supply)
+  amps = if is_back { 0 } else { torque.feeding_amps(inverter.volts(supply)) }
+  @current_loop.jump_to(Vector { y: -amps })
+  @low_supply = supply
+}
+
+// Strong mains lift the supply clear in one tick, and the slew would take 50 ms for each amp.
+inline fn Controller.stop_feeding(edit self) {
+  @current_loop.limit_braking(0)
+  @low_supply = none
 }
 
 // The braking current carries on as it was, and the d current burns only what's left over. Even the

@@ -43,7 +43,7 @@ pub inline fn CurrentLoop.aim(edit self, target: Vector) {
   }
 }
 
-// Cuts a negative q demand back to `amps` at once, since the supply can't wait for the slew.
+// Cuts a negative q demand back to `amps` at once, for when that can't wait for the slew.
 pub fn CurrentLoop.limit_braking(edit self, amps: Fixed) {
   require amps >= 0
   claim @demand == Vector { x: old @demand.x, y: max(old @demand.y, -amps) }

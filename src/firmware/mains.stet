@@ -22,6 +22,9 @@ const recovery_ticks = 5 * ticks_per_second
 
 pub inline fn is_low(supply: Count) -> Bool { supply < low_volts * counts_per_volt }
 
+// Whether a reading shows the mains' return, given the one before it.
+pub inline fn is_leap(earlier: Count, supply: Count) -> Bool { supply - earlier > max_rise }
+
 pub type Mains =
   | steady
   | changing     // at a cut's first low reading, and as the supply leaps back up
@@ -63,7 +66,7 @@ pub inline fn MainsMonitor.update(edit self, supply: Count) -> Mains {
   claim @countdown == counted_down(old @countdown, supply) and @last_supply == supply
   claim (result is not :steady) == (old self).is_disturbed(supply)
 
-  rise = supply - @last_supply
+  has_leapt = is_leap(@last_supply, supply)
   @last_supply = supply
   if is_low(supply) {
     @low_ticks = min(@low_ticks + 1, max_low_ticks)
@@ -73,11 +76,11 @@ pub inline fn MainsMonitor.update(edit self, supply: Count) -> Mains {
   } else {
     if supply >= restored_supply { @low_ticks = 0 }
     if @countdown == 0 {
-      return if rise > max_rise { :changing } else { :steady }
+      return if has_leapt { :changing } else { :steady }
     }
 
     @countdown -= 1
   }
 
-  if rise > max_rise { :changing } else { :interrupted }
+  if has_leapt { :changing } else { :interrupted }
 }
