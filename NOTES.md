@@ -69,7 +69,7 @@ None.
   so there the delay can be longer. A drag of 200 mN m or more that begins before the braking still
   ends in a fault.
 - At 1,500 rpm or less, or while running blind, a cut may end in `undervoltage`. One that never ends
-  always does.
+  does, unless the cycle ends first.
 - `--brake` is a whole percentage from 20 to 100. It's the share of 3.5 A that the `brake` phase may
   use, and the share of 170 rpm a second at which `blind-brake` slows the rotor. The current only
   falls short of that share where the windings can't burn the energy.

@@ -33,6 +33,7 @@ expect_brief 1 "$too_slow" 'off at 60.000 s, back at 61.000 s' \
 expect_brief 1 "$too_slow" 'off at 60.000 s, back at 63.000 s' \
   --drag 500 --at 60s --cut 60s --cut-for 3s
 expect_brief 1 "$undervoltage" 'off at 4.000 s, not back' --cut 4s --cut-for 1s
+expect_brief 0 completed 'off at 283.830 s, not back' --cut 283.83s
 
 # On the weakest supply, a cut excuses a hold for long enough to recover, and no longer.
 set -- --supply 44 --load 300 --at 60s --cut 60s
