@@ -69,6 +69,9 @@ done << 'END'
 0 4088618880 --cut 45s --cut-for 50s --hold 0s --every 100ms
 1 2559172086 --cut 15s --speed 4000 --every 1ms
 
+# This handover leaves a little braking current, which mustn't be taken for a cut's.
+0 988209003  --speed 2000 --hold 0s --load 30 --every 1ms
+
 # A soft brake, and cycles that it mustn't change.
 0 1207543442 --brake 20 --load 300 --winding 0 --brief
 0 686987271  --brake 20 --cut 300s --cut-for 10s --brief
