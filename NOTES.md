@@ -57,7 +57,7 @@ None.
   overshoots its speed by 50 rpm at most.
 - From such a cut until 5 s after the mains return, a hold that's 200 rpm short isn't `too_slow`.
   One that's over 1,000 rpm short, or down to 1,500 rpm, still is at once. All of these go by the
-  observer's estimate.
+  observer's estimate. A cut so short that the supply never reads under 42 V excuses nothing.
 - A cut that lasts 3 s of spin-up or hold is the fault `power_lost`. The rotor is braked on its own
   energy, and to rest if the mains return. Of `power_lost` and `too_slow` the first stands, so a jam
   in a long cut may be `too_slow`. A seizure replaces neither.
@@ -85,7 +85,7 @@ None.
 - A soft brake stays soft in a cut: its usual rate is the one for its setting. The setting doesn't
   limit the current that feeds the drive in a cut before the braking, which is about 1.1 A at 850 rpm.
   That stops within half a millisecond of the mains' return, at every supply: none of it is asked for
-  by then, and under a tenth of the true current is left.
+  by then, and the true current is down to a tenth of what it was, or to the noise.
 - After `seized`, the braking carries on to rest, at full strength. A drag that begins after the
   `brake` phase isn't reported as `seized`.
 - After any fault but `too_slow`, `power_lost` and `seized`, the drive switches off at once, and the

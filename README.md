@@ -90,7 +90,8 @@ is `undervoltage`.
 
 A hold that's more than 200 rpm short is the fault `too_slow`, but a cut excuses that until 5 s after
 the mains return. **It never excuses a hold that's more than 1,000 rpm short,** by the observer's
-estimate, or one that's down to 1,500 rpm. Those are `too_slow` at once, even during the cut.
+estimate, or one that's down to 1,500 rpm. Those are `too_slow` at once, even during the cut, so a jam
+in a long cut may be `too_slow` and not `power_lost`.
 
 ## A soft brake
 
@@ -191,9 +192,9 @@ extremes are, to the bit, what the plain loop would leave, whatever the forecast
 - If the supply has read under 42 V for 2.25 s on end, a spin-up or a hold ends in that tick, and the
   cycle isn't reported as completed. No cycle is given up as `power_lost` within 2.25 s of a reading
   of 43 V or more.
-- If the observer's estimate is more than 200 rpm short, and no reading has been under 42 V for 5 s, a
-  hold ends in that tick, and the cycle isn't reported as completed. The one exception is a tick whose
-  reading has leapt by more than a quarter of a volt, as it does when the mains return.
+- If the observer's estimate is more than 200 rpm short, and the supply has read 42 V or more for 5 s on
+  end, a hold ends in that tick, and the cycle isn't reported as completed. The one exception is a tick
+  whose reading has leapt by more than a quarter of a volt, as it does when the mains return.
 - If the estimate is more than 1,000 rpm short, or down to 1,500 rpm, the same happens with no
   exception, even in a cut.
 - Once a cycle has been given up as `power_lost`, it never asks for driving current again, and the
@@ -259,8 +260,9 @@ conditions:
 - The limits hold through a cut in any phase, and the supply only gives out at 1,500 rpm or less.
 - A cut of up to 2 s costs at most 100 rpm more than a free coast, and the hold then overshoots by
   50 rpm at most. One of 3 s in spin-up or hold ends in `power_lost`, if the mains then return.
-- Half a millisecond after the mains return in a spin-up or a hold, under a tenth of the true current
-  that fed the drive is left.
+- A hold that stays slow after a cut is `too_slow` 5 s after the mains return, to half a millisecond.
+- Half a millisecond after they return in a spin-up or a hold, the true current that fed the drive is
+  down to a tenth of what it was, or to 0.05 A.
 - Down to 1,500 rpm, braking in a cut is within 2% of its usual rate.
 - A cut isn't taken for an imbalance or a seizure, and doesn't hide a jam. It delays the finding of an
   imbalance of 7 g by a second at most.
