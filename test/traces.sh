@@ -52,6 +52,10 @@ done << 'END'
 3 4140623504 --imbalance 50 --every 1ms
 0 255718632  --imbalance 2 --load 0 --at 17.00035s --hold 20s --every 51200us
 0 3126938875 --hold 1s --every 1000h
+1 2515575820 --open-lead b --angle 200
+1 3162782209 --drag 130 --every 100s
+0 3192488845 --speed 2000 --hold 1s --angle 160 --seed -7 --every 7000050us
+1 924695920  --load 300 --drag 150 --at 10s --hold 0s --every 100s
 
 # A bearing that seizes during the braking, and cycles that mustn't be taken for that.
 1 3264959400 --drag 500 --at 216.3s --every 100s
@@ -68,6 +72,7 @@ done << 'END'
 1 2065528851 --cut 40s --cut-for 10s --every 100ms
 0 4088618880 --cut 45s --cut-for 50s --hold 0s --every 100ms
 1 2559172086 --cut 15s --speed 4000 --every 1ms
+1 1364256073 --imbalance 50 --at 60s --cut 61s --brief
 
 # This handover leaves a little braking current, which mustn't be taken for a cut's.
 0 988209003  --speed 2000 --hold 0s --load 30 --every 1ms
@@ -80,6 +85,10 @@ done << 'END'
 0 3427917161 --brake 100 --hold 10s --every 100s
 3 429401251  --brake 20 --imbalance 10 --at 60s --every 100s
 1 3608370866 --brake 50 --cut 60s --cut-for 10s --every 100s
+0 2966528799 --speed 2000 --hold 0s --brake 37 --drag 25 --supply 52 --cut 8.3s --cut-for 500ms --every 4s
+
+# The list of options.
+0 2435944456 --help
 END
 
 exit $status
