@@ -3,6 +3,7 @@ part lookahead, rules, lemmas
 
 import ./firmware/angles { Angle, Speed, turn }
 import ./firmware/drive { Drive }
+import ./firmware/proofs/terms
 import ./firmware/sequencer { Phase, Plan }
 import ./machine { Machine, Setup }
 

@@ -207,10 +207,9 @@ proof fn what_ticks_keep(bench: Bench, ticks: Int) {
   if ticks > 0 { what_ticks_keep(bench, ticks - 1) }
 }
 
-// The last `count` readings up to the tick `at` are low.
 proof fn low_readings_are_counted(first: Bench, last: Bench, at: Int, count: Int) {
-  require has_tick(first, last, at), 1 <= count <= min(at + 1, 45_000)
-  require every low in at - count + 1..=at { first.supply_at(low) < 42 * 64 }
+  require has_tick(first, last, at), 1 <= count <= terms.long_cut
+  require first.reads_only_low(at, count)
   claim first.after(at + 1).drive.mains.low_ticks >= count
 
   find_tick(first, last, at)
@@ -223,7 +222,9 @@ proof fn a_restored_supply_starts_the_count_again(
   at: Int,
   restored: Int,
 ) {
-  require has_tick(first, last, at), 0 <= restored <= at, first.supply_at(restored) >= 43 * 64
+  require has_tick(first, last, at),
+    0 <= restored <= at,
+    terms.is_restored(first.supply_at(restored))
   claim first.after(at + 1).drive.mains.low_ticks <= at - restored
 
   find_tick(first, last, at)
@@ -232,11 +233,10 @@ proof fn a_restored_supply_starts_the_count_again(
   }
 }
 
-// None of the last `count` readings up to the tick `at` is low.
 proof fn good_readings_use_up_the_recovery(first: Bench, last: Bench, at: Int, count: Int) {
-  require has_tick(first, last, at), 1 <= count <= min(at + 1, 100_000)
-  require every good in at - count + 1..=at { first.supply_at(good) >= 42 * 64 }
-  claim first.after(at + 1).drive.mains.countdown <= 100_000 - count
+  require has_tick(first, last, at), 1 <= count <= terms.recovery
+  require first.never_reads_low(at, count)
+  claim first.after(at + 1).drive.mains.countdown <= terms.recovery - count
 
   find_tick(first, last, at)
   if count > 1 {

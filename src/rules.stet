@@ -28,7 +28,7 @@ pub proof fn a_start_hands_over_or_fails(first: Bench, last: Bench, at: Int) {
   require has_tick(first, last, at), first.after(at).drive.sequencer.phase.is_starting()
 
   spec next = first.after(at + 1).drive.sequencer.phase
-  claim first.drive.sequencer.ticks + at <= 17 * 20_000
+  claim first.drive.sequencer.ticks + at <= 17 * terms.second
   claim next.is_starting()
     or next is :spin_up
     or (last.drive.is_off() and last.drive.sequencer.outcome is :fault(_))
@@ -85,14 +85,24 @@ spec fn Bench.signals_a_seizure(self, at: Int) -> Bool {
 // The supply's reading in the tick `at` from here.
 spec fn Bench.supply_at(self, at: Int) -> Int { @after(at).machine.next_sample().supply }
 
+// Whether there are `count` readings up to the tick `at`, and all of them are low.
+spec fn Bench.reads_only_low(self, at: Int, count: Int) -> Bool {
+  count <= at + 1 and every tick in at - count + 1..=at { terms.is_low(@supply_at(tick)) }
+}
+
+// The same, but none of them is low.
+spec fn Bench.never_reads_low(self, at: Int, count: Int) -> Bool {
+  count <= at + 1 and every tick in at - count + 1..=at { not terms.is_low(@supply_at(tick)) }
+}
+
 // The tick `at` is in the spin-up or the hold, and it's the last of 2.25 s of low readings.
 pub proof fn a_long_cut_ends_the_driving(first: Bench, last: Bench, at: Int) {
   require has_tick(first, last, at), first.after(at).drive.sequencer.phase.is_driving()
-  require at >= 44_999, every low in at - 44_999..=at { first.supply_at(low) < 42 * 64 }
+  require first.reads_only_low(at, terms.long_cut)
   claim first.after(at + 1).drive.sequencer.phase is :brake | :off
   claim last.drive.sequencer.outcome is not :completed
 
-  low_readings_are_counted(first, last, at, 45_000)
+  low_readings_are_counted(first, last, at, terms.long_cut)
   find_tick(first, last, at)
   what_a_run_keeps(first.after(at + 1), last)
 }
@@ -105,8 +115,8 @@ spec fn Bench.gives_up(self, at: Int) -> Bool {
 
 // A supply that has read 43 V in the last 2.25 s is never given up on.
 pub proof fn a_short_cut_is_not_given_up_for(first: Bench, last: Bench, at: Int, restored: Int) {
-  require has_tick(first, last, at), 0 <= restored <= at, at - restored < 45_000
-  require first.supply_at(restored) >= 43 * 64
+  require has_tick(first, last, at), 0 <= restored <= at, at - restored < terms.long_cut
+  require terms.is_restored(first.supply_at(restored))
   claim not first.gives_up(at)
 
   a_restored_supply_starts_the_count_again(first, last, at, restored)
@@ -126,7 +136,7 @@ pub proof fn a_cycle_that_is_given_up_is_never_driven_again(first: Bench, last: 
 
 // The tick `low` reads under 42 V. It and the later tick `at` are in the spin-up or the hold.
 pub proof fn the_braking_ends_with_the_cut(first: Bench, last: Bench, low: Int, at: Int) {
-  require has_tick(first, last, at), 0 <= low < at, first.supply_at(low) < 42 * 64
+  require has_tick(first, last, at), 0 <= low < at, terms.is_low(first.supply_at(low))
   require first.after(low + 1).drive.sequencer.phase.is_driving()
   require first.after(at + 1).drive.sequencer.phase.is_driving()
   require drive.needs_no_feeding(first.supply_at(at - 1), first.supply_at(at))
@@ -139,7 +149,9 @@ pub proof fn the_braking_ends_with_the_cut(first: Bench, last: Bench, low: Int, 
   // So are the ticks between them, since no phase comes twice.
   ticks_add_up(first, low + 1, at - low - 1)
   what_ticks_keep(first.after(low + 1), at - low - 1)
-  if first.supply_at(at - 1) >= 42 * 64 { the_braking_ends_with_the_cut(first, last, low, at - 1) }
+  if not terms.is_low(first.supply_at(at - 1)) {
+    the_braking_ends_with_the_cut(first, last, low, at - 1)
+  }
 
   (earlier, before) = (first.after(at - 1), first.after(at))
   drive.the_feeding_stops(
@@ -155,12 +167,12 @@ pub proof fn a_slow_hold_ends(first: Bench, last: Bench, at: Int) {
 
   require has_tick(first, last, at), first.after(at).drive.sequencer.phase is :hold
   require next.is_short_by(200)
-  require at >= 100_000, every good in at - 100_000..=at { first.supply_at(good) >= 42 * 64 }
-  require first.supply_at(at) - first.supply_at(at - 1) <= 16
+  require first.never_reads_low(at, terms.recovery + 1)
+  require not terms.is_leap(first.supply_at(at - 1), first.supply_at(at))
 
   claim next.has_abandoned_the_cycle() and last.drive.sequencer.outcome is not :completed
 
-  good_readings_use_up_the_recovery(first, last, at - 1, 100_000)
+  good_readings_use_up_the_recovery(first, last, at - 1, terms.recovery)
   find_tick(first, last, at - 1)
   find_tick(first, last, at)
   what_a_run_keeps(first.after(at + 1), last)
@@ -236,7 +248,7 @@ pub proof fn no_broken_limit_is_missed(first: Bench, last: Bench, at: Int) {
 
 pub proof fn a_cycle_keeps_its_deadline(plan: Plan, setup: Setup, last: Bench) {
   require Bench(plan, setup).leads_to(last)
-  claim last.machine.ticks <= plan.hold_ticks + 400 * 20_000
+  claim last.machine.ticks <= plan.hold_ticks + 400 * terms.second
 
   what_a_run_keeps(Bench(plan, setup), last)
 }

@@ -9,6 +9,7 @@ import ./datasheet
 import ./inverter
 import ./mains { MainsMonitor }
 import ./observer { LockDetector }
+import ./proofs/terms
 import ./sequencer { Fault, Phase, Plan, Sequencer, Signs }
 
 // The drive switches off at these levels, which are inside the machine's limits.
@@ -43,7 +44,7 @@ pub fn Drive.tick(edit self, sample: Sample) -> Gates {
   }
 
   // A start ends in time, and either hands over or leaves a fault to report.
-  claim if @sequencer.phase.is_starting() { @sequencer.ticks <= 17 * 20_000 }
+  claim if @sequencer.phase.is_starting() { @sequencer.ticks <= 17 * terms.second }
   claim if (old @sequencer.phase).is_starting() and not @sequencer.phase.is_starting() {
     @sequencer.phase is :spin_up or (result is :off and @sequencer.outcome is :fault(_))
   }
@@ -75,13 +76,13 @@ pub fn Drive.tick(edit self, sample: Sample) -> Gates {
   }
 
   // The brake asks for no braking current while the supply reads 55 V or more.
-  claim if @sequencer.phase is :brake and sample.supply >= 55 * 64 {
+  claim if @sequencer.phase is :brake and sample.supply >= 55 * terms.volt {
     @controller.current_loop.demand.y >= 0
   }
 
   // While the supply reads under 42 V the motor isn't driven, and once the braking has taken the
   // driving current away, it never comes back.
-  claim if @sequencer.phase.is_observed and sample.supply < 42 * 64 { not @is_driving_motor() }
+  claim if @sequencer.phase.is_observed and terms.is_low(sample.supply) { not @is_driving_motor() }
   claim if Int(old @sequencer.phase) >= Int(Phase.brake) and not (old self).is_driving_motor() {
     not @is_driving_motor()
   }
@@ -150,7 +151,7 @@ pub spec fn is_safe(sample: Sample) -> Bool {
   (sample.a - 2048).abs() <= 1280
     and (sample.b - 2048).abs() <= 1280
     and (sample.c - 2048).abs() <= 1280
-    and 38 * 64 <= sample.supply <= 58 * 64
+    and 38 * terms.volt <= sample.supply <= 58 * terms.volt
 }
 
 // Whether the current loop is asked for a forward torque.
@@ -183,7 +184,7 @@ pub spec fn Drive.has_abandoned_the_cycle(self) -> Bool {
 
 // Whether `sample`, which this drive has just taken, completes 2.25 s of low readings.
 spec fn Drive.finds_power_lost(self, sample: Sample) -> Bool {
-  sample.supply < 42 * 64 and @mains.low_ticks == 45_000
+  terms.is_low(sample.supply) and @mains.low_ticks == terms.long_cut
 }
 
 // Watches for trouble, and chooses the phase and the target. As long as those stay the same, the
@@ -293,7 +294,7 @@ spec fn comes_in_steps(before: Drive, sample: Sample, after: Drive, gates: Gates
 
 // Whether the reading `supply`, after the reading `earlier`, leaves no need to feed the drive.
 pub spec fn needs_no_feeding(earlier: Count, supply: Count) -> Bool {
-  supply >= 41 * 64 or supply - earlier > 16
+  supply >= 41 * terms.volt or terms.is_leap(earlier, supply)
 }
 
 // In two ticks of a spin-up or a hold, the braking that feeds the drive stops, and stays stopped.
@@ -302,7 +303,7 @@ pub proof fn the_feeding_stops(drive: Drive, earlier: Sample, sample: Sample) {
   spec next = before.ticked(sample).0
 
   require before.sequencer.phase.is_driving(), next.sequencer.phase.is_driving()
-  require earlier.supply < 42 * 64 or not before.is_braking_motor()
+  require terms.is_low(earlier.supply) or not before.is_braking_motor()
   require needs_no_feeding(earlier.supply, sample.supply)
 
   claim not next.is_braking_motor()

@@ -2,6 +2,7 @@
 must not panic
 
 import ../board { Count, counts_per_volt, ticks_per_second }
+import ./proofs/terms
 
 // The weakest mains hold the supply above 42.6 V, even at full power.
 pub const low_volts = 42
@@ -40,21 +41,21 @@ pub type MainsMonitor {
   pub readonly last_supply: Count = board.max_count,
 }
 
-// The count of low readings after one more reading, in the numbers that README.md gives.
+// The count of low readings after one more reading.
 pub spec fn counted(low_ticks: Int, supply: Count) -> Int {
-  if supply >= 43 * 64 { return 0 }
+  if terms.is_restored(supply) { return 0 }
 
-  if supply < 42 * 64 { min(low_ticks + 1, 45_000) } else { low_ticks }
+  if terms.is_low(supply) { min(low_ticks + 1, terms.long_cut) } else { low_ticks }
 }
 
 // The same for what's left of the 5 s after a low reading.
 pub spec fn counted_down(countdown: Int, supply: Count) -> Int {
-  if supply < 42 * 64 { 100_000 } else { max(countdown - 1, 0) }
+  if terms.is_low(supply) { terms.recovery } else { max(countdown - 1, 0) }
 }
 
 // Whether the next reading, `supply`, is part of a cut or of the recovery from one.
 pub spec fn MainsMonitor.is_disturbed(self, supply: Count) -> Bool {
-  supply < 42 * 64 or @countdown > 0 or supply - @last_supply > 16
+  terms.is_low(supply) or @countdown > 0 or terms.is_leap(@last_supply, supply)
 }
 
 pub fn MainsMonitor.new() -> MainsMonitor { MainsMonitor {} }
@@ -62,7 +63,7 @@ pub fn MainsMonitor.new() -> MainsMonitor { MainsMonitor {} }
 // Takes the supply's reading in each tick.
 pub inline fn MainsMonitor.update(edit self, supply: Count) -> Mains {
   claim @low_ticks == counted(old @low_ticks, supply)
-  claim (result is :lost) == (supply < 42 * 64 and @low_ticks == 45_000)
+  claim (result is :lost) == (terms.is_low(supply) and @low_ticks == terms.long_cut)
   claim @countdown == counted_down(old @countdown, supply) and @last_supply == supply
   claim (result is not :steady) == (old self).is_disturbed(supply)
 
