@@ -1,6 +1,8 @@
 // The whole firmware. Its only input after the plan is one sample in each tick.
 must not panic
 
+part proofs/tick
+
 import ../board { Count, Gates, Sample }
 import ./balance { BalanceMonitor }
 import ./bearing { BearingMonitor }
@@ -120,11 +122,7 @@ pub fn Drive.tick(edit self, sample: Sample) -> Gates {
   // A cycle that's going well is never asked to brake harder than its setting, even in a cut.
   claim if (old self).brakes_within_its_setting() { @brakes_within_its_setting() }
 
-  // This is why nothing but the supervision and the controller's target can bring in the setting.
   claim if not (old self).is_off() { comes_in_steps(old self, sample, self, result) }
-
-  // This is why the controller can run ahead.
-  claim comes_in_halves(old self, sample, self, result)
 
   if @is_off() { return :off }
 
@@ -216,23 +214,6 @@ pub inline fn Drive.supervise(edit self, sample: Sample, report: Report) {
 // Takes back the copy that ran ahead, once all of its reports have been supervised.
 pub fn Drive.catch_up(edit self, ahead: Controller) { @controller = ahead }
 
-// `tick` and `supervise` on a copy, so that claims can name their results.
-pub fn Drive.ticked(self, sample: Sample) -> (Drive, Gates) {
-  claim comes_in_halves(self, sample, result.0, result.1)
-  claim if @is_off() {
-    result == (self, :off)
-  } else {
-    comes_in_steps(self, sample, result.0, result.1)
-  }
-
-  claim never panics
-  claim terminates
-
-  var after = self
-  gates = after.tick(sample)
-  (after, gates)
-}
-
 pub fn Drive.supervised(self, sample: Sample, report: Report) -> Drive {
   claim never panics
   claim terminates
@@ -240,56 +221,6 @@ pub fn Drive.supervised(self, sample: Sample, report: Report) -> Drive {
   var after = self
   after.supervise(sample, report)
   after
-}
-
-pub spec fn Drive.with_controller(self, controller: Controller) -> Drive {
-  Drive { ..self, controller }
-}
-
-// Whether the controller has the same job in both.
-pub spec fn Drive.has_the_orders_of(self, other: Drive) -> Bool {
-  @sequencer.phase == other.sequencer.phase and @sequencer.target() == other.sequencer.target()
-}
-
-// If that job stays the same, a step of the controller and its supervision make up a whole tick.
-spec fn comes_in_halves(before: Drive, sample: Sample, after: Drive, gates: Gates) -> Bool {
-  if before.is_off() or sample.supply < inverter.min_supply { return true }
-
-  step = before.controller.step(before.sequencer.phase, before.sequencer.target(), sample)
-  behind = before.supervised(sample, step.report)
-  not behind.has_the_orders_of(before)
-    or (after == behind.with_controller(step.after) and gates == :switching(step.duties))
-}
-
-// That holds whatever controller was left behind in the drive.
-pub proof fn running_ahead_changes_nothing(drive: Drive, ahead: Controller, sample: Sample) {
-  require not drive.is_off(), sample.supply >= inverter.min_supply
-
-  spec step = ahead.step(drive.sequencer.phase, drive.sequencer.target(), sample)
-  spec behind = drive.supervised(sample, step.report)
-  claim if behind.has_the_orders_of(drive) {
-    drive.with_controller(ahead).ticked(sample)
-      == (behind.with_controller(step.after), :switching(step.duties))
-  }
-
-  // The tick supervises with `ahead` in the drive, and `behind` without it.
-  supervision_ignores_the_controller(drive, ahead, sample, step.report)
-}
-
-// The whole of a tick, whether or not the phase changes.
-spec fn comes_in_steps(before: Drive, sample: Sample, after: Drive, gates: Gates) -> Bool {
-  (sensed, report) = before.controller.sensed(before.sequencer.phase, sample)
-  behind = before.supervised(sample, report)
-  if behind.is_off() {
-    return after == behind.with_controller(sensed) and gates is :off
-  }
-
-  if sample.supply < inverter.min_supply { return false }
-
-  phase = behind.sequencer.phase
-  ready = if phase == before.sequencer.phase { sensed } else { sensed.begun(phase) }
-  (acted, duties) = ready.acted(phase, behind.sequencer.target(), sample)
-  after == behind.with_controller(acted) and gates == :switching(duties)
 }
 
 // Whether the reading `supply`, after the reading `earlier`, leaves no need to feed the drive.
@@ -349,16 +280,6 @@ proof fn supervision_ignores_the_setting(
 ) {
   require drive.is_like(other), not drive.sequencer.is_braking_normally()
   claim drive.supervised(sample, report).is_like(other.supervised(sample, report))
-}
-
-proof fn supervision_ignores_the_controller(
-  drive: Drive,
-  other: Controller,
-  sample: Sample,
-  report: Report,
-) {
-  claim drive.with_controller(other).supervised(sample, report)
-    == drive.supervised(sample, report).with_controller(other)
 }
 
 inline fn trip(sample: Sample, report: Report) -> Fault? {
