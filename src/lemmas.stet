@@ -204,7 +204,11 @@ proof fn what_a_run_keeps(first: Bench, last: Bench) {
 proof fn what_ticks_keep(bench: Bench, ticks: Int) {
   claim bench.may_become(bench.after(ticks))
 
-  if ticks > 0 { what_ticks_keep(bench, ticks - 1) }
+  if ticks > 0 {
+    what_ticks_keep(bench, ticks - 1)
+    before = bench.after(ticks - 1)
+    drive.a_cycle_only_goes_forward(before.drive, before.machine.next_sample())
+  }
 }
 
 proof fn low_readings_are_counted(first: Bench, last: Bench, at: Int, count: Int) {

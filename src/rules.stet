@@ -175,6 +175,9 @@ pub proof fn a_slow_hold_ends(first: Bench, last: Bench, at: Int) {
   good_readings_use_up_the_recovery(first, last, at - 1, terms.recovery)
   find_tick(first, last, at - 1)
   find_tick(first, last, at)
+  (earlier, before) = (first.after(at - 1), first.after(at))
+  drive.the_mains_are_watched(earlier.drive, earlier.machine.next_sample())
+  drive.only_a_cut_excuses_a_slow_hold(before.drive, before.machine.next_sample())
   what_a_run_keeps(first.after(at + 1), last)
 }
 
@@ -197,6 +200,9 @@ pub proof fn a_good_cycle_brakes_within_its_setting(plan: Plan, setup: Setup, ti
 
   if ticks > 0 {
     a_good_cycle_brakes_within_its_setting(plan, setup, ticks - 1)
+    before = Bench(plan, setup).after(ticks - 1)
+    drive.a_cycle_only_goes_forward(before.drive, before.machine.next_sample())
+    drive.the_braking_stays_within_its_setting(before.drive, before.machine.next_sample())
   }
 }
 

@@ -31,6 +31,10 @@ pub fn Controller.acted(
 ) -> (Controller, Duties) {
   require sample.supply >= inverter.min_supply
   claim if phase.is_observed { result.0.observer == @observer }
+  claim if phase is :brake {
+    -result.0.current_loop.demand.y <= torque.braking_amps(target.brake)
+  }
+
   claim never panics
   claim terminates
 

@@ -1,14 +1,12 @@
 // A tick as claims see it, and why its controller may run ahead of its supervision.
 part of drive
 
+import ../sequencer { Phase }
+import ./terms
+
 // `tick` on a copy, so that claims can name its result.
 pub fn Drive.ticked(self, sample: Sample) -> (Drive, Gates) {
-  claim if @is_off() {
-    result == (self, :off)
-  } else {
-    comes_in_steps(self, sample, result.0, result.1)
-  }
-
+  claim comes_in_steps(self, sample, result.0, result.1)
   claim never panics
   claim terminates
 
@@ -19,6 +17,8 @@ pub fn Drive.ticked(self, sample: Sample) -> (Drive, Gates) {
 
 // Whether `after` and `gates` are just what the steps of a tick make of `before` and `sample`.
 spec fn comes_in_steps(before: Drive, sample: Sample, after: Drive, gates: Gates) -> Bool {
+  if before.is_off() { return after == before and gates is :off }
+
   (sensed, report) = before.controller.sensed(before.sequencer.phase, sample)
   behind = before.supervised(sample, report)
   if behind.is_off() {
