@@ -171,8 +171,8 @@ the build's profile, src/main.counts, again:
 **Running ahead changes no result.** After a cycle, the firmware, the machine and the recorded
 extremes are, to the bit, what the plain loop would leave, whatever the forecast guesses.
 
-**The firmware keeps these rules, whatever its sensors read.** The claims are in src/rules.stet, on
-`Drive.tick`, and on `run_cycle` in src/main.stet.
+**The firmware keeps these rules, whatever its sensors read.** The claims are in src/rules/, in
+src/firmware/proofs/, and on `run_cycle` in src/main.stet.
 - Its arithmetic never overflows, and a tick always ends.
 - It knows nothing but its plan and its samples. A sample depends only on the machine's currents, its
   supply voltage and the noise.

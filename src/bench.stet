@@ -1,9 +1,11 @@
 // Wires the firmware to the machine, and watches the true values that the firmware can't see.
-part lookahead, rules, lemmas
+part lookahead, lemmas
+
+// The rules of a whole cycle, by subject.
+part rules/runs, rules/cycle, rules/starts, rules/imbalance, rules/seizures, rules/cuts, rules/brake
 
 import ./firmware/angles { Angle, Speed, turn }
 import ./firmware/drive { Drive }
-import ./firmware/proofs/terms
 import ./firmware/sequencer { Phase, Plan }
 import ./machine { Machine, Setup }
 

@@ -127,142 +127,3 @@ proof fn following_is_ticking(before: Bench, after: Bench, block: Block, at: Tic
   )
   one_tick_leads_on(whole, after.as_of(block, at + 1))
 }
-
-proof fn no_ticks_lead_here(bench: Bench) { claim bench.leads_to(bench) }
-
-proof fn one_tick_leads_on(bench: Bench, next: Bench) {
-  require not bench.drive.is_off(), bench.machine.ticks < max_ticks
-  require identical(next, bench.ticked())
-  claim bench.leads_to(next)
-}
-
-proof fn runs_join(first: Bench, middle: Bench, last: Bench) {
-  about first.leads_to(middle), middle.leads_to(last)
-  claim if first.leads_to(middle) and middle.leads_to(last) { first.leads_to(last) }
-
-  if first.leads_to(middle) and middle.leads_to(last) {
-    ticks_add_up(
-      first,
-      middle.machine.ticks - first.machine.ticks,
-      last.machine.ticks - middle.machine.ticks,
-    )
-  }
-}
-
-proof fn ticks_add_up(bench: Bench, some_ticks: Int, more: Int) {
-  require some_ticks >= 0, more >= 0
-  claim identical(bench.after(some_ticks).after(more), bench.after(some_ticks + more))
-
-  if more > 0 { ticks_add_up(bench, some_ticks, more - 1) }
-}
-
-proof fn find_tick(first: Bench, last: Bench, at: Int) {
-  require has_tick(first, last, at)
-
-  spec before = first.after(at)
-  spec next = first.after(at + 1)
-  claim not before.drive.is_off() and before.machine.ticks < max_ticks
-  claim identical(next, before.ticked())
-  claim before.machine.ticks == first.machine.ticks + at
-  claim first.leads_to(before) and next.leads_to(last)
-
-  total = last.machine.ticks - first.machine.ticks
-  prove identical(last, first.after(total))
-  ticks_add_up(first, at + 1, total - at - 1)
-  no_more_ticks_than_asked(first, at)
-}
-
-proof fn no_more_ticks_than_asked(bench: Bench, ticks: Int) {
-  require ticks >= 0
-  claim bench.after(ticks).machine.ticks <= bench.machine.ticks + ticks
-
-  if ticks > 0 { no_more_ticks_than_asked(bench, ticks - 1) }
-}
-
-// What's true of any two points in a run.
-spec fn Bench.may_become(self, later: Bench) -> Bool {
-  (now, then) = (@drive.sequencer, later.drive.sequencer)
-  then.plan == now.plan
-    and then.ticks - now.ticks == later.machine.ticks - @machine.ticks
-    and Int(then.phase) >= Int(now.phase)
-    and (now.outcome is :completed or then.outcome is not :completed)
-    and (now.outcome is not :fault(_) or then.outcome is :fault(_))
-    and (Int(now.phase) < Int(Phase.brake)
-      or @drive.is_driving_motor()
-      or not later.drive.is_driving_motor())
-    and (now.phase is not :off or identical(later, self))
-    and (@extremes.are_within_limits() or not later.extremes.are_within_limits())
-}
-
-proof fn what_a_run_keeps(first: Bench, last: Bench) {
-  require first.leads_to(last)
-  claim first.may_become(last)
-
-  what_ticks_keep(first, last.machine.ticks - first.machine.ticks)
-}
-
-proof fn what_ticks_keep(bench: Bench, ticks: Int) {
-  claim bench.may_become(bench.after(ticks))
-
-  if ticks > 0 {
-    what_ticks_keep(bench, ticks - 1)
-    before = bench.after(ticks - 1)
-    drive.a_cycle_only_goes_forward(before.drive, before.machine.next_sample())
-  }
-}
-
-proof fn low_readings_are_counted(first: Bench, last: Bench, at: Int, count: Int) {
-  require has_tick(first, last, at), 1 <= count <= terms.long_cut
-  require first.reads_only_low(at, count)
-  claim first.after(at + 1).drive.mains.low_ticks >= count
-
-  find_tick(first, last, at)
-  if count > 1 { low_readings_are_counted(first, last, at - 1, count - 1) }
-}
-
-proof fn a_restored_supply_starts_the_count_again(
-  first: Bench,
-  last: Bench,
-  at: Int,
-  restored: Int,
-) {
-  require has_tick(first, last, at),
-    0 <= restored <= at,
-    terms.is_restored(first.supply_at(restored))
-  claim first.after(at + 1).drive.mains.low_ticks <= at - restored
-
-  find_tick(first, last, at)
-  if at > restored {
-    a_restored_supply_starts_the_count_again(first, last, at - 1, restored)
-  }
-}
-
-proof fn good_readings_use_up_the_recovery(first: Bench, last: Bench, at: Int, count: Int) {
-  require has_tick(first, last, at), 1 <= count <= terms.recovery
-  require first.never_reads_low(at, count)
-  claim first.after(at + 1).drive.mains.countdown <= terms.recovery - count
-
-  find_tick(first, last, at)
-  if count > 1 {
-    good_readings_use_up_the_recovery(first, last, at - 1, count - 1)
-  }
-}
-
-proof fn a_tick_ignores_the_setting(bench: Bench, other: Bench) {
-  require bench.is_like(other), bench.machine.ticks < max_ticks
-  require not bench.drive.sequencer.is_braking_normally()
-  require not bench.ticked().drive.sequencer.is_braking_normally()
-  claim bench.ticked().is_like(other.ticked())
-
-  sample = bench.machine.next_sample()
-  drive.the_setting_only_softens(bench.drive, other.drive, sample)
-  (firmware, gates) = bench.drive.ticked(sample)
-  noise = bench.machine.noise.drawn().0
-  finishing_needs_only_the_phase(
-    bench.with_parts(firmware, noise),
-    other.drive.ticked(sample).0,
-    noise,
-    firmware.controller.observer.angle,
-    gates,
-  )
-}

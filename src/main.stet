@@ -110,7 +110,7 @@ fn exit_code(cycle: Bench) -> u8 {
 
 // Prints the cycle's trace, and returns the exit code.
 fn run_cycle(plan: Plan, setup: Setup, detail: Detail) -> u8 {
-  // What's judged is a whole cycle of plain ticks, so the rules in rules.stet hold of it.
+  // What's judged is a whole cycle of plain ticks, so the rules in rules/ hold of it.
   claim before exit_code(last) { Bench(plan, setup).leads_to(last) and last.drive.is_off() }
   claim result == cli.io_error_code or exit_code returned result
 
