@@ -2,7 +2,7 @@
 // what it sees to the half that chooses the phase.
 must not panic
 
-part proofs/controller
+part power_cut, proofs/controller
 
 import ../board { Count, Duties, Sample }
 import ./angles { Angle, Speed, advance, turn }
@@ -15,8 +15,8 @@ import ./inverter { Current, Supply, Volts }
 import ./mains
 import ./observer { Observer, Sighting }
 import ./sequencer { Phase, Target, handover_speed }
-import ./strength { full_strength }
-import ./torque { SpeedLoop }
+import ./strength { Strength, full_strength }
+import ./torque { SpeedLoop, max_braking_amps }
 import ./vectors { Vector }
 
 // Holding a still rotor takes under 4 V, even when it's hot.
@@ -28,16 +28,6 @@ const holding_amps = 7 * one
 
 // During a blind start, the observer is left to find the rotor from this speed on.
 const listening_speed = 300 * rpm
-
-// Below this speed a hot motor can't feed the drive, whatever it does. So the brake keeps its d
-// current even without the mains, to have it in place if they return.
-const feeding_speed = 1000 * rpm
-
-// Above this speed, all of the d current takes up to 43.5 V. The full brake keeps the supply well
-// above that, but a soft one lets it sag in a cut. The current loop would then run out of voltage,
-// and brake harder than it was asked to. So there it begins to burn less at 44 V, and not at 42 V.
-const voltage_hungry_speed = 11_000 * rpm
-const headroom = 2 * one
 
 // What the controller has made of a tick's sample. The last three only apply while it runs blind.
 pub data Report {
@@ -53,7 +43,11 @@ pub type Controller {
   field: Field = Field(0, 0),
   meter: EmfMeter = EmfMeter(),
   speed_loop: SpeedLoop = SpeedLoop(),
-  low_supply: Count? = none,  // the last tick's reading, if it was feeding the drive
+  is_feeding: Bool = false,  // whether the last tick of the spin-up or the hold had a low supply
+
+  // That tick's reading, if so. `MainsMonitor` keeps one too, but it's part of the supervision,
+  // which may be a whole block behind a controller that runs ahead.
+  last_supply: Count = 0,
 }
 
 pub fn Controller.new() -> Controller { Controller {} }
@@ -100,22 +94,8 @@ inline fn Controller.steer(edit self, phase: Phase, target: Target, supply: Supp
       @field.speed_up_to(handover_speed)
       if @field.speed < listening_speed { @observer.seed(@field.angle(), @field.speed) }
     }
-    // The speed loop waits for the mains, so that it doesn't wind up.
-    :spin_up | :hold if mains.is_low(supply) => @feed_drive(supply)
-    :spin_up | :hold => {
-      if @low_supply is not none { @stop_feeding() }
-      amps = @speed_loop.regulate(target.rpm * rpm, @observer.speed)
-      @current_loop.aim(Vector { y: amps })
-    }
-    :brake => {
-      amps = torque.braking_amps(target.brake)
-      @current_loop.aim(Vector { x: holding_amps, y: -amps })
-      @current_loop.limit_braking(min(amps, torque.braking_allowance(inverter.volts(supply))))
-      if mains.is_low(supply) { @brake_without_mains(inverter.volts(supply), amps) }
-      if target.brake < full_strength and @observer.speed >= voltage_hungry_speed {
-        @keep_headroom(inverter.volts(supply))
-      }
-    }
+    :spin_up | :hold => @keep_speed(target.rpm * rpm, supply)
+    :brake => @brake(target.brake, supply)
     // The current stays as braking left it, so the rotor already leads it by about the right angle.
     // At these speeds the windings burn far more than the rotor gives back.
     :blind_brake => {
@@ -129,40 +109,24 @@ inline fn Controller.steer(edit self, phase: Phase, target: Target, supply: Supp
   }
 }
 
-// Brakes just enough to keep the supply up. Weak mains take a few ticks to lift it when they
-// return, so it's their leap that ends the braking.
-inline fn Controller.feed_drive(edit self, supply: Supply) {
-  is_back = @low_supply is some(earlier) and mains.is_leap(earlier, supply)
-  amps = if is_back { 0 } else { torque.feeding_amps(inverter.volts(supply)) }
-  @current_loop.jump_to(Vector { y: -amps })
-  @low_supply = supply
+inline fn Controller.keep_speed(edit self, speed: Speed, supply: Supply) {
+  @feed_drive(supply)
+
+  // The speed loop waits for the mains, so that it doesn't wind up.
+  if mains.is_low(supply) { return }
+
+  amps = @speed_loop.regulate(speed, @observer.speed)
+  @current_loop.aim(Vector { y: amps })
 }
 
-// Strong mains lift the supply clear in one tick, and the slew would take 50 ms for each amp.
-inline fn Controller.stop_feeding(edit self) {
-  @current_loop.limit_braking(0)
-  @low_supply = none
-}
-
-// The braking current carries on as it was, and the d current burns only what's left over. Even the
-// softest brake can feed the drive above 1,500 rpm, so it never takes more than `most_amps`.
-inline fn Controller.brake_without_mains(edit self, supply: Volts, most_amps: Fixed) {
-  demand = @current_loop.demand
-  can_feed = @observer.speed >= feeding_speed
-  @current_loop.jump_to(Vector {
-    x: if can_feed {
-      min(demand.x, torque.burning_allowance(holding_amps, supply))
-    } else {
-      demand.x
-    },
-    y: min(demand.y, -min(torque.feeding_amps(supply), most_amps)),
-  })
-}
-
-inline fn Controller.keep_headroom(edit self, supply: Volts) {
-  demand = @current_loop.demand
-  most_amps = torque.burning_allowance(holding_amps, max(supply - headroom, 0))
-  if demand.x > most_amps { @current_loop.jump_to(Vector { x: most_amps, y: demand.y }) }
+// The demand slews toward the setting's current, and the supply may then overrule it at once. A
+// high supply allows less braking, and a low one less burning. Neither lets it brake beyond the
+// setting.
+inline fn Controller.brake(edit self, strength: Strength, supply: Supply) {
+  amps = torque.braking_amps(strength)
+  @current_loop.aim(Vector { x: holding_amps, y: -amps })
+  @current_loop.limit_braking(min(amps, torque.braking_allowance(inverter.volts(supply))))
+  @sustain_braking(strength, supply)
 }
 
 inline fn Controller.hold_rotor(edit self, heading: Int) {

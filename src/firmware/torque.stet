@@ -6,7 +6,6 @@ import ./current_loop { max_amps }
 import ./datasheet { rpm }
 import ./fixed { Fixed, limit, one, shift_down }
 import ./inverter { Volts }
-import ./mains
 import ./strength { Strength, full_strength }
 
 // The speed loop asks for an amp for each 20 rpm that's missing, and its integral adds as much
@@ -65,31 +64,6 @@ pub fn braking_allowance(supply: Volts) -> Fixed {
 }
 
 expect braking_allowance(54 * one) == max_braking_amps / 2
-
-// Without the mains, the rotor has to feed the supply. The firmware first burns less, and then
-// brakes just enough to keep itself alive. So the supply settles between 40 V and 42 V.
-const full_burning_above = mains.low_volts * one
-const no_feeding_above = 41 * one
-const empty_supply = 40 * one
-
-type Demanded = Int where 0 <= it <= max_amps
-
-// The part of the d current `amps` that the supply can spare.
-pub fn burning_allowance(amps: Demanded, supply: Volts) -> Demanded {
-  spare = supply.clamp(empty_supply, full_burning_above) - empty_supply
-  amps * spare / (full_burning_above - empty_supply)
-}
-
-// The size of the smallest braking current that the supply needs.
-pub fn feeding_amps(supply: Volts) -> Fixed {
-  claim 0 <= result <= max_braking_amps
-
-  lack = no_feeding_above - supply.clamp(empty_supply, no_feeding_above)
-  max_braking_amps * lack / (no_feeding_above - empty_supply)
-}
-
-expect [43, 42, 41, 39].map(volts => burning_allowance(6 * one, volts * one) / one) == [6, 6, 3, 0]
-expect feeding_amps(42 * one) == 0 and feeding_amps(81 * one / 2) == max_braking_amps / 2
 
 test "the speed loop reaches its target against a load, and barely overshoots" {
   var regulator = SpeedLoop(), speed = 600 * rpm, highest = 0
