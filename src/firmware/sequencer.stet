@@ -85,7 +85,7 @@ pub type Sequencer {
   pub readonly plan: Plan,
   pub readonly phase: Phase = :park,
   pub readonly outcome: Outcome = :completed,  // This is final once the phase is `off`.
-  pub readonly brake: Strength,
+  pub readonly brake: Strength,  // Working this out in each tick would slow the bench's loop.
   pub readonly ticks: Int = 0,
   entered: Int = 0,  // the tick at which this phase began
 }
@@ -145,9 +145,6 @@ pub spec fn Sequencer.is_like(self, other: Sequencer) -> Bool {
     and (@phase, @outcome, @ticks, @entered)
       == (other.phase, other.outcome, other.ticks, other.entered)
 }
-
-// `abandon` brakes the rotor first, and `switch_off` leaves it to coast.
-type Decision = stay | enter(Phase) | abandon(Outcome) | switch_off(Fault)
 
 pub inline fn Sequencer.advance(edit self, signs: Signs) {
   claim @plan == old @plan
@@ -220,39 +217,43 @@ pub inline fn Sequencer.advance(edit self, signs: Signs) {
 
   if @phase is :off { return }
 
-  // The rotor is being braked already, so the phase stays as it is.
-  if @phase is :brake and @outcome is not :fault(_) {
-    if signs.is_seized {
-      (@outcome, @brake) = (:fault(:seized), full_strength)
-    } else if signs.is_unbalanced {
-      (@outcome, @brake) = (:unbalanced, full_strength)
-    }
-  }
-
   decision = @decide(signs)
   @ticks += 1
-  if decision is :stay { return }
-
-  match decision {
-    :stay => {}
-    :enter(phase) => @phase = phase
-    :abandon(outcome) => (@phase, @outcome, @brake) = (:brake, outcome, full_strength)
-    :switch_off(fault) => (@phase, @outcome, @brake) = (:off, :fault(fault), full_strength)
-  }
-
-  @entered = @ticks
+  if decision.bad_news is some(outcome) { (@outcome, @brake) = (outcome, full_strength) }
+  if decision.next is some(phase) { (@phase, @entered) = (phase, @ticks) }
 }
 
+// What a tick changes, if anything: the phase, the outcome or both.
+data Decision { next: Phase? = none, bad_news: Outcome? = none }
+
+// `abandon` brakes the rotor first, and `switch_off` leaves it to coast.
+inline fn abandon(outcome: Outcome) -> Decision { Decision { next: :brake, bad_news: outcome } }
+
+inline fn switch_off(fault: Fault) -> Decision { Decision { next: :off, bad_news: :fault(fault) } }
+
+// The first of these that applies wins.
 inline fn Sequencer.decide(self, signs: Signs) -> Decision {
-  if signs.trip is some(fault) { return :switch_off(fault) }
-  if @phase.is_observed and not signs.is_locked { return :switch_off(:lost_rotor) }
-  if @phase.is_driving() and signs.is_unbalanced { return :abandon(:unbalanced) }
-  if @phase.is_driving() and signs.mains is :lost { return :abandon(:fault(:power_lost)) }
-  if @goal_reached(signs) is some(next) { return :enter(next) }
-  if @is_falling_behind(signs) { return :abandon(:fault(:too_slow)) }
+  if signs.trip is some(fault) { return switch_off(fault) }
+  if @phase.is_observed and not signs.is_locked { return switch_off(:lost_rotor) }
+  if @phase.is_driving() and signs.is_unbalanced { return abandon(:unbalanced) }
+  if @phase.is_driving() and signs.mains is :lost { return abandon(:fault(:power_lost)) }
+
+  // This news doesn't change the phase, since the rotor is being braked already.
+  bad_news = @trouble_while_braking(signs)
+  if @goal_reached(signs) is some(next) { return Decision { next, bad_news } }
+  if @is_falling_behind(signs) { return abandon(:fault(:too_slow)) }
   if @ticks - @entered >= time_allowed(@phase, @plan, @brake) { return when_time_is_up(@phase) }
 
-  :stay
+  Decision { bad_news }
+}
+
+// A seizure outranks an imbalance, and an earlier fault outranks both.
+inline fn Sequencer.trouble_while_braking(self, signs: Signs) -> Outcome? {
+  if @phase is not :brake or @outcome is :fault(_) { return none }
+  if signs.is_seized { return :fault(:seized) }
+  if signs.is_unbalanced { return :unbalanced }
+
+  none
 }
 
 // Returns the next phase, if this one has done its job.
@@ -282,10 +283,10 @@ fn Sequencer.is_falling_behind(self, signs: Signs) -> Bool {
 }
 
 table when_time_is_up(phase: Phase) -> Decision {
-  :park or :align or :settle => :switch_off(:not_still)
-  :blind_start               => :switch_off(:no_start)
-  :spin_up                   => :abandon(:fault(:too_slow))
-  :hold                      => :enter(:brake)
-  :brake or :blind_brake     => :switch_off(:no_braking)
-  :off                       => :stay
+  :park or :align or :settle => switch_off(:not_still)
+  :blind_start               => switch_off(:no_start)
+  :spin_up                   => abandon(:fault(:too_slow))
+  :hold                      => Decision { next: :brake }
+  :brake or :blind_brake     => switch_off(:no_braking)
+  :off                       => Decision {}
 }
