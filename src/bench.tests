@@ -79,6 +79,22 @@ fn spin(rpm: Int, setup: Setup, hold_seconds: Int = 1, brake: Strength = 100) ->
   }
 }
 
+fn Cycle.expect_gentle_stop(self, most_amps: F64 = 5.0) {
+  expect @final_rpm.abs() < 2.0 and @hardest_braking < most_amps
+}
+
+fn Bench.run_to_start_of(edit self, phase: Phase) {
+  while @drive.sequencer.phase != phase {
+    expect not @drive.is_off()
+    @run(1 << 40)
+  }
+}
+
+fn Bench.run_through(edit self, phase: Phase) {
+  @run_to_start_of(phase)
+  @run(1 << 40)
+}
+
 test "the bench notices each limit that's broken" {
   edge = Extremes { amps: 12.0, low_volts: 36.0, high_volts: 60.0, angle_error: 15.0 }
   expect edge.are_within_limits()
@@ -131,7 +147,7 @@ test "a cycle goes from a blind start to full speed, and back to rest" {
   cycle = spin(12_000, Setup {})
   expect cycle.outcome == :completed and cycle.phases == Phase.all
   expect (cycle.top_rpm - 12_000.0).abs() < 40.0
-  expect cycle.final_rpm.abs() < 2.0 and cycle.hardest_braking < 5.0
+  cycle.expect_gentle_stop()
 }
 
 test "it starts from any angle, even one that the first field has no pull on" {
@@ -169,7 +185,7 @@ test "8 g is braked gently to rest long before full speed, even in a full rotor"
   expect cycle.outcome == :unbalanced and cycle.top_rpm < 2500.0
   expect cycle.phases
     == [:park, :align, :blind_start, :spin_up, :brake, :blind_brake, :settle, :off]
-  expect cycle.final_rpm.abs() < 2.0 and cycle.hardest_braking < 5.0
+  cycle.expect_gentle_stop()
 }
 
 test "2 g is left to finish, even in an empty rotor" {
@@ -188,7 +204,7 @@ test "the threshold is about 4 g in an empty rotor, and 6 g in a full one" {
 
   cycle = spin(2000, Setup { load_grams, imbalance_grams }, hold_seconds: 10)
   expect cycle.outcome == outcome
-  expect cycle.final_rpm.abs() < 2.0 and cycle.hardest_braking < 5.0
+  cycle.expect_gentle_stop()
 }
 
 test "a tube that bursts at full speed is braked without overcharging the supply" {
@@ -196,7 +212,7 @@ test "a tube that bursts at full speed is braked without overcharging the supply
   setup = Setup { imbalance_grams: 30, trouble_tick: 40 * ticks_per_second, supply_volts: 52 }
   cycle = spin(12_000, setup, hold_seconds: 600)
   expect cycle.outcome == :unbalanced and cycle.phases == Phase.all and cycle.seconds < 110
-  expect cycle.final_rpm.abs() < 2.0 and cycle.hardest_braking < 5.0
+  cycle.expect_gentle_stop()
 }
 
 // The onsets are 1.5 s apart, from the start until the rotor is nearly at rest.
@@ -207,7 +223,7 @@ test "whenever an imbalance begins, it's reported if the rotor stays fast for 1.
   cycle = spin(4000, Setup { load_grams, imbalance_grams, trouble_tick: onset })
   expect cycle.outcome is :completed | :unbalanced
   if cycle.troubled_ticks >= 3 * ticks_per_second / 2 { expect cycle.outcome == :unbalanced }
-  expect cycle.final_rpm.abs() < 2.0 and cycle.hardest_braking < 5.0
+  cycle.expect_gentle_stop()
 }
 
 test "a bearing that binds just as the detector starts isn't taken for an imbalance" {
@@ -249,11 +265,7 @@ test "a balanced rotor reads well under the threshold, at whatever speed its bea
   set_time_limit(120s)
   step = each(0..25)
   onset_ms = each(8000 + 100 * step, 14_500 + 220 * step)
-  setup = Setup {
-    load_grams: 0,
-    drag_millinewton_meters: 500,
-    trouble_tick: onset_ms * ticks_per_second / 1000,
-  }
+  setup = Setup { load_grams: 0, drag_millinewton_meters: 500, trouble_tick: onset_ms * ms }
 
   expect spin(3000, setup).most_wobble <= most_balanced_wobble
 }
@@ -268,7 +280,7 @@ test "whenever a bearing seizes, it's reported if the brake phase lasts 1.5 s mo
     load_grams: 300,
     imbalance_grams: each(0, 50),
     drag_millinewton_meters: 200,
-    trouble_tick: onset_ms * ticks_per_second / 1000,
+    trouble_tick: onset_ms * ms,
     winding_celsius: 0,
   }
 
@@ -317,7 +329,7 @@ fn Conditions.setup(self) -> Setup {
     load_grams: @load,
     imbalance_grams: if @is_unbalanced { 8 } else { 0 },
     drag_millinewton_meters: @drag,
-    trouble_tick: @trouble_ms * ticks_per_second / 1000,
+    trouble_tick: @trouble_ms * ms,
     winding_celsius: @celsius,
     supply_volts: @volts,
     rotor_degrees: @degrees,
@@ -325,16 +337,30 @@ fn Conditions.setup(self) -> Setup {
   }
 }
 
+// What may end a cycle, whatever its plan, and whenever its trouble and its cut begin.
+fn Cycle.expect_outcome_to_fit(self, setup: Setup) {
+  if @outcome is :unbalanced { expect setup.imbalance_grams > 0 }
+  if not @phases.has(:spin_up) { expect @outcome is :fault(_) }
+  if @outcome is :fault(:power_lost) {
+    expect setup.cut is some(cut)
+      and cut.back_tick is some(tick)
+      and tick - cut.off_tick > 2 * ticks_per_second
+  }
+
+  // Only a cut brings a sound machine to a fault.
+  if setup.drag_millinewton_meters <= 40 and @outcome is :fault(fault) {
+    expect setup.cut is not none and fault is :power_lost | :undervoltage
+  }
+}
+
 test "in any conditions the limits hold, and the outcome fits the cause" (given: Conditions) {
   set_time_limit(120s)
   cycle = spin(2000, given.setup(), hold_seconds: 5)
-  if given.drag <= 40 {
-    expect cycle.outcome == if given.is_unbalanced { :unbalanced } else { :completed }
-  }
+  cycle.expect_outcome_to_fit(given.setup())
 
-  if cycle.outcome is :unbalanced { expect given.is_unbalanced }
+  // This hold is long enough for the 8 g to be found.
+  if given.is_unbalanced and given.drag <= 40 { expect cycle.outcome == :unbalanced }
   if not given.is_unbalanced { expect cycle.most_wobble <= most_balanced_wobble }
-  if not cycle.phases.has(:spin_up) { expect cycle.outcome is :fault(_) }
 }
 
 type Imbalance = Int where 0 <= it <= 50
@@ -345,8 +371,9 @@ test "so it does if the trouble begins during the braking" (given: Conditions, g
   // With no hold, the braking from 2,000 rpm begins within 13 s.
   early = given.setup()
   trouble_tick = early.trouble_tick + 13 * ticks_per_second
-  cycle = spin(2000, Setup { ..early, imbalance_grams: grams, trouble_tick }, hold_seconds: 0)
-  if given.drag <= 40 { expect cycle.outcome is :completed | :unbalanced }
+  setup = Setup { ..early, imbalance_grams: grams, trouble_tick }
+  cycle = spin(2000, setup, hold_seconds: 0)
+  cycle.expect_outcome_to_fit(setup)
   if given.drag >= 200 and cycle.dragged_ticks >= jam_ticks {
     expect cycle.outcome == :fault(:seized)
   }
@@ -443,7 +470,7 @@ test "a cut of 3 s ends the cycle, and the rotor is braked to rest if the mains 
   cut = cut_at(each(10_500, 12_000, 12_900, 16_000), 3000)
   cycle = spin(2200, Setup { load_grams: 300, supply_volts: each(44, 52), cut }, hold_seconds: 10)
   expect cycle.outcome == :fault(:power_lost)
-  expect cycle.final_rpm.abs() < 2.0 and cycle.hardest_braking < 5.0
+  cycle.expect_gentle_stop()
 }
 
 // The drag takes all that the motor has, and full power pulls a supply of 44 V under 43 V.
@@ -470,7 +497,7 @@ test "a jammed bearing is braked once it's 1,000 rpm short, in a cut or just aft
   cut = cut_at(60_000, each(10, 3000))
   setup = Setup { drag_millinewton_meters: 500, trouble_tick: 60_000 * ms, cut }
   var bench = Bench(Plan { rpm: 12_000, hold_ticks: 180 * ticks_per_second }, setup)
-  _ = bench.seconds_in(:hold)
+  bench.run_through(:hold)
   expect bench.drive.sequencer.outcome == :fault(:too_slow)
   expect 10_950.0 < bench.machine.rpm() < 11_000.0
 }
@@ -618,17 +645,12 @@ test "with any cut the limits hold, and the outcome fits the cause" (
   outage: Outage,
 ) {
   set_time_limit(120s)
-  cut = outage.cut()
-  cycle = spin(2500, Setup { ..given.setup(), cut }, hold_seconds: 4)
-  if cycle.outcome is :unbalanced { expect given.is_unbalanced }
-  if cycle.outcome is :completed { expect not given.is_unbalanced and given.drag < 200 }
-  if cycle.outcome is :fault(:power_lost) {
-    expect cut.back_tick is some(tick) and tick - cut.off_tick > 2 * ticks_per_second
-  }
+  setup = Setup { ..given.setup(), cut: outage.cut() }
+  cycle = spin(2500, setup, hold_seconds: 4)
+  cycle.expect_outcome_to_fit(setup)
 
-  if given.drag <= 40 {
-    expect cycle.outcome is :completed | :unbalanced | :fault(:power_lost | :undervoltage)
-  }
+  // The trouble begins early enough that no cut can hide it.
+  if cycle.outcome is :completed { expect not given.is_unbalanced and given.drag < 200 }
 }
 
 // The true current against the rotation in the next second, in amps.
@@ -681,13 +703,9 @@ test "an imbalance that's found during a soft braking is braked at full strength
 
 // Runs to the end of a phase, and returns how long it lasted.
 fn Bench.seconds_in(edit self, phase: Phase) -> F64 {
-  while @drive.sequencer.phase != phase {
-    expect not @drive.is_off()
-    @run(1 << 40)
-  }
-
+  @run_to_start_of(phase)
   began = @machine.ticks
-  @run(1 << 40)
+  @run_through(phase)
   F64(@machine.ticks - began) / F64(ticks_per_second)
 }
 
@@ -700,7 +718,7 @@ test "at 20%, the braking takes 161 s and the blind braking 12 s, each to within
 
 // The true speed in each millisecond of the blind braking, after its first second.
 fn Bench.blind_speeds(edit self) -> List<F64> {
-  _ = @seconds_in(:brake)
+  @run_through(:brake)
   @run(ticks_per_second)
   var speeds = List<F64>()
   while @drive.sequencer.phase is :blind_brake {
@@ -759,7 +777,7 @@ test "the softest brake has time to stop a full rotor from full speed" {
   set_time_limit(120s)
   cycle = spin(12_000, Setup { load_grams: 300, winding_celsius: 0 }, brake: 20)
   expect cycle.outcome == :completed and cycle.phases == Phase.all
-  expect cycle.final_rpm.abs() < 2.0 and cycle.hardest_braking < 0.8
+  cycle.expect_gentle_stop(most_amps: 0.8)
 }
 
 // Under a soft brake, a jam slows a full rotor least at low speed. An imbalance that comes with it
@@ -785,7 +803,7 @@ test "nor is a sound machine's soft braking taken for a seizure" {
   plan = Plan { rpm: 12_000, hold_ticks: 0, brake: each(20, 41) }
   sound = Setup { load_grams: 0, drag_millinewton_meters: 40, winding_celsius: 100 }
   var bench = Bench(plan, sound)
-  _ = bench.seconds_in(:hold)
+  bench.run_through(:hold)
   trouble_tick = bench.machine.ticks + 900 * ms + 25 * each(0..4)
   bench = Bench(plan, Setup { ..sound, imbalance_grams: 50, trouble_tick })
   bench.run_to(trouble_tick + 2000 * ms)
@@ -838,12 +856,7 @@ test "with any brake the limits hold, and the outcome fits the cause" (
   (early, delay) = (given.setup(), lateness.seconds * ticks_per_second)
   cut = outage.map(drawn => drawn.cut(delay))
   setup = Setup { ..early, trouble_tick: early.trouble_tick + delay, cut }
-  cycle = spin(2000, setup, hold_seconds: 0, brake: brake)
-  if cycle.outcome is :unbalanced { expect given.is_unbalanced }
-  if given.drag <= 40 and cut is none { expect cycle.outcome is :completed | :unbalanced }
-  if given.drag <= 40 {
-    expect cycle.outcome is :completed | :unbalanced | :fault(:power_lost | :undervoltage)
-  }
+  spin(2000, setup, hold_seconds: 0, brake: brake).expect_outcome_to_fit(setup)
 }
 
 // The plain version of `run_to_end`, with no scout.
