@@ -150,7 +150,7 @@ test "a cycle goes from a blind start to full speed, and back to rest" {
   cycle.expect_gentle_stop()
 }
 
-test "it starts from any angle, even one that the first field has no pull on" {
+test "a rotor starts from any angle, even one that the first field has no pull on" {
   set_time_limit(120s)
   cycle = spin(2000, Setup { rotor_degrees: each(0, 45, 89, 90, 135), load_grams: 300 })
   expect cycle.outcome == :completed and cycle.final_rpm.abs() < 2.0
@@ -241,7 +241,7 @@ test "a bearing that binds just as the detector starts isn't taken for an imbala
   expect spin(2566, setup, hold_seconds: 10).outcome == :fault(:too_slow)
 }
 
-test "nor is one that seizes at 1,700 rpm, with an imbalance that's under the threshold" {
+test "a bearing that seizes at 1,700 rpm doesn't lift 3 g over the threshold" {
   setup = Setup {
     load_grams: 0,
     imbalance_grams: 3,
@@ -365,7 +365,10 @@ test "in any conditions the limits hold, and the outcome fits the cause" (given:
 
 type Imbalance = Int where 0 <= it <= 50
 
-test "so it does if the trouble begins during the braking" (given: Conditions, grams: Imbalance) {
+test "with trouble during the braking the limits hold, and the outcome fits the cause" (
+  given: Conditions,
+  grams: Imbalance,
+) {
   set_time_limit(120s)
 
   // With no hold, the braking from 2,000 rpm begins within 13 s.
@@ -434,7 +437,7 @@ test "the current that fed the drive stops within half a millisecond of the main
 
 // This rotor is too slow to feed the drive, so the current grows to 3.5 A, and then the supply
 // gives out. The weakest mains take longest to lift it from there.
-test "at every supply and however large that current is, under a tenth of it is left by then" {
+test "at every supply, under a tenth of the feeding current is left 0.5 ms after the mains return" {
   set_time_limit(120s)
   plan = Plan { rpm: 2000, hold_ticks: 0 }
   cut = Cut { off_tick: 7600 * ms }
@@ -525,7 +528,7 @@ test "a cut isn't taken for an imbalance" {
   expect cycle.outcome == :completed and cycle.most_wobble <= 30
 }
 
-test "nor is the mains' return from a cut that never read low, with 3 g in an empty rotor" {
+test "the mains' return from a cut that never read low doesn't lift 3 g over the threshold" {
   set_time_limit(120s)
   setup = Setup {
     load_grams: 0,
@@ -746,7 +749,7 @@ test "a soft blind braking doesn't lurch against a drag" {
 }
 
 // The load and the drag decide how far the rotor's rate is from the field's as it takes over.
-test "nor at any corner of a sound machine's conditions" {
+test "a soft blind braking is even at each corner of a sound machine's conditions" {
   set_time_limit(120s)
   setup = Setup {
     load_grams: each(0, 300),
@@ -762,7 +765,7 @@ type Softness = Int where 20 <= it <= 99
 type SoundDrag = Int where 0 <= it <= 40
 type SlightImbalance = Int where 0 <= it <= 2
 
-test "nor in any sound machine, at any soft setting" (
+test "a soft blind braking is even in any sound machine, at any setting" (
   given: Conditions,
   brake: Softness,
   drag: SoundDrag,
@@ -798,7 +801,7 @@ test "a soft brake doesn't hide a jam" {
 
 // A soft brake slows an empty rotor most at full speed, where a tube that bursts also adds its
 // largest jolt. These bursts cover a turn, and the bearing is checked before they're found.
-test "nor is a sound machine's soft braking taken for a seizure" {
+test "a sound machine's soft braking isn't taken for a seizure" {
   set_time_limit(120s)
   plan = Plan { rpm: 12_000, hold_ticks: 0, brake: each(20, 41) }
   sound = Setup { load_grams: 0, drag_millinewton_meters: 40, winding_celsius: 100 }
@@ -901,14 +904,14 @@ test "following a scout gives the results of running tick by tick" {
   expect_plain_results(Plan { rpm, hold_ticks: 2 * ticks_per_second }, setup, interval)
 }
 
-test "so it does if the trouble begins at the edge of a block" {
+test "following a scout changes nothing if the trouble begins at the edge of a block" {
   set_time_limit(120s)
   setup = Setup { drag_millinewton_meters: 500, trouble_tick: 2 * block_ticks + each(-1, 0, 1) }
   expect_plain_results(Plan { rpm: 2000, hold_ticks: 0 }, setup, 100)
 }
 
 // These onsets move that change to different places in a block.
-test "or a soft brake goes to full strength" {
+test "following a scout changes nothing if a soft brake goes to full strength" {
   set_time_limit(120s)
   trouble_tick = 16 * ticks_per_second + 300 * each(0..4)
   setup = each(
@@ -920,7 +923,7 @@ test "or a soft brake goes to full strength" {
 }
 
 // Blocks begin at multiples of their size until the first change of phase.
-test "or the mains fail or return there" {
+test "following a scout changes nothing if the mains fail or return at the edge of a block" {
   set_time_limit(120s)
   edge = 4 * block_ticks + each(-1, 0, 1)
   (off_tick, back_tick) = each((edge, edge + 50), (edge - 50, edge), (edge, edge + 1))
@@ -928,19 +931,27 @@ test "or the mains fail or return there" {
   expect_plain_results(Plan { rpm: 2000, hold_ticks: 0 }, setup, 1000)
 }
 
-test "and in any conditions" (given: Conditions, hold_ticks: u16, interval: u16) {
+test "following a scout changes nothing in any conditions" (
+  given: Conditions,
+  hold_ticks: u16,
+  interval: u16,
+) {
   set_time_limit(120s)
   expect_plain_results(Plan { rpm: 2000, hold_ticks }, given.setup(), Int(interval) + 1)
 }
 
-test "and with any cut" (given: Conditions, outage: Outage, interval: u16) {
+test "following a scout changes nothing with any cut" (
+  given: Conditions,
+  outage: Outage,
+  interval: u16,
+) {
   set_time_limit(120s)
   setup = Setup { ..given.setup(), cut: outage.cut() }
   expect_plain_results(Plan { rpm: 2500, hold_ticks: 0 }, setup, Int(interval) + 1)
 }
 
 // While it's braked from this speed, the rotor holds the supply above the mains.
-test "even one that no sample shows" {
+test "following a scout changes nothing with a cut that no sample shows" {
   set_time_limit(120s)
   setup = Setup { load_grams: 0, cut: cut_at(21_000, 1000) }
   expect_plain_results(Plan { rpm: 7500, hold_ticks: 0 }, setup, 100_000)

@@ -57,7 +57,7 @@ test "an unbalanced load is reported, and exits with 3" with scenarios {
   })
 }
 
-test "so is one that begins just before the hold ends, or during the braking" with scenarios {
+test "an imbalance is reported if it begins as the hold ends, or in the braking" with scenarios {
   with_tool(() => {
     run = run_command("--speed 4000 --hold 1s --imbalance 50 --at {each("16.5s", "20s")}")
     expect 16.5 < start_of("brake", rows(run.stdout)) < 16.6

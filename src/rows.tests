@@ -26,7 +26,7 @@ test "any reading is written as the plain version writes it" (reading: Reading, 
   expect text.utf8_lossy() == plain_row(reading, places)
 }
 
-test "so is a number near zero, a tie, a power of ten or the end of the quick way" {
+test "a number near zero, a tie, a power of ten or the quick way's end gets the plain digits" {
   places = each(0, 2, 3, 5)
   sign = each(1.0, -1.0)
   for center in [0.0, 1.0, 10.0, 100.0, 1000.0, 1e4, 1e5, 1e6, 1e7, 1e9, 1e15] {
@@ -39,7 +39,10 @@ test "so is a number near zero, a tie, a power of ten or the end of the quick wa
   }
 }
 
-test "so is any number that's written the quick way" (digits: Digits, places: Places) {
+test "any number that's written the quick way gets the plain digits" (
+  digits: Digits,
+  places: Places,
+) {
   value = F64(digits) / (10.0).powi(places)
   var text = List<u8>()
   add_decimal(edit text, value, places, 9)

@@ -22,7 +22,7 @@ test "the mains are lost once the supply has read low for 2.25 s" {
   monitor.expect_for(10, just_low, :lost)
 }
 
-test "only a reading of 43 V starts that count again" {
+test "only a reading of 43 V starts the count of low readings again" {
   (supply, answer) = each<(Count, Mains)>((43 * 64 - 1, :lost), (43 * 64, :changing))
   var monitor = low_for(44_999)
   _ = monitor.update(supply)
@@ -37,7 +37,7 @@ test "the recovery ends 5 s after the mains return, however the motor then loads
   monitor.expect_for(10, loaded, :steady)
 }
 
-test "a leap of more than a quarter of a volt is their return, even if the cut never read low" {
+test "a leap of more than a quarter of a volt is the mains' return, even if they never read low" {
   (rise, answer) = each<(Int, Mains)>((16, :steady), (17, :changing))
   var monitor = MainsMonitor()
   monitor.expect_for(10, 45 * 64, :steady)

@@ -23,7 +23,7 @@ fn Observer.watch(edit self, start_rpm: F64, rpm_per_second: F64) -> (F64, Bool)
   (turns * 360.0, is_locked)
 }
 
-test "it locks on to a steady rotor from a rough start" {
+test "the observer locks on to a steady rotor from a rough start" {
   speed = each(300, 2000, 12_000)
   var observer = Observer()
   observer.seed(0, (speed - 50) * rpm)
@@ -32,7 +32,7 @@ test "it locks on to a steady rotor from a rough start" {
   expect (observer.speed - speed * rpm).abs() < rpm and is_locked
 }
 
-test "it trails a rotor at full acceleration by under three degrees" {
+test "the observer trails a rotor at full acceleration by under three degrees" {
   var observer = Observer()
   observer.seed(0, 600 * rpm)
   (degrees, is_locked) = observer.watch(600.0, 600.0)
@@ -40,7 +40,7 @@ test "it trails a rotor at full acceleration by under three degrees" {
   expect is_locked
 }
 
-test "it doesn't lock on to a still rotor, whatever it was told" {
+test "the observer doesn't lock on to a still rotor, whatever it was told" {
   var observer = Observer()
   observer.seed(0, each(0, 600) * rpm)
   (_, is_locked) = observer.watch(0.0, 0.0)

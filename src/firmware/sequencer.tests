@@ -42,7 +42,7 @@ test "an imbalance that's found while braking is reported, and the braking carri
 
 const seizing = Signs { ..turning(3000), is_seized: true }
 
-test "so is a seizure, which outranks an imbalance whichever came first" {
+test "a seizure while braking is reported, and outranks an imbalance whichever came first" {
   wobbling = Signs { ..turning(3000), is_unbalanced: true }
   (first, then) = each(
     (seizing, turning(3000)),
@@ -86,7 +86,7 @@ test "a cut that's ridden through excuses a slow hold, and doesn't stop its cloc
   expect sequencer.phase == :brake and sequencer.outcome == :completed
 }
 
-test "but not one that's over 1,000 rpm short, or down to 1,500 rpm" {
+test "no cut excuses a hold that's over 1,000 rpm short, or down to 1,500 rpm" {
   (speed, too_slow) = each((3000, 1999), (2000, 1500))
   var sequencer = reach(:hold, speed: speed)
   sequencer.advance(Signs { ..turning(too_slow), mains: each(Mains.changing, :interrupted) })
