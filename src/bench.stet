@@ -1,7 +1,7 @@
 // Wires the firmware to the machine, and watches the true values that the firmware can't see.
 part lookahead, lemmas
 
-// The rules of a whole cycle, by subject.
+// The rules of a whole cycle, by subject. The tests of each are beside its proofs.
 part rules/runs, rules/cycle, rules/starts, rules/imbalance, rules/seizures, rules/cuts, rules/brake
 
 import ./firmware/angles { Angle, Speed, turn }
