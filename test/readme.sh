@@ -1,6 +1,7 @@
 #!/bin/sh
 # Checks that the built program, $PROGRAM, prints the sample traces in README.md.
 set -eu
+. "$(dirname "$0")/helpers.sh"
 
 # Checks the exit code and the output of the indented block whose prompt begins with the option $2.
 expect_sample() {
@@ -10,8 +11,7 @@ expect_sample() {
   sed -e '1d' -e '$d' sample > expected
   grep -q '^limits ' expected
 
-  code=0
-  "$PROGRAM" $options > trace || code=$?
+  run_cycle $options
   diff expected trace
   [ "$code" = "$1" ]
 }

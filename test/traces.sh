@@ -4,12 +4,12 @@
 #
 # After a deliberate change to the firmware or the machine, put in the new numbers that it prints.
 set -eu
+. "$(dirname "$0")/helpers.sh"
 
 status=0
 while read -r expected_code expected_sum options; do
   case $expected_code in '' | '#') continue ;; esac
-  code=0
-  "$PROGRAM" $options > trace || code=$?
+  run_cycle $options
   sum=$(cksum < trace | cut -d ' ' -f 1)
   if [ "$code $sum" != "$expected_code $expected_sum" ]; then
     echo "this trace has changed: $code $sum $options"
