@@ -44,9 +44,9 @@ empty_rotor='--supply 44 --load 0 --winding 100 --drag 40 --hold 40s --cut 60s'
 expect_brief 0 completed 'off at 60.000 s, back at 62.000 s' $empty_rotor --cut-for 2s
 expect_brief 1 "$power_lost" 'off at 60.000 s, back at 63.000 s' $empty_rotor --cut-for 3s
 
-# At the present corner, cuts the power for 2 s from second $1 of a cycle to $2 rpm with the drag $3.
-# Compares the speed that's lost with a free coast's, by the machine's equations. The hold then has
-# to end at its speed, and never be 50 rpm above it.
+# At the present corner, cuts the power for 2 s from second $1 of a cycle to $2 rpm, with a drag of
+# $3. Compares the speed that's lost with a free coast's, by the machine's equations. The hold then
+# has to end at its speed, and never be 50 rpm above it.
 expect_ride() {
   off=$1 speed=$2 drag=$3
   expect_result 0 completed \
