@@ -34,8 +34,8 @@ pub fn Drive.is_off(self) -> Bool { @sequencer.phase is :off }
 // The control interrupt. The controller senses the rotor, the supervision chooses the phase, and
 // the controller acts on that.
 //
-// The `prove`, `proof` and `spec` lines are never built. They have to stay here, since each matches
-// the state at that line with a step of `comes_in_steps`.
+// The `prove` and `spec` lines are never built. They have to stay here, since they match the state
+// at those lines with the steps of `comes_in_steps`.
 pub fn Drive.tick(edit self, sample: Sample) -> Gates {
   // Nothing overflows, for any samples in any order.
   claim never panics
@@ -50,16 +50,12 @@ pub fn Drive.tick(edit self, sample: Sample) -> Gates {
   before = @sequencer.phase
   report = @controller.sense(before, sample)
   prove (@controller, report) == (old @controller).sensed(before, sample)
-  proof supervision_ignores_the_controller(old self, @controller, sample, report)
-
   self = @supervised(sample, report)
   if @is_off() { return :off }
 
   phase = @sequencer.phase
-  spec sensed = @controller
   if phase != before { @controller.begin_phase(phase) }
   spec ready = @controller
-  prove ready == if phase == before { sensed } else { sensed.begun(phase) }
   duties = @controller.act(phase, @sequencer.target(), sample)
   prove (@controller, duties) == ready.acted(phase, @sequencer.target(), sample)
   :switching(duties)

@@ -14,7 +14,6 @@ pub proof fn a_good_cycle_brakes_within_its_setting(plan: Plan, setup: Setup, ti
   if ticks > 0 {
     a_good_cycle_brakes_within_its_setting(plan, setup, ticks - 1)
     before = Bench(plan, setup).after(ticks - 1)
-    drive.a_cycle_only_goes_forward(before.drive, before.machine.next_sample())
     drive.the_braking_stays_within_its_setting(before.drive, before.machine.next_sample())
   }
 }

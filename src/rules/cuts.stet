@@ -34,7 +34,6 @@ pub proof fn the_braking_ends_with_the_cut(first: Bench, last: Bench, low: Int, 
   // So are the ticks between them, since no phase comes twice.
   ticks_add_up(first, low + 1, at - low - 1)
   what_ticks_keep(first.after(low + 1), at - low - 1)
-  drive.a_cycle_only_goes_forward(first.after(at - 1).drive, first.sample_at(at - 1))
   drive.a_cycle_only_goes_forward(first.after(at).drive, first.sample_at(at))
   if not terms.is_low(first.supply_at(at - 1)) {
     the_braking_ends_with_the_cut(first, last, low, at - 1)
@@ -91,7 +90,6 @@ pub proof fn a_slow_hold_ends(first: Bench, last: Bench, at: Int) {
 
   good_readings_use_up_the_recovery(first, last, at - 1, terms.recovery)
   find_tick(first, last, at - 1)
-  find_tick(first, last, at)
   drive.the_mains_are_watched(first.after(at - 1).drive, first.sample_at(at - 1))
   drive.only_a_cut_excuses_a_slow_hold(first.after(at).drive, first.sample_at(at))
   what_a_run_keeps(first.after(at + 1), last)
