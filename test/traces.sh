@@ -16,7 +16,7 @@ while read -r expected_code expected_sum options; do
     status=1
   fi
 done << 'END'
-# A batch of ordinary cycles, which is the load that README.md gives the time of.
+# A batch of ordinary cycles.
 0 3590624287 --hold 30m --every 100ms
 0 3613209903 --every 1ms
 0 3427250560 --speed 12000 --hold 180s --load 100 --winding 25 --supply 48 --seed 11
@@ -68,6 +68,7 @@ done << 'END'
 
 # Power cuts: ridden through, given up for, during the braking, and for good.
 0 2217114308 --cut 60s --cut-for 2s --hold 40s --every 10ms
+0 3490186550 --cut 60s --cut-for 2s --hold 30s --every 30s
 0 3673996668 --cut 20s --cut-for 500ms --supply 44 --hold 0s --every 7ms
 1 2065528851 --cut 40s --cut-for 10s --every 100ms
 0 4088618880 --cut 45s --cut-for 50s --hold 0s --every 100ms
@@ -78,6 +79,7 @@ done << 'END'
 0 988209003  --speed 2000 --hold 0s --load 30 --every 1ms
 
 # A soft brake, and cycles that it mustn't change.
+0 453296634  --brake 20 --hold 10s --every 60s
 0 1207543442 --brake 20 --load 300 --winding 0 --brief
 0 686987271  --brake 20 --cut 300s --cut-for 10s --brief
 0 1207543442 --brake 20 --cut 402s --brief
