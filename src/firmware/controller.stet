@@ -120,8 +120,8 @@ inline fn Controller.keep_speed(edit self, speed: Speed, supply: Supply) {
 }
 
 // The demand slews toward the setting's current, and the supply may then overrule it at once. A
-// high supply allows less braking, and a low one less burning. Neither lets it brake beyond the
-// setting.
+// high supply allows less braking. A low one, in power_cut.stet, calls for less burning and enough
+// braking to feed it. The two never apply together, and neither goes beyond the setting.
 inline fn Controller.brake(edit self, strength: Strength, supply: Supply) {
   amps = torque.braking_amps(strength)
   @current_loop.aim(Vector { x: holding_amps, y: -amps })
