@@ -62,6 +62,7 @@ None.
   capacitor can hide the first 0.55 s of a cut, and one that never reads under 42 V excuses nothing.
 - Above 1,500 rpm, a cut of any length keeps the braking within 10% of its usual rate, and doesn't
   change its result. That includes the braking for an imbalance that's found early in a long cut.
+- A jam that begins before the braking ends in a fault, even if a cut excuses the rest of the hold.
 - At 1,500 rpm or less, or while running blind, any cut may end in `undervoltage`. One that never
   ends does, unless the cycle ends first.
 - `--brake` doesn't limit the current that feeds the drive in a cut before the braking, which is
