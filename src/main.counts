@@ -41,7 +41,7 @@
 =Drive_catch_up#30fb5125 00000000 131072 000080
 =Drive_is_off#849d3358 8af4d7c1 524288 fcdf80
 =Drive_supervised#48ef87f8 48706e43 262144 191680ba6a7400015e10dd74000171cb108000018010dd80000280000101000180f0807300027500016600017510dd800001660002803e327d00017cada479e8597d70f672000172f28601f9967df0807d3dda7100017d10dd801b747af0807a6d7b6600017a054b8054c87ef0807e00010157bf7e12167ef0807b00017cc4537e00017e70f680ad0e808e528070f680ad0e808e528070f680ad0e808e52800001011b74800001011b748000015c00028000015e000180abc38010dd8000010110dd8000015f00028000027d0001013e808000027c0001603e808010dd7c00015d10dd8010dd7a000279000101000279000173000179000180000280bcef7b10dd8000027b00016610dd8000027a00016610dd803e807b00016610dd80faf07900016510dd80cb107a00016510dd8010dd7900016510dd8000027a00016500018010dd8000016b3e808000015ceb4380585b650001809d4d8000017310dd8000016c000180000180000080
-=Drive_tick#dddf048e 424539f6 262144 3e808000000113ae80cb10800001801b74700001700001018ab380cb10800001801b740100010100010194d58000017d82517f10dd7e9fea7c00017f75c280000066a3b880585b6b73478082517c585b7b43af7a00017c82517a585b7a43af0100017a12167b43af7900017b28da7c0002732e167300027343af7377b47300027c585b6100017c1b747c00017382517c585b7b43af7600017c00017c813f7a585b7843af785b0a7acdcb7400027af08070cb107a00017acb10717478711b7471aa5471585b7100017a12167943af73000179a4998000017d585b7fafb780e9d380959a80f0807d00017e662b80f0807d00017ef18c80785780000001000001000001000001
+=Drive_tick#dddf048e 66c3f8a0 262144 3e808000000113ae80cb10800001801b74700001700001018ab380cb10800001801b740100010100010194d58000017d82517f10dd7e9fea7c00017f75c280000066a3b880585b6b73478082517c585b7b43af7a00017c82517a585b7a43af0100017a12167b43af7900017b28da7c10dd732e167300027343af7377b47310dd7c585b6100017c1b747c00017382517c585b7b43af7600017c00017c813f7a585b7843af785b0a7acdcb7400027af08070cb107a00017acb10717478711b7471aa5471585b7100017a12167943af73000179a4998000017d585b7fafb780e9d380959a80f0807d00017e662b80f0807d00017ef18c80785780000001000001000001000001
 @./src/firmware/field
 =Field_angle#ef0fd46d 4f99c18e 16777216 2a3280
 =Field_damp#a25706ff c1362560 1048576 7d8080
@@ -96,10 +96,10 @@
 @./src/scout
 =Block_prepare#32106258 a56e1eca 131072 0001801b7494585b941b7499a66298bb3494000080
 =Scout_run#18099258 7bc3a003 131072 000a80585b7a585b7e585b7c585b78000101000080000001
-=Scout_run_blind#bc9e1393 c4c0604a 8192 0001801b748577c7840001801b74855a2c840001801b749443d59400010110ce94cb10940001941b74870001870001688ab394cb10940001941b740100010100010194d59400010182519410dd949fea8f000194087194000101c93b94957794d404941b749977c7980001941b74995a2c98633294c7e78c9a9e94f08093c883901b749000018e00018ef080904603940001943a9a7b000a9482518f585b8e43af8a00018f82518d585b8d43af0100018d12169243af9000019228da010002012e160100020143af0177b401000201585b010001011b7401000101825101585b0143af01000101000101813f01585b0143af015b0a01cdcb01000201f08001cb1001000101cb10017478011b7401aa5401585b0100010112169043af8d000190a49994000101585b94546c94f08092000192662b94f08092000192b83c94000001585b80000080
-=Scout_run_braking#d52f3071 c4c0604a 32768 0001801b748577c7840001801b74855a2c840001801b749443d59400016510ce94cb10940001941b74010001010001018ab394cb10940001941b740100010100010194d59400019482510110dd019fea01000101087194000194c93b01957794d404941b749977c7980001941b74995a2c98633294c7e78f9a9e94f08094c883011b7401000101000101f080014603940001943a9a85000a94825101585b0143af01000101825101585b0143af0100010112160143af0100010128da010002012e160100020143af0177b401000201585b010001011b7401000101825101585b0143af01000101000101813f94585b9443af8a5b0a94cdcb91000294f08088cb1094000194cb10897478891b7489aa5489585b8900019412160143af01000101a49994000194585b01546c94f08092000192662b94f08092000192b83c94000001585b80000080
-=Scout_run_holding#965054a1 c4c0604a 65536 0001801b748577c7840001801b74855a2c840001801b749443d59400010110ce94cb10940001941b74010001010001018ab394cb10940001941b740100010100010194d59400019482510110dd019fea01000101087194000194c93b01957794d404941b749977c7980001941b74995a2c98633294c7e7849a9e94f08094c883011b7401000101000101f080014603940001943a9a86000a94825101585b0143af01000101825101585b0143af0100010112160143af0100010128da940002812e168100028143af8177b481000294585b010001941b7494000181825194585b9443af01000194000194813f01585b0143af015b0a01cdcb01000201f08001cb1001000101cb10017478011b7401aa5401585b0100010112160143af01000101a49994000194585b01546c94f08092000192662b94f08092000192b83c94000001585b80000080
-=Scout_run_spinning_up#9f85c38d c4c0604a 16384 0001801b748577c7840001801b74855a2c840001801b749443d59400010110ce94cb10940001941b74010001010001018ab394cb10940001941b740100010100010194d59400019482510110dd019fea01000101087194000194c93b01957794d404941b749977c7980001941b74995a2c98633294c7e7879a9e94f08094c883011b7401000101000101f080014603940001943a9a85000a94825101585b0143af01000101825101585b0143af0100010112160143af0100010128da940002832e168300028343af8377b483000294585b010001941b7494000183825194585b9443af88000194000194813f01585b0143af015b0a01cdcb01000201f08001cb1001000101cb10017478011b7401aa5401585b0100010112160143af01000101a49994000194585b01546c94f08092000192662b94f08092000192b83c94000001585b80000080
+=Scout_run_blind#bc9e1393 cbe0fc3c 8192 0001801b748577c7840001801b74855a2c840001801b749443d59400010110ce94cb10940001941b74870001870001688ab394cb10940001941b740100010100010194d59400010182519410dd949fea8f000194087194000101c93b94957794d404941b749977c7980001941b74995a2c98633294c7e78c9a9e94f08093c883901b749000018e00018ef080904603940001943a9a7b000a9482518f585b8e43af8a00018f82518d585b8d43af0100018d12169243af9000019228da0110dd012e160100020143af0177b40110dd01585b010001011b7401000101825101585b0143af01000101000101813f01585b0143af015b0a01cdcb01000201f08001cb1001000101cb10017478011b7401aa5401585b0100010112169043af8d000190a49994000101585b94546c94f08092000192662b94f08092000192b83c94000001585b80000080
+=Scout_run_braking#d52f3071 cbe0fc3c 32768 0001801b748577c7840001801b74855a2c840001801b749443d59400016510ce94cb10940001941b74010001010001018ab394cb10940001941b740100010100010194d59400019482510110dd019fea01000101087194000194c93b01957794d404941b749977c7980001941b74995a2c98633294c7e78f9a9e94f08094c883011b7401000101000101f080014603940001943a9a85000a94825101585b0143af01000101825101585b0143af0100010112160143af0100010128da0110dd012e160100020143af0177b40110dd01585b010001011b7401000101825101585b0143af01000101000101813f94585b9443af8a5b0a94cdcb91000294f08088cb1094000194cb10897478891b7489aa5489585b8900019412160143af01000101a49994000194585b01546c94f08092000192662b94f08092000192b83c94000001585b80000080
+=Scout_run_holding#965054a1 cbe0fc3c 65536 0001801b748577c7840001801b74855a2c840001801b749443d59400010110ce94cb10940001941b74010001010001018ab394cb10940001941b740100010100010194d59400019482510110dd019fea01000101087194000194c93b01957794d404941b749977c7980001941b74995a2c98633294c7e7849a9e94f08094c883011b7401000101000101f080014603940001943a9a86000a94825101585b0143af01000101825101585b0143af0100010112160143af0100010128da9410dd812e168100028143af8177b48110dd94585b010001941b7494000181825194585b9443af01000194000194813f01585b0143af015b0a01cdcb01000201f08001cb1001000101cb10017478011b7401aa5401585b0100010112160143af01000101a49994000194585b01546c94f08092000192662b94f08092000192b83c94000001585b80000080
+=Scout_run_spinning_up#9f85c38d cbe0fc3c 16384 0001801b748577c7840001801b74855a2c840001801b749443d59400010110ce94cb10940001941b74010001010001018ab394cb10940001941b740100010100010194d59400019482510110dd019fea01000101087194000194c93b01957794d404941b749977c7980001941b74995a2c98633294c7e7879a9e94f08094c883011b7401000101000101f080014603940001943a9a85000a94825101585b0143af01000101825101585b0143af0100010112160143af0100010128da9410dd832e168300028343af8377b48310dd94585b010001941b7494000183825194585b9443af88000194000194813f01585b0143af015b0a01cdcb01000201f08001cb1001000101cb10017478011b7401aa5401585b0100010112160143af01000101a49994000194585b01546c94f08092000192662b94f08092000192b83c94000001585b80000080
 =Scout_starting_from#9c498a65 226fa55c 1024 abc380000080000077
 @./src/trace
 =run#0a77b4fb b2019eb8 32 10dd80000180405b8010dd8093a280abc301000101000101c6418010dd8000018000010110dd8000018000010110dd80000180000001abc3807e3480abc374000174000101c6418010dd8000018000010110dd8000018000010110dd80000080000001000001

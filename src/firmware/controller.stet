@@ -43,11 +43,7 @@ pub type Controller {
   field: Field = Field(0, 0),
   meter: EmfMeter = EmfMeter(),
   speed_loop: SpeedLoop = SpeedLoop(),
-  is_feeding: Bool = false,  // whether the last tick of the spin-up or the hold had a low supply
-
-  // That tick's reading, if so. `MainsMonitor` keeps one too, but it's part of the supervision,
-  // which may be a whole block behind a controller that runs ahead.
-  last_supply: Count = 0,
+  feeding: Feeding = :idle,
 }
 
 pub fn Controller.new() -> Controller { Controller {} }

@@ -17,18 +17,23 @@ const feeding_speed = 1000 * rpm
 const voltage_hungry_speed = 11_000 * rpm
 const headroom = 2 * one
 
+// Whether the last tick of the spin-up or the hold fed the drive, and if so, what the supply read.
+// `MainsMonitor` has that reading too, but it's part of the supervision, which may be a whole block
+// behind a controller that runs ahead. Two separate fields would slow the scout's loop.
+type Feeding = idle | active(last_supply: Count)
+
 // In a spin-up or a hold, brakes just enough to keep a low supply up, until the mains return.
 inline fn Controller.feed_drive(edit self, supply: Supply) {
   if mains.is_low(supply) {
     // Weak mains take a few ticks to lift the supply, so it's their leap that ends the braking.
-    is_back = @is_feeding and mains.is_leap(@last_supply, supply)
+    is_back = @feeding is :active(earlier) and mains.is_leap(earlier, supply)
     amps = if is_back { 0 } else { feeding_amps(inverter.volts(supply)) }
     @current_loop.jump_to(Vector { y: -amps })
-    (@is_feeding, @last_supply) = (true, supply)
-  } else if @is_feeding {
+    @feeding = :active(supply)
+  } else if @feeding is :active(_) {
     // Strong mains lift it clear in one tick, and the slew would take 50 ms for each amp.
     @current_loop.limit_braking(0)
-    @is_feeding = false
+    @feeding = :idle
   }
 }
 
